@@ -1,0 +1,93 @@
+// The ownership listing, which has a row for each file and folder.
+import csv
+import time
+import ./people { Person }
+import ./places { Place }
+import ./sheets { BadRow }
+
+pub type Reader = everyone | person(Person) | project(Text)
+pub data Access { owner: Person, readers: List<Reader> }
+pub data Edit { person: Person, date: time.Date }
+pub type Kind = personal | work
+
+pub data Row { access: Access, project: Text?, kind: Kind?, last_edit: Edit? }
+pub data Listing { rows: Map<Place, Row> }
+
+data Cells {
+  path: Text,
+  owner: Text,
+  readers: Text,
+  project: Text,
+  kind: Text,
+  edited_by: Text,
+  edited_on: time.Date?,
+}
+
+Cells is csv.Csv
+
+pub fn Listing.parse(text: Str) -> Listing {
+  var rows = Map<Place, Row>()
+  sheets.each_row<Cells>(text, cells => {
+    place = places.parse(cells.path)
+      else fail BadRow { problem: "\"{cells.path}\" isn't a path inside the tree" }
+    if rows.has(place) { fail BadRow { problem: "{cells.path} is listed twice" } }
+
+    project = sheets.normalized(cells.project)
+    rows[place] = Row {
+      access: Access {
+        owner: people.parse_person(cells.owner),
+        readers: parse_readers(cells.readers),
+      },
+      project: if project.is_empty() { none } else { project },
+      kind: parse_kind(cells.kind),
+      last_edit: parse_edit(cells),
+    }
+  })
+
+  Listing { rows }
+}
+
+fn parse_readers(cell: Str) -> List<Reader> {
+  var readers = List<Reader>()
+  for part in cell.split(';') {
+    name = sheets.normalized(part)
+    if name == "*" {
+      readers.push(:everyone)
+    } else if name.strip_prefix("@") is some(project) {
+      readers.push(:project(project))
+    } else if not name.is_empty() {
+      readers.push(:person(people.parse_person(name)))
+    }
+  }
+
+  readers
+}
+
+fn parse_kind(cell: Str) -> Kind? {
+  if cell.is_blank() { return none }
+  Kind.from_name(sheets.normalized(cell))
+    else fail BadRow { problem: "the kind has to be personal, work or blank" }
+}
+
+// A file server may know when a file changed and not who changed it, which says nothing of use.
+fn parse_edit(cells: Cells) -> Edit? {
+  Edit { person: try people.parse_optional_person(cells.edited_by), date: try cells.edited_on }
+}
+
+// Returns the project on this place's row, or else on that of the nearest folder above it.
+pub fn Listing.project_of(self, place: [Text]) -> Text? {
+  for depth in reverse 0..place.size + 1 {
+    if @rows.get(place[..depth]) is some(row) and row.project is some(project) { return project }
+  }
+
+  none
+}
+
+// Returns the depth of the outermost place that the person owns, among this one and those above it.
+pub fn Listing.owned_depth(self, person: Str, place: [Text]) -> Size? {
+  for depth in 0..place.size + 1 {
+    if @rows.get(place[..depth]) is some(row) and row.access.owner == person { return depth }
+  }
+
+  none
+}

@@ -1,0 +1,27 @@
+// Paths in the tree, as lists of names, so that a/b is never taken to be inside a/bc.
+
+// The tree's own top is the empty list.
+pub type Place = List<Text>
+
+// Returns none for a path that starts at the root or climbs, or that's blank.
+pub fn parse(path: Str) -> Place? {
+  if path.is_empty() or path.starts_with("/") or path.has('\0') { return none }
+
+  var place = List<Text>()
+  for name in path.split('/') {
+    if name == ".." { return none }
+    if name != "" and name != "." { place.push(name) }
+  }
+
+  place
+}
+
+// The top is "", as io.Folder spells it.
+pub fn path(place: [Text]) -> Text { place.join("/") }
+
+test "one place can be spelled in several ways" {
+  expect parse(each("a/b", "./a/b", "a//b/", "a/./b")) == ["a", "b"]
+  expect parse(".") == []
+}
+
+test "a path can't leave the tree" { expect parse(each("", "/a", "..", "a/../../b")) is none }
