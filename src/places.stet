@@ -19,6 +19,16 @@ pub fn parse(path: Str) -> Place? {
 // The top is "", as io.Folder spells it.
 pub fn path(place: [Text]) -> Text { place.join("/") }
 
+// Returns the folder that a place is in. The top has none.
+pub fn parent(place: [Text]) -> [Text] {
+  require place.size > 0
+
+  place[..place.size - 1]
+}
+
+// Puts a folder's own files before its subfolders, which keeps both kinds of group together.
+pub fn is_before(a: [Text], b: [Text]) -> Bool { (parent(a), a) < (parent(b), b) }
+
 test "one place can be spelled in several ways" {
   expect parse(each("a/b", "./a/b", "a//b/", "a/./b")) == ["a", "b"]
   expect parse(".") == []

@@ -1,0 +1,60 @@
+// Finds what's really in the tree, which may differ from the listing. No link is followed.
+import io
+import ./listing { Listing }
+import ./places
+import ./safety { Leaf }
+
+pub data Survey {
+  // all that's in the leaver's folders, in the order of `places.is_before`
+  leaves: List<Leaf> = [],
+  folders: Int = 0,      // the leaver's outermost folders
+  stray_files: Int = 0,  // the leaver's files in other people's folders
+  missing: Int = 0,      // the leaver's outermost rows that aren't in the tree
+}
+
+pub fn survey(top: io.Folder, listing: Listing, leaver: Str) -> Survey {
+  var found = Survey {}
+  for place, row in listing.rows {
+    if row.access.owner != leaver or listing.owned_depth(leaver, place) != place.size { continue }
+
+    match top.stat(places.path(place))?.kind {
+      none => found.missing += 1
+      some(:folder) => {
+        found.folders += 1
+        found.leaves.append(leaves_in(top, place))
+      }
+      some(_) => found.stray_files += 1
+    }
+  }
+
+  found.leaves.sort_with((a, b) => places.is_before(a.place, b.place))
+  found
+}
+
+// Returns the leaves that would move along with this place, or none if nothing is there.
+pub fn leaves_at(top: io.Folder, place: [Text]) -> List<Leaf>? {
+  stat = try top.stat(places.path(place))
+  if stat.kind is :folder { leaves_in(top, place) } else { [Leaf { place }] }
+}
+
+fn leaves_in(top: io.Folder, folder: [Text]) -> List<Leaf> {
+  entries = top.walk(places.path(folder), _ => true)
+  if entries.is_empty() and folder.size > 0 { return [Leaf { place: folder, is_folder: true }] }
+
+  var parents = Set<Text>()
+  for entry in entries {
+    if entry.name.cut_last('/') is (parent, some(_)) { parents.add(parent) }
+  }
+
+  var leaves = List<Leaf>()
+  for entry in entries {
+    is_folder = entry.stat.kind is :folder
+    if is_folder and parents.has(entry.name) { continue }
+
+    var place = copy folder
+    for name in entry.name.split('/') { place.push(name) }
+    leaves.push(Leaf { place, is_folder })
+  }
+
+  leaves
+}
