@@ -1,8 +1,10 @@
 // A small department for the tests. Ann is the one who has left.
+import time
 import ./listing { Listing }
 import ./people { Rosters, Staff }
 import ./places { Place }
-import ./safety { Records }
+import ./safety { Leaf, Records }
+import ./ties { Departure }
 
 pub const staff_csv = """
   person,manager,left
@@ -37,3 +39,15 @@ pub fn records_of(listing_rows: Str) -> Records {
 }
 
 pub fn place_of(path: Str) -> Place { places.parse(path) else panic("a test's path is valid") }
+
+pub fn departure_of(listing_rows: Str) -> Departure {
+  today = time.Date.of(2027, 1, 7) else panic("that's a date")
+  Departure { records: records_of(listing_rows), leaver: "ann", today }
+}
+
+// Takes each row whose name has a dot for a file, and lists them as a survey would.
+pub fn listed_files(departure: Departure) -> List<Leaf> {
+  var files = departure.records.listing.rows.keys().filter(place => places.path(place).has('.'))
+  files.sort_with((a, b) => places.is_before(a, b))
+  files.map(place => Leaf { place })
+}

@@ -1,0 +1,125 @@
+// Weighs how closely each colleague is tied to some of the leaver's files.
+import time
+import ./people { Person, Role }
+import ./safety { Leaf, Records }
+
+pub data Departure { records: Records, leaver: Person, today: time.Date }
+
+// What one colleague has done with the files.
+pub data Activity { recent_edits: Int = 0, older_edits: Int = 0, owned: Int = 0 }
+
+pub fn Activity.weight(self) -> Int { 4 * @recent_edits + 2 * @older_edits + @owned }
+
+// Has only the colleagues who are staying and have done something.
+pub data Activities { by_person: Map<Person, Activity> = Map() }
+
+pub fn Activities.of(departure: Departure, leaves: [Leaf]) -> Activities {
+  var activities = Activities {}
+  for leaf in leaves { activities.add(departure, leaf) }
+  activities
+}
+
+pub fn Activities.add(edit self, departure: Departure, leaf: Leaf) {
+  if leaf.is_folder { return }
+  row = departure.records.listing.rows.get(leaf.place) else return
+  staff = departure.records.staff
+  if staff.is_staying(row.access.owner) {
+    @by_person.get_or_insert(row.access.owner, Activity {}).owned += 1
+  }
+
+  last_edit = row.last_edit else return
+  age = time.days_between(last_edit.date, departure.today)
+
+  // A date in the future comes from a wrong clock, and would otherwise stay recent for years.
+  if not (0 <= age <= 365 and staff.is_staying(last_edit.person)) { return }
+  edit activity = @by_person.get_or_insert(last_edit.person, Activity {})
+  if age <= 90 { activity.recent_edits += 1 } else { activity.older_edits += 1 }
+}
+
+pub fn Activities.weight_of(self, person: Str) -> Int { @by_person.get(person)?.weight() else 0 }
+
+pub fn Activities.most_active(self) -> Person? {
+  @by_person.keys().min_by(person => (-@weight_of(person), person[..]))
+}
+
+// How a colleague stands to the leaver in the reporting lines.
+pub table Line | points: Int | reason: Str {
+  manager      | 10          | "is the leaver's nearest remaining manager"
+  report       | 10          | "reported to the leaver"
+  teammate     | 5           | "has the same manager as the leaver"
+}
+
+fn line_to(departure: Departure, person: Str) -> Line? {
+  staff = departure.records.staff
+  if staff.staying_manager_of(departure.leaver) == person { return :manager }
+  manager = try staff.manager_of(person)
+  if manager == departure.leaver { return :report }
+  if staff.manager_of(departure.leaver) == manager { :teammate } else { none }
+}
+
+table role_points(role: Role?) -> Int {
+  some(:lead)   => 40
+  some(:member) => 20
+  none          => 0
+}
+
+// These are shared out in proportion to each colleague's activity.
+const activity_points = 60
+
+pub data Tie { person: Person, role: Role?, activity: Activity, line: Line?, points: Int }
+
+// Returns a tie for each of these people, with the closest first.
+pub fn rank(departure: Departure, project: Text?, leaves: [Leaf], people: [Person]) -> List<Tie> {
+  activities = Activities.of(departure, leaves)
+  total_weight = activities.by_person.values().sum(activity => activity.weight())
+
+  var ties = people.map(person => {
+    role = if project is some(name) {
+      departure.records.rosters.role_of(name, person)
+    } else {
+      none
+    }
+
+    activity = activities.by_person.get(person) else Activity {}
+    line = line_to(departure, person)
+    share = if total_weight == 0 { 0 } else { activity_points * activity.weight() / total_weight }
+    Tie { person, role, activity, line, points: role_points(role) + share + (line?.points else 0) }
+  })
+
+  ties.sort_by(tie => (-tie.points, -tie.activity.weight(), tie.person[..]))
+  ties
+}
+
+// Returns those who are staying, and are on the project's roster or work in these files.
+pub fn insiders(departure: Departure, project: Text?, leaves: [Leaf]) -> List<Person> {
+  var found = Set.of(Activities.of(departure, leaves).by_person.keys())
+  if project is some(name) and departure.records.rosters.projects.get(name) is some(roster) {
+    found.extend(roster.keys().filter(person => departure.records.staff.is_staying(person)))
+  }
+
+  found.keys()
+}
+
+pub fn Tie.reasons(self) -> List<Text> {
+  var reasons = List<Text>()
+  match @role {
+    some(:lead) => reasons.push("leads the project")
+    some(:member) => reasons.push("is on the project's roster")
+    none => {}
+  }
+
+  Activity { recent_edits, older_edits, owned } = @activity
+  if recent_edits > 0 {
+    reasons.push("edited {files(recent_edits)} here in the last 90 days")
+  }
+
+  if older_edits > 0 {
+    reasons.push("edited {files(older_edits)} here 3 to 12 months ago")
+  }
+
+  if owned > 0 { reasons.push("owns {files(owned)} here") }
+  if @line is some(line) { reasons.push(line.reason) }
+  reasons
+}
+
+pub fn files(count: Int) -> Text { count.with_noun("file", "files") }
