@@ -91,3 +91,13 @@ pub fn Listing.owned_depth(self, person: Str, place: [Text]) -> Size? {
 
   none
 }
+
+// Returns the different rules that a reader has to pass to reach this place.
+pub fn Listing.gates_to(self, place: [Text]) -> List<Access> {
+  var gates = List<Access>()
+  for depth in 0..place.size + 1 {
+    if @rows.get(place[..depth]) is some(row) { gates.push_unique(row.access) }
+  }
+
+  gates
+}

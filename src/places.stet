@@ -29,6 +29,12 @@ pub fn parent(place: [Text]) -> [Text] {
 // Puts a folder's own files before its subfolders, which keeps both kinds of group together.
 pub fn is_before(a: [Text], b: [Text]) -> Bool { (parent(a), a) < (parent(b), b) }
 
+// Returns the name of the subfolder, of the folder at this depth, that a place is in. Returns none
+// if the place is directly in that folder.
+pub fn subfolder_name(place: [Text], depth: Size) -> Str? {
+  if place.size > depth + 1 { place[depth] } else { none }
+}
+
 test "one place can be spelled in several ways" {
   expect parse(each("a/b", "./a/b", "a//b/", "a/./b")) == ["a", "b"]
   expect parse(".") == []
