@@ -1,0 +1,101 @@
+// Draws the boundaries. A parcel is a file, or a folder with all that's in it, and moves in one
+// piece.
+import ./fates { Fate, Verdict }
+import ./places { Place }
+import ./safety { Leaf, Records }
+import ./ties { Departure }
+
+pub data Parcel { is_folder: Bool, files: Int, fate: Fate }
+pub type Parcels = Map<Place, Parcel>
+
+// Makes each parcel as large as it can be. The verdicts have to cover a whole survey, in its order.
+pub fn wrap(departure: Departure, verdicts: [Verdict]) -> Parcels {
+  var parcels = Parcels()
+  wrap_contents(departure, verdicts, 0, edit parcels)
+  parcels
+}
+
+// The verdicts are those for all that's in one folder, which is at this depth.
+fn wrap_contents(departure: Departure, verdicts: [Verdict], depth: Size, edit parcels: Parcels) {
+  for group in verdicts.chunks_by(verdict => places.subfolder_name(verdict.leaf.place, depth)) {
+    Verdict { leaf, fate } = group[0]
+    if places.subfolder_name(leaf.place, depth) is none {
+      for single in group {
+        parcels[single.leaf.place] = parcel_of([single], single.leaf.is_folder)
+      }
+    } else if departure.outermost_depth(leaf) <= depth + 1
+        and group.all(other => other.fate == fate) {
+      parcels[leaf.place[..depth + 1]] = parcel_of(group, true)
+    } else {
+      wrap_contents(departure, group, depth + 1, edit parcels)
+    }
+  }
+}
+
+fn parcel_of(verdicts: [Verdict], is_folder: Bool) -> Parcel {
+  files = verdicts.count(verdict => not verdict.leaf.is_folder)
+  Parcel { is_folder, files, fate: verdicts[0].fate }
+}
+
+// The leaf is in the parcel at this depth and in no other, and may go where that parcel goes.
+spec fn lands_at(records: Records, parcels: Parcels, leaf: Leaf, depth: Int) -> Bool {
+  0 <= depth <= leaf.place.size
+    and (every other in 0..leaf.place.size + 1 {
+      parcels.has(leaf.place[..other]) == (other == depth)
+    })
+    and match parcels[leaf.place[..depth]].fate {
+      :hand_over(person) => safety.may_go(records, leaf, :successor(person))
+      :seal => safety.may_go(records, leaf, :sealed)
+      :hold(_) => not safety.is_personal_material(records.listing, leaf.place)
+    }
+}
+
+pub spec fn lands_once(records: Records, parcels: Parcels, leaf: Leaf) -> Bool {
+  any depth in 0..leaf.place.size + 1 { lands_at(records, parcels, leaf, depth) }
+}
+
+// Judges the finished boundaries by the leaves' own paths, and trusts nothing that chose them.
+pub fn is_sound(records: Records, parcels: Parcels, leaves: [Leaf]) -> Bool {
+  claim if result {
+    every leaf in leaves { lands_once(records, parcels, leaf) }
+  }
+
+  for leaf in leaves {
+    if not is_sound_for(records, parcels, leaf) { return false }
+  }
+
+  true
+}
+
+fn is_sound_for(records: Records, parcels: Parcels, leaf: Leaf) -> Bool {
+  claim if result { lands_once(records, parcels, leaf) }
+
+  depth = only_depth(parcels, leaf.place) else return false
+  is_allowed = match parcels[leaf.place[..depth]].fate.destination() {
+    some(destination) => records.refusal(leaf, destination) is none
+    none => not records.is_personal(leaf.place)
+  }
+
+  prove if is_allowed { lands_at(records, parcels, leaf, depth) }
+  is_allowed
+}
+
+// Returns the depth of the parcel that a place is in, or none unless there's exactly one.
+fn only_depth(parcels: Parcels, place: [Text]) -> Size? {
+  claim if result is some(depth) {
+    depth <= place.size
+      and every other in 0..place.size + 1 { parcels.has(place[..other]) == (other == depth) }
+  }
+
+  var found: Size? = none
+  for depth in 0..place.size + 1 {
+    invariant if found is some(earlier) { earlier < depth }
+    invariant every other in 0..depth { parcels.has(place[..other]) == (found == other) }
+
+    if not parcels.has(place[..depth]) { continue }
+    if found is not none { return none }
+    found = depth
+  }
+
+  found
+}
