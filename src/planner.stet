@@ -1,0 +1,84 @@
+// Makes the plan for a departure from a survey of the leaver's folders.
+import time
+import ./fates { Fate, Verdict }
+import ./keepers { KeeperLimit }
+import ./parcels { Parcels }
+import ./people { Person }
+import ./places
+import ./safety { Leaf }
+import ./subjects { Subject }
+import ./ties { Departure }
+
+// Why a successor gets some or all of a subject's files.
+pub data Choice {
+  successor: Person,
+  subject: Text,
+  files: Int,
+  all_files: Int,
+  reasons: List<Text>,
+}
+
+pub data Plan { leaver: Person, date: time.Date, parcels: Parcels, choices: List<Choice> }
+
+// The leaves have to be a whole survey, in its order.
+pub fn make_plan(departure: Departure, leaves: [Leaf], limit: KeeperLimit) -> Plan {
+  claim every leaf in leaves { parcels.lands_once(departure.records, result.parcels, leaf) }
+
+  var verdicts = List<Verdict>(), work = List<Leaf>(), choices = List<Choice>()
+  for leaf in leaves {
+    if fixed_fate(departure, leaf) is some(fate) {
+      verdicts.push(Verdict { leaf, fate })
+    } else {
+      work.push(leaf)
+    }
+  }
+
+  for subject, group in subjects.group(departure, work) {
+    division = keepers.divide(departure, subject.project_name(), group, limit)
+    choices.append(explain(subject, division))
+    verdicts.append(take division.verdicts)
+  }
+
+  verdicts.sort_with((a, b) => places.is_before(a.leaf.place, b.leaf.place))
+  boundaries = parcels.wrap(departure, verdicts)
+  if not parcels.is_sound(departure.records, boundaries, leaves) {
+    panic("the plan would break a rule of the handover")
+  }
+
+  Plan { leaver: departure.leaver, date: departure.today, parcels: boundaries, choices }
+}
+
+// Returns the fate of a leaf that's kept out of the handover, whoever works on it.
+fn fixed_fate(departure: Departure, leaf: Leaf) -> Fate? {
+  if departure.records.is_personal(leaf.place) { return :seal }
+  if departure.records.is_unlisted(leaf) { return :hold(:unlisted) }
+  none
+}
+
+fn explain(subject: Subject, division: keepers.Division) -> List<Choice> {
+  files = division.verdicts.filter(verdict => not verdict.leaf.is_folder)
+  var choices = List<Choice>()
+  for turn, tie in division.team {
+    share = files.count(verdict => verdict.fate == :hand_over(tie.person))
+    if share == 0 { continue }
+
+    var reasons = tie.reasons()
+    if share == files.size {
+      reasons.push("may already read all of it, so it stays together")
+    } else if turn == 0 {
+      reasons.push("may already read the most of it")
+    } else {
+      reasons.push("may already read parts that {division.team[0].person} may not")
+    }
+
+    choices.push(Choice {
+      successor: tie.person,
+      subject: subject.title(),
+      files: share,
+      all_files: files.size,
+      reasons,
+    })
+  }
+
+  choices
+}
