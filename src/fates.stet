@@ -3,10 +3,10 @@ import ./people { Person }
 import ./safety { Destination, Leaf }
 
 pub table Hold | reason: Str {
-  unlisted     | "not in the listing, so nobody is known to be allowed to read it"
-  no_reader    | "no colleague with a tie to it is allowed to read it"
-  over_limit   | "another keeper would scatter the work (see --max-keepers)"
-  empty        | "empty, and not part of anyone's packet"
+  unlisted     | "as the listing doesn't say who may read it"
+  no_reader    | "as no suitable colleague may read it"
+  over_limit   | "as one more keeper would scatter the work"
+  empty        | "as it's empty"
 }
 
 pub type Fate = hand_over(Person) | seal | hold(Hold)

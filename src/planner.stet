@@ -20,6 +20,15 @@ pub data Choice {
 
 pub data Plan { leaver: Person, date: time.Date, parcels: Parcels, choices: List<Choice> }
 
+pub fn Plan.successors(self) -> List<Person> {
+  var successors = Set<Person>()
+  for _, parcel in @parcels {
+    if parcel.fate is :hand_over(person) { successors.add(person) }
+  }
+
+  successors.keys().sorted()
+}
+
 // The leaves have to be a whole survey, in its order.
 pub fn make_plan(departure: Departure, leaves: [Leaf], limit: KeeperLimit) -> Plan {
   claim every leaf in leaves { parcels.lands_once(departure.records, result.parcels, leaf) }

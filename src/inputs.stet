@@ -1,0 +1,34 @@
+// Reads the three files of records that the command line names.
+import io
+import time
+import ./listing { Listing }
+import ./people { Rosters, Staff }
+import ./safety { Records }
+import ./sheets { BadLine }
+
+// Something that the command was given can't be used, and nothing has been changed.
+pub data BadInput { message: Text }
+
+pub data Sources { listing: Path, rosters: Path, staff: Path }
+
+pub fn Sources.load(self) -> Records {
+  Records {
+    staff: parse_file(@staff, text => Staff.parse(text)),
+    rosters: parse_file(@rosters, text => Rosters.parse(text)),
+    listing: parse_file(@listing, text => Listing.parse(text)),
+  }
+}
+
+fn parse_file<T: Owned>(path: Path, parse: fn(Str) -> T fails BadLine) -> T {
+  text = io.read_text(path)
+  parse(text) catch e {
+    fail BadInput { message: "{path.text()}, line {e.line}: {e.problem}" }
+  }
+}
+
+// This keeps a slip in a name from dividing up the folders of someone who's staying.
+pub fn leaving_date(staff: Staff, leaver: Str) -> time.Date {
+  employee = staff.employees.get(leaver)
+    else fail BadInput { message: "{leaver} isn't in the staff list" }
+  employee.left else fail BadInput { message: "{leaver} has no leaving date in the staff list" }
+}

@@ -1,0 +1,76 @@
+// Writes a plan out for people to read.
+import printf
+import ./fates { Fate, Hold }
+import ./parcels { Parcel }
+import ./people { Person }
+import ./places
+import ./planner { Plan }
+import ./ties { files }
+
+pub fn whole(plan: Plan) -> Text {
+  successors = plan.successors()
+  total = count_files(plan, _ => true)
+  handed_over = count_files(plan, fate => fate is :hand_over(_))
+  sealed = count_files(plan, fate => fate is :seal)
+  held = count_files(plan, fate => fate is :hold(_))
+
+  var lines: List<Text> = [
+    "Handover of {plan.leaver}'s folders, planned on {plan.date}",
+    "{files(total)}: {handed_over} in {successors.size.with_noun("packet", "packets")}, "
+      + "{sealed} to seal, {held} held",
+  ]
+
+  for successor in successors { lines.append(packet_lines(plan, successor)) }
+  lines.append(section(plan, :seal, "Personal, for the sealed holding area"))
+  for hold in Hold.all {
+    lines.append(section(plan, :hold(hold), "Held in place, {hold.reason}"))
+  }
+
+  printable(lines)
+}
+
+fn packet_lines(plan: Plan, successor: Person) -> List<Text> {
+  var lines = section(plan, :hand_over(successor), "Packet for {successor}")
+  for choice in plan.choices {
+    if choice.successor != successor { continue }
+    lines.push("  Why, for {choice.subject} ({choice.files} of {files(choice.all_files)}):")
+    for reason in choice.reasons { lines.push("    - {reason}") }
+  }
+
+  lines
+}
+
+fn section(plan: Plan, fate: Fate, title: Str) -> List<Text> {
+  members = plan.parcels.filter_map((place, parcel) => {
+    if parcel.fate == fate { "  {label(place, parcel)}" } else { none }
+  })
+
+  if members.is_empty() { return [] }
+
+  heading: List<Text> = ["", "{title}: {files(count_files(plan, other => other == fate))}"]
+  heading + members.sorted()
+}
+
+fn label(place: [Text], parcel: Parcel) -> Text {
+  if parcel.is_folder {
+    "{places.path(place)}/ ({files(parcel.files)})"
+  } else {
+    places.path(place)
+  }
+}
+
+fn count_files(plan: Plan, is_counted: fn(Fate) -> Bool) -> Int {
+  var count = 0
+  for _, parcel in plan.parcels {
+    if is_counted(parcel.fate) { count += parcel.files }
+  }
+
+  count
+}
+
+// Anyone may have named a file, so a name mustn't be able to add a line or move the cursor.
+pub fn printable(lines: [Text]) -> Text {
+  var text = ""
+  for line in lines { text.add("{printf.replace_control_chars(line)}\n") }
+  text
+}
