@@ -2,7 +2,8 @@
 import io
 import time
 import ./listing { Listing }
-import ./people { Rosters, Staff }
+import ./planner { Plan }
+import ./people { Person, Rosters, Staff }
 import ./safety { Records }
 import ./sheets { BadLine }
 
@@ -19,6 +20,12 @@ pub fn Sources.load(self) -> Records {
   }
 }
 
+pub fn Sources.includes(self, path: Path) -> Bool {
+  io.is_same_file(path, @staff)
+    or io.is_same_file(path, @rosters)
+    or io.is_same_file(path, @listing)
+}
+
 fn parse_file<T: Owned>(path: Path, parse: fn(Str) -> T fails BadLine) -> T {
   text = io.read_text(path)
   parse(text) catch e {
@@ -31,4 +38,14 @@ pub fn leaving_date(staff: Staff, leaver: Str) -> time.Date {
   employee = staff.employees.get(leaver)
     else fail BadInput { message: "{leaver} isn't in the staff list" }
   employee.left else fail BadInput { message: "{leaver} has no leaving date in the staff list" }
+}
+
+// Returns the account name of a successor whom the command line names.
+pub fn successor_in(plan: Plan, name: Str) -> Person {
+  person = sheets.normalized(name)
+  if not plan.successors().has(person) {
+    fail BadInput { message: "the plan has no packet for {person}" }
+  }
+
+  person
 }

@@ -5,6 +5,7 @@ import printf
 import time
 import ./inputs { BadInput, Sources }
 import ./keepers { KeeperLimit }
+import ./plan_file
 import ./planner
 import ./preview
 import ./sheets
@@ -14,6 +15,7 @@ import ./tree
 // Divides a departed employee's folders among successors.
 type Command =
   | plan(tree: cli.File, PlanOptions)  // preview a packet for each successor; nothing moves
+  | show(plan: cli.File, ShowOptions)  // print a saved plan again
 
 data PlanOptions {
   leaver: Text,                  // the account name of the person who left
@@ -22,6 +24,11 @@ data PlanOptions {
   staff: cli.File,               // the reporting lines and leaving dates
   max_keepers: KeeperLimit = 3,  // the most people that one project or branch is split among
   as_of: time.Date?,             // the day that recent activity is counted from, if not today
+  out: cli.File?,                // where to save the plan
+}
+
+data ShowOptions {
+  successor: Text?,  // print only this person's packet
 }
 
 Command is cli.Cli
@@ -32,16 +39,24 @@ PlanOptions is cli.Cli {
   rosters as "--rosters CSV",
   staff as "--staff CSV",
   max_keepers as "--max-keepers N",
-  as_of as "--as-of DATE"
+  as_of as "--as-of DATE",
+  out as "--out PLAN"
 }
 
+ShowOptions is cli.Cli { successor as "--for PERSON" }
+
 fn run_plan(tree_path: Path, options: PlanOptions) {
-  claim never uses files except [files.read]
+  claim never uses files except [files.read, io.save_private]
 
   sources = Sources {
     listing: options.listing.path(),
     rosters: options.rosters.path(),
     staff: options.staff.path(),
+  }
+
+  out = options.out?.path()
+  if out is some(path) and (sources.includes(path) or io.is_within(path, tree_path)) {
+    fail BadInput { message: "--out can't be one of the records, or be in the tree" }
   }
 
   departure = Departure {
@@ -67,7 +82,22 @@ fn run_plan(tree_path: Path, options: PlanOptions) {
   }
 
   plan = planner.make_plan(departure, survey.leaves, options.max_keepers)
+
+  // The plan names personal material, so others mustn't read it.
+  if out is some(path) { io.save_private(path, plan_file.encode(plan)) }
   io.with_stdout(add => add(preview.whole(plan)))
+}
+
+fn run_show(plan_path: Path, options: ShowOptions) {
+  claim never uses files except [files.read]
+
+  plan = plan_file.decode(io.read(plan_path))
+  text = match options.successor {
+    some(name) => preview.packet(plan, inputs.successor_in(plan, name))
+    none => preview.whole(plan)
+  }
+
+  io.with_stdout(add => add(text))
 }
 
 fn warn(message: Str) {
@@ -77,6 +107,7 @@ fn warn(message: Str) {
 fn run(command: Command) {
   match command {
     :plan(tree_folder, options) => run_plan(tree_folder.path(), options)
+    :show(plan, options) => run_show(plan.path(), options)
   }
 }
 

@@ -133,3 +133,37 @@ test "plan refuses a wrong leaver, tree or record" with scenarios {
     expect run_command(plan_command) == stopped(2, "listing.csv, line 3: ann is listed twice")
   })
 }
+
+// Starts with the plan saved in plan.json.
+fn with_plan(scene: fn()) {
+  with_department(() => {
+    expect run_command("{plan_command} --out plan.json") == CommandResult { stdout: full_preview }
+    scene()
+  })
+}
+
+test "show prints a saved plan, or one packet of it" with scenarios {
+  with_plan(() => {
+    expect run_command("show plan.json") == CommandResult { stdout: full_preview }
+    expect run_command("show plan.json --for Dee").stdout == """
+      Handover of ann's folders, planned on 2027-03-01
+
+      Packet for dee: 1 file
+        lab/kelp/ (1 file)
+        Why, for project kelp (1 of 1 file):
+          - leads the project
+          - may already read all of it, so it stays together
+
+      """
+    expect run_command("show plan.json --for bob") == stopped(2, "the plan has no packet for bob")
+  })
+}
+
+test "a plan isn't saved over a record or a file in the tree" with scenarios {
+  with_department(() => {
+    for path in ["./staff.csv", "rosters.csv", "listing.csv", "tree/lab/rota.txt"] {
+      expect run_command("{plan_command} --out {path}")
+        == stopped(2, "--out can't be one of the records, or be in the tree")
+    }
+  })
+}

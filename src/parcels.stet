@@ -81,7 +81,7 @@ fn is_sound_for(records: Records, parcels: Parcels, leaf: Leaf) -> Bool {
 }
 
 // Returns the depth of the parcel that a place is in, or none unless there's exactly one.
-fn only_depth(parcels: Parcels, place: [Text]) -> Size? {
+pub fn only_depth(parcels: Parcels, place: [Text]) -> Size? {
   claim if result is some(depth) {
     depth <= place.size
       and every other in 0..place.size + 1 { parcels.has(place[..other]) == (other == depth) }

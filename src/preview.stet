@@ -15,7 +15,7 @@ pub fn whole(plan: Plan) -> Text {
   held = count_files(plan, fate => fate is :hold(_))
 
   var lines: List<Text> = [
-    "Handover of {plan.leaver}'s folders, planned on {plan.date}",
+    title_of(plan),
     "{files(total)}: {handed_over} in {successors.size.with_noun("packet", "packets")}, "
       + "{sealed} to seal, {held} held",
   ]
@@ -27,6 +27,15 @@ pub fn whole(plan: Plan) -> Text {
   }
 
   printable(lines)
+}
+
+// This lists no file outside the packet, so it can be sent to the successor.
+pub fn packet(plan: Plan, successor: Person) -> Text {
+  printable([title_of(plan)] + packet_lines(plan, successor))
+}
+
+fn title_of(plan: Plan) -> Text {
+  "Handover of {plan.leaver}'s folders, planned on {plan.date}"
 }
 
 fn packet_lines(plan: Plan, successor: Person) -> List<Text> {
