@@ -3,8 +3,12 @@ import cli
 import io
 import printf
 import time
+import ./acceptance { Acceptance }
+import ./areas { Areas }
 import ./inputs { BadInput, Sources }
 import ./keepers { KeeperLimit }
+import ./moving { Interrupted, Mover, NotStarted }
+import ./places
 import ./plan_file
 import ./planner
 import ./preview
@@ -16,6 +20,7 @@ import ./tree
 type Command =
   | plan(tree: cli.File, PlanOptions)  // preview a packet for each successor; nothing moves
   | show(plan: cli.File, ShowOptions)  // print a saved plan again
+  | apply(tree: cli.File, plan: cli.File, ApplyOptions)  // move what has been accepted
 
 data PlanOptions {
   leaver: Text,                  // the account name of the person who left
@@ -31,6 +36,18 @@ data ShowOptions {
   successor: Text?,  // print only this person's packet
 }
 
+data ApplyOptions {
+  listing: cli.File,       // the ownership listing, as it is now
+  rosters: cli.File,       // the project rosters, as they are now
+  staff: cli.File,         // the reporting lines and leaving dates, as they are now
+  accept: List<Text>,      // move this successor's packet; may be repeated
+  to: cli.File?,           // where packets go, each in PERSON/from-LEAVER
+  seal: cli.File?,         // move personal material to this sealed holding area
+  exceptions: List<Text>,  // leave this part of the plan where it is; may be repeated
+}
+  where accept.is_empty() == (to is none), "--accept and --to go together",
+    not accept.is_empty() or seal is not none, "give --accept, --seal or both"
+
 Command is cli.Cli
 
 PlanOptions is cli.Cli {
@@ -44,6 +61,16 @@ PlanOptions is cli.Cli {
 }
 
 ShowOptions is cli.Cli { successor as "--for PERSON" }
+
+ApplyOptions is cli.Cli {
+  listing as "--listing CSV",
+  rosters as "--rosters CSV",
+  staff as "--staff CSV",
+  accept as "--accept PERSON",
+  to as "--to FOLDER",
+  seal as "--seal FOLDER",
+  exceptions as "--except PATH"
+}
 
 fn run_plan(tree_path: Path, options: PlanOptions) {
   claim never uses files except [files.read, io.save_private]
@@ -100,26 +127,69 @@ fn run_show(plan_path: Path, options: ShowOptions) {
   io.with_stdout(add => add(text))
 }
 
+fn run_apply(tree_path: Path, plan_path: Path, options: ApplyOptions) {
+  plan = plan_file.decode(io.read(plan_path))
+  moves = acceptance.accepted_moves(plan, Acceptance {
+    successors: options.accept.map(name => inputs.successor_in(plan, name)),
+    seals: options.seal is not none,
+    exceptions: options.exceptions.map(path => {
+      places.parse(path) else fail BadInput { message: "--except {path} isn't a path in the tree" }
+    }),
+  })
+
+  sources = Sources {
+    listing: options.listing.path(),
+    rosters: options.rosters.path(),
+    staff: options.staff.path(),
+  }
+
+  departure = Departure {
+    records: sources.load(),
+    leaver: plan.leaver,
+    today: time.date(Clock.now()),
+  }
+
+  leaving_date = inputs.leaving_date(departure.records.staff, plan.leaver)
+  if leaving_date > departure.today {
+    fail BadInput { message: "{plan.leaver} doesn't leave until {leaving_date}" }
+  }
+
+  top = io.Folder.open_to_edit(tree_path)
+  areas = Areas.open(departure, tree_path, options.to?.path(), options.seal?.path())
+  mover = Mover { departure, top, areas }
+  mover.carry_out(moves)
+  if moves.is_empty() { Console.print("nothing to move") }
+}
+
 fn warn(message: Str) {
   io.print_error("handover: {printf.replace_control_chars(message)}")
+}
+
+fn report(exit_code: u8, message: Str) -> u8 {
+  warn(message)
+  exit_code
 }
 
 fn run(command: Command) {
   match command {
     :plan(tree_folder, options) => run_plan(tree_folder.path(), options)
     :show(plan, options) => run_show(plan.path(), options)
+    :apply(tree_folder, plan, options) => run_apply(tree_folder.path(), plan.path(), options)
   }
 }
 
 fn main() -> u8 {
   command = cli.read<Command>("handover") catch e { return cli.report(e) }
   run(command) catch e {
-    match e {
-      BadInput(bad) => warn(bad.message)
-      io.Error(failure) => warn("{failure.unquoted()}")
+    return match e {
+      NotStarted(stop) => {
+        for refusal in stop.refusals { warn(refusal.reason) }
+        report(1, "nothing was moved; make a new plan, or leave those out with --except")
+      }
+      BadInput(bad) => report(2, bad.message)
+      io.Error(failure) => report(2, "{failure.unquoted()}")
+      Interrupted(stop) => report(3, "stopped partway, and can be run again: {stop.cause}")
     }
-
-    return 2
   }
 
   0

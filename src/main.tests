@@ -1,5 +1,8 @@
 // These tests run the real main on a simulated machine, whose date is 2027-03-01.
-import server/scenarios { CommandResult, run_command, write_file }
+import io
+import server/scenarios {
+  CommandResult, main_host, read_file, remove_file, run_command, write_file,
+}
 import ./fixtures
 
 const listing_rows = """
@@ -134,10 +137,15 @@ test "plan refuses a wrong leaver, tree or record" with scenarios {
   })
 }
 
-// Starts with the plan saved in plan.json.
+// Starts with the plan saved in plan.json, and with the folders out and vault to move things to.
 fn with_plan(scene: fn()) {
   with_department(() => {
     expect run_command("{plan_command} --out plan.json") == CommandResult { stdout: full_preview }
+    main_host().run_function(() => {
+      io.make_folders("out") catch e { panic("{e}") }
+      io.make_private_folders("vault") catch e { panic("{e}") }
+    })
+
     scene()
   })
 }
@@ -165,5 +173,112 @@ test "a plan isn't saved over a record or a file in the tree" with scenarios {
       expect run_command("{plan_command} --out {path}")
         == stopped(2, "--out can't be one of the records, or be in the tree")
     }
+  })
+}
+
+const apply_command = "apply tree plan.json {records}"
+const apply_all = "{apply_command} --accept cy --accept dee --accept mia --to out --seal vault"
+
+// Returns the folder that each of the tree's files is now below, which has to be exactly one.
+fn whereabouts() -> Text {
+  homes = ["tree", "vault/personal-ann", "out/cy/from-ann", "out/dee/from-ann", "out/mia/from-ann"]
+  tree_files
+    .map(path => {
+      found = homes.filter(home => read_file("{home}/{path}") == path)
+      expect found.size == 1
+      found[0].trim_prefix("out/").cut('/').0
+    })
+    .join(" ")
+}
+
+const unmoved = "tree tree tree tree tree tree tree tree tree"
+const all_moved = "mia vault cy cy cy tree tree dee tree"
+
+test "apply moves each accepted packet, and seals what's personal" with scenarios {
+  with_plan(() => {
+    expect run_command(apply_all) == CommandResult {
+      stdout: """
+        moved ann/budget to out/mia/from-ann/ann/budget
+        moved ann/coral/plan.txt to out/cy/from-ann/ann/coral/plan.txt
+        moved ann/coral/dives to out/cy/from-ann/ann/coral/dives
+        moved ann/coral/Personal to vault/personal-ann/ann/coral/Personal
+        moved lab/kelp to out/dee/from-ann/lab/kelp
+
+        """,
+    }
+
+    expect whereabouts() == all_moved
+  })
+}
+
+test "packets can be accepted a part at a time" with scenarios {
+  with_plan(() => {
+    expect run_command("{apply_command} --accept cy --to out --except ann/coral/dives/").exit_code
+      == 0
+    expect whereabouts() == "tree tree tree tree cy tree tree tree tree"
+    expect run_command(apply_all).stdout.contains("already moved ann/coral/plan.txt")
+    expect whereabouts() == all_moved
+  })
+}
+
+fn expect_refusal(reason: Str) {
+  expect run_command(apply_all) == stopped(
+    1,
+    "can't move {reason}\nhandover: nothing was moved; make a new plan, or leave those out with --except",
+  )
+  expect whereabouts() == unmoved
+}
+
+test "nothing moves if the records have changed against the plan" with scenarios {
+  with_plan(() => {
+    write_listing(listing_rows.replace("1.csv,ann,@coral", "1.csv,ann,bob"))
+    expect_refusal("ann/coral/dives/1.csv: its successor isn't allowed to read it")
+    write_listing(listing_rows.replace("2.csv,cy,@coral,,", "2.csv,cy,@coral,,personal"))
+    expect_refusal("ann/coral/dives/2.csv: it's personal")
+    write_listing(listing_rows.replace("kelp,ann", "kelp,cy"))
+    expect_refusal("lab/kelp: it isn't ann's")
+
+    write_listing(listing_rows)
+    write_file("staff.csv", fixtures.staff_csv.replace("dee,head,", "dee,head,2027-02-28"))
+    expect_refusal("lab/kelp/map.txt: its successor isn't on the staff, or has a leaving date")
+  })
+}
+
+test "nothing moves if a file has been added, or a new name is taken" with scenarios {
+  with_plan(() => {
+    write_file("tree/lab/kelp/late.txt", "")
+    expect_refusal("lab/kelp/late.txt: the listing has no row for it")
+    remove_file("tree/lab/kelp/late.txt")
+
+    write_file("out/dee/from-ann/lab/kelp", "")
+    expect_refusal("lab/kelp: out/dee/from-ann/lab/kelp already exists")
+  })
+}
+
+test "an edited plan can't get around the rules" with scenarios {
+  with_plan(() => {
+    plan = read_file("plan.json") else panic("it was saved")
+    write_file("plan.json", plan.replace(`"seal"`, `{"hand_over": "cy"}`))
+    expect_refusal("ann/coral/Personal/cv.txt: it's personal")
+    write_file("plan.json", plan.replace("lab/kelp", "lab/gone"))
+    expect_refusal("lab/gone: it's no longer in the tree")
+  })
+}
+
+test "nothing moves to another file system" with scenarios {
+  with_plan(() => {
+    main_host().edit_disk(disk => disk.mount("tree/lab"))
+    expect_refusal("lab/kelp: it isn't on the same file system as out")
+  })
+}
+
+test "apply waits for the leaving date, and has to be told what's accepted" with scenarios {
+  with_plan(() => {
+    expect run_command(apply_command).exit_code == 2
+    expect run_command("{apply_command} --accept cy").exit_code == 2
+    expect run_command("{apply_all} --accept bob") == stopped(2, "the plan has no packet for bob")
+    write_file("staff.csv", fixtures.staff_csv.replace("2026-12-31", "2027-03-02"))
+    expect run_command(apply_all) == stopped(2, "ann doesn't leave until 2027-03-02")
+    expect whereabouts() == unmoved
   })
 }

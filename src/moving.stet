@@ -1,0 +1,130 @@
+// Carries out the accepted moves. A plan may be days old, or edited, so nothing in it is trusted:
+// each move is judged again by today's records and by what's in the tree now.
+import io
+import ./acceptance { Move }
+import ./areas { Areas }
+import ./places
+import ./preview
+import ./safety { Destination, Leaf, Records }
+import ./ties { Departure }
+import ./tree
+
+pub data Refused { reason: Text }
+
+// The failure of a run that has moved nothing.
+pub data NotStarted { refusals: List<Refused> }
+
+// The failure of a run that may have made some of its moves.
+pub data Interrupted { cause: Text }
+
+pub type Mover { pub departure: Departure, pub top: io.Folder, pub areas: Areas }
+
+// `is_done` means that an earlier run made the move.
+data Step { move: Move, is_done: Bool }
+
+// Each move is one rename, so after a crash every file is at its old place or its new one, and
+// running this again finishes the work.
+pub fn Mover.carry_out(self, moves: [Move]) {
+  _lock = @top.lock(wait: 10s)
+
+  var steps = List<Step>(), refusals = List<Refused>()
+  for move in moves {
+    steps.push(@inspect(move) catch Refused(refusal) {
+      refusals.push(refusal)
+      continue
+    })
+  }
+
+  if not refusals.is_empty() { fail NotStarted { refusals } }
+
+  batches = steps.group_by(step => (copy places.parent(step.move.place), step.move.destination))
+  for (parent, destination), batch in batches {
+    @move_batch(parent, destination, batch) catch e {
+      fail Interrupted {
+        cause: match e {
+          Refused(refusal) => refusal.reason
+          io.Error(failure) => "{failure.unquoted()}"
+        },
+      }
+    }
+  }
+}
+
+fn Mover.target_of(self, move: Move) -> Text {
+  areas.target_of(@departure.leaver, move.destination, move.place)
+}
+
+fn Mover.inspect(self, move: Move) -> Step {
+  area = @areas.of(move.destination)
+  target = @target_of(move)
+  is_taken = area.folder.stat(target) is not none
+  leaves = tree.leaves_at(@top, move.place) else {
+    if is_taken { return Step { move, is_done: true } }
+    fail refused(move.place, "it's no longer in the tree")
+  }
+
+  if is_taken {
+    fail refused(move.place, "{area.folder.name_of(target)} already exists")
+  }
+
+  if @areas.contains(move.place) { fail refused(move.place, "it has been moved once already") }
+  if @departure.records.listing.owned_depth(@departure.leaver, move.place) is none {
+    fail refused(move.place, "it isn't {@departure.leaver}'s")
+  }
+
+  if @top.stat(places.path(places.parent(move.place)))?.device != area.folder.stat()?.device {
+    fail refused(move.place, "it isn't on the same file system as {area.folder.name}")
+  }
+
+  enforce_rules(@departure.records, leaves, move.destination)
+  Step { move, is_done: false }
+}
+
+fn enforce_rules(records: Records, leaves: [Leaf], destination: Destination) {
+  claim succeeds == every leaf in leaves { safety.may_go(records, leaf, destination) }
+
+  for leaf in leaves {
+    if records.refusal(leaf, destination) is some(refusal) {
+      fail refused(leaf.place, refusal.message)
+    }
+  }
+}
+
+fn refused(place: [Text], reason: Str) -> Refused {
+  Refused { reason: "can't move {places.path(place)}: {reason}" }
+}
+
+// These all leave one folder for another, so one sync of each covers them.
+fn Mover.move_batch(self, parent: [Text], destination: Destination, batch: [Step]) {
+  area = @areas.of(destination)
+  if batch.any(step => not step.is_done) { area.prepare(@departure.leaver, destination, parent) }
+
+  for step in batch {
+    if not step.is_done { @move_one(step.move) }
+  }
+
+  area.folder.sync(areas.target_of(@departure.leaver, destination, parent))
+  @top.sync(places.path(parent))
+  Console.print(
+    preview.printable(batch.map(step => {
+      verb = if step.is_done { "already moved" } else { "moved" }
+      "{verb} {places.path(step.move.place)} to {area.folder.name_of(@target_of(step.move))}"
+    })).trim_suffix("\n")
+  )
+}
+
+// Looks once more, because people may still be saving files while the earlier moves are made.
+fn Mover.move_one(self, move: Move) {
+  claim before io.Folder.rename_new(_, from, to, _, _) {
+    from == places.path(move.place)
+      and to == areas.target_of(@departure.leaver, move.destination, move.place)
+      and last tree.leaves_at(_, move.place) returned some(found)
+      and every leaf in found { safety.may_go(@departure.records, leaf, move.destination) }
+  }
+
+  leaves =
+    tree.leaves_at(@top, move.place) else fail refused(move.place, "it's no longer in the tree")
+  enforce_rules(@departure.records, leaves, move.destination)
+  area = @areas.of(move.destination)
+  @top.rename_new(places.path(move.place), @target_of(move), durable: false, into: area.folder)
+}
