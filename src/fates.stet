@@ -7,6 +7,7 @@ pub table Hold | reason: Str {
   no_reader    | "as no suitable colleague may read it"
   over_limit   | "as one more keeper would scatter the work"
   empty        | "as it's empty"
+  note         | "as it's a forwarding note"
 }
 
 pub type Fate = hand_over(Person) | seal | hold(Hold)

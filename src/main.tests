@@ -1,4 +1,5 @@
 // These tests run the real main on a simulated machine, whose date is 2027-03-01.
+import file_details
 import io
 import server/scenarios {
   CommandResult, main_host, read_file, remove_file, run_command, write_file,
@@ -280,5 +281,51 @@ test "apply waits for the leaving date, and has to be told what's accepted" with
     write_file("staff.csv", fixtures.staff_csv.replace("2026-12-31", "2027-03-02"))
     expect run_command(apply_all) == stopped(2, "ann doesn't leave until 2027-03-02")
     expect whereabouts() == unmoved
+  })
+}
+
+const coral_note = """
+  ann has left, and some of what was in this folder has moved.
+  plan.txt is now kept by cy, at /here/out/cy/from-ann/ann/coral/plan.txt
+  dives is now kept by cy, at /here/out/cy/from-ann/ann/coral/dives
+  Personal material was moved to the sealed holding area. Ask central IT.
+
+  """
+
+test "a note says where things went, however many runs it took" with scenarios {
+  with_plan(() => {
+    expect run_command("{apply_command} --accept cy --to out").exit_code == 0
+    expect read_file("tree/lab/FORWARDED-ann.txt") is none
+    for _ in 0..2 {
+      expect run_command(apply_all).exit_code == 0
+      expect read_file("tree/ann/coral/FORWARDED-ann.txt") == coral_note
+    }
+  })
+}
+
+test "a file that has the note's name keeps what it had" with scenarios {
+  with_plan(() => {
+    write_file("tree/ann/coral/FORWARDED-ann.txt", "Ask Mia.")
+    expect run_command(apply_all).exit_code == 0
+    expect read_file("tree/ann/coral/FORWARDED-ann.txt") == "Ask Mia.\n{coral_note}"
+  })
+}
+
+test "a link that has the note's name isn't written through" with scenarios {
+  with_plan(() => {
+    main_host().run_function(() => {
+      file_details.make_symlink("rota.txt", "tree/lab/FORWARDED-ann.txt") catch e { panic("{e}") }
+    })
+
+    expect_refusal("lab/kelp: lab/FORWARDED-ann.txt is in the way of its forwarding note")
+  })
+}
+
+test "a later plan leaves the notes where they are" with scenarios {
+  with_plan(() => {
+    expect run_command(apply_all).exit_code == 0
+    write_listing("{listing_rows}ann/FORWARDED-ann.txt,root,*,,,,")
+    expect run_command(plan_command).stdout
+      .ends_with("forwarding note: 2 files\n  ann/FORWARDED-ann.txt\n  ann/coral/ (1 file)\n")
   })
 }

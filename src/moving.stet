@@ -3,6 +3,7 @@
 import io
 import ./acceptance { Move }
 import ./areas { Areas }
+import ./forwarding
 import ./places
 import ./preview
 import ./safety { Destination, Leaf, Records }
@@ -55,6 +56,11 @@ fn Mover.target_of(self, move: Move) -> Text {
 }
 
 fn Mover.inspect(self, move: Move) -> Step {
+  note_path = forwarding.note_path(@departure.leaver, places.parent(move.place))
+  if @top.stat(note_path) is some(note) and note.kind is not :file {
+    fail refused(move.place, "{note_path} is in the way of its forwarding note")
+  }
+
   area = @areas.of(move.destination)
   target = @target_of(move)
   is_taken = area.folder.stat(target) is not none
@@ -94,23 +100,45 @@ fn refused(place: [Text], reason: Str) -> Refused {
   Refused { reason: "can't move {places.path(place)}: {reason}" }
 }
 
-// These all leave one folder for another, so one sync of each covers them.
+// These all leave one folder for another, so one sync of each and one note cover them.
 fn Mover.move_batch(self, parent: [Text], destination: Destination, batch: [Step]) {
-  area = @areas.of(destination)
-  if batch.any(step => not step.is_done) { area.prepare(@departure.leaver, destination, parent) }
-
-  for step in batch {
-    if not step.is_done { @move_one(step.move) }
+  if batch.any(step => not step.is_done) {
+    @areas.of(destination).prepare(@departure.leaver, destination, parent)
   }
 
+  for at, step in batch {
+    if step.is_done { continue }
+    @move_one(step.move) catch e {
+      if at > 0 { @finish_batch(parent, destination, batch[..at]) }
+      fail e
+    }
+  }
+
+  @finish_batch(parent, destination, batch)
+}
+
+// The note comes after the syncs, so that it never tells of a move that a power cut could undo.
+fn Mover.finish_batch(self, parent: [Text], destination: Destination, moved: [Step]) {
+  area = @areas.of(destination)
   area.folder.sync(areas.target_of(@departure.leaver, destination, parent))
   @top.sync(places.path(parent))
-  Console.print(
-    preview.printable(batch.map(step => {
-      verb = if step.is_done { "already moved" } else { "moved" }
-      "{verb} {places.path(step.move.place)} to {area.folder.name_of(@target_of(step.move))}"
-    })).trim_suffix("\n")
-  )
+
+  note_lines: List<Text> = match destination {
+    :successor(person) => moved.map(step => {
+      new_path = "{area.full_path}/{@target_of(step.move)}"
+      forwarding.handed_over_line(step.move.place[parent.size], person, new_path)
+    })
+    :sealed => [forwarding.sealed_line]
+  }
+
+  forwarding.leave_note(@top, @departure.leaver, parent, note_lines)
+
+  report = moved.map(step => {
+    verb = if step.is_done { "already moved" } else { "moved" }
+    "{verb} {places.path(step.move.place)} to {area.folder.name_of(@target_of(step.move))}"
+  })
+
+  io.with_stdout(add => add(preview.printable(report)))
 }
 
 // Looks once more, because people may still be saving files while the earlier moves are made.

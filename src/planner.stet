@@ -1,6 +1,7 @@
 // Makes the plan for a departure from a survey of the leaver's folders.
 import time
 import ./fates { Fate, Verdict }
+import ./forwarding
 import ./keepers { KeeperLimit }
 import ./parcels { Parcels }
 import ./people { Person }
@@ -60,6 +61,7 @@ pub fn make_plan(departure: Departure, leaves: [Leaf], limit: KeeperLimit) -> Pl
 // Returns the fate of a leaf that's kept out of the handover, whoever works on it.
 fn fixed_fate(departure: Departure, leaf: Leaf) -> Fate? {
   if departure.records.is_personal(leaf.place) { return :seal }
+  if leaf.place.last() == forwarding.note_name(departure.leaver) { return :hold(:note) }
   if departure.records.is_unlisted(leaf) { return :hold(:unlisted) }
   none
 }

@@ -1,0 +1,46 @@
+// Leaves a note in each folder that something has moved out of.
+import file_details
+import io
+import ./people { Person }
+import ./places
+import ./preview
+
+pub fn note_name(leaver: Str) -> Text { "FORWARDED-{leaver}.txt" }
+
+pub fn note_path(leaver: Str, folder: [Text]) -> Text { places.path(folder + [note_name(leaver)]) }
+
+pub fn handed_over_line(name: Str, successor: Person, new_path: Str) -> Text {
+  "{name} is now kept by {successor}, at {new_path}"
+}
+
+// This says neither what it was nor where it went.
+pub const sealed_line = "Personal material was moved to the sealed holding area. Ask central IT."
+
+// Adds the lines that the note lacks, so it's safe to repeat, and keeps all that the note had.
+pub fn leave_note(top: io.Folder, leaver: Str, folder: [Text], lines: [Text]) {
+  path = note_path(leaver, folder)
+  var note = top.read(path) catch io.Error { reason: :missing, .. } { List<u8>() }
+  if note.last() is some(byte) and byte != '\n' { note.push('\n') }
+
+  var known = Set<Text>()
+  known.extend(note.utf8_lossy().lines().map(line => "{line}\n"))
+  heading = "{leaver} has left, and some of what was in this folder has moved."
+  for line in [heading] + lines {
+    printable = preview.printable([line])
+    if not known.has(printable) { note.extend(printable) }
+  }
+
+  parent = top.subfolder(places.path(folder))
+  top.save(path, note, mode: note_mode(file_details.metadata_of(parent).mode))
+}
+
+// A note has names in it, so it's private in a folder that some may pass through but not list.
+fn note_mode(folder_mode: Int) -> Int {
+  hides_names = (folder_mode & 0o050) == 0o010 or (folder_mode & 0o005) == 0o001
+  if hides_names { 0o600 } else { 0o644 }
+}
+
+test "a note is private where the folder's names are" {
+  expect note_mode(each(0o755, 0o770, 0o700)) == 0o644
+  expect note_mode(each(0o711, 0o751, 0o710)) == 0o600
+}
