@@ -1,10 +1,12 @@
 // The command line. README.md describes the commands and the files that they read.
 import cli
+import file_details
 import io
 import printf
 import time
 import ./acceptance { Acceptance }
 import ./areas { Areas }
+import ./forwarding
 import ./inputs { BadInput, Sources }
 import ./keepers { KeeperLimit }
 import ./moving { Interrupted, Mover, NotStarted }
@@ -15,6 +17,25 @@ import ./preview
 import ./sheets
 import ./ties { Departure }
 import ./tree
+
+// The one call that moves anything is checked and replaces nothing, and the one that removes
+// anything drops a spare name. Apart from those, only folders, notes and the plan are written.
+claim never uses io.Folder.rename_new except [moving.Mover.move_one]
+claim never uses io.Folder.remove except [moving.Mover.drop_old_name]
+claim never uses io.Folder.save except [forwarding.leave_note]
+
+claim never uses files except [
+  files.read,
+  io.Folder.open_to_edit,
+  io.Folder.lock,
+  io.Folder.make_folders,
+  io.Folder.rename_new,
+  io.Folder.remove,
+  io.Folder.sync,
+  file_details.set_metadata,
+  io.Folder.save,
+  io.save_private,
+]
 
 // Divides a departed employee's folders among successors.
 type Command =

@@ -1,8 +1,9 @@
 // These tests run the real main on a simulated machine, whose date is 2027-03-01.
 import file_details
 import io
+import sim
 import server/scenarios {
-  CommandResult, main_host, read_file, remove_file, run_command, write_file,
+  CommandResult, check_concurrent, main_host, read_file, remove_file, run_command, write_file,
 }
 import ./fixtures
 
@@ -180,17 +181,14 @@ test "a plan isn't saved over a record or a file in the tree" with scenarios {
 const apply_command = "apply tree plan.json {records}"
 const apply_all = "{apply_command} --accept cy --accept dee --accept mia --to out --seal vault"
 
-// Returns the folder that each of the tree's files is now below, which has to be exactly one.
-fn whereabouts() -> Text {
-  homes = ["tree", "vault/personal-ann", "out/cy/from-ann", "out/dee/from-ann", "out/mia/from-ann"]
-  tree_files
-    .map(path => {
-      found = homes.filter(home => read_file("{home}/{path}") == path)
-      expect found.size == 1
-      found[0].trim_prefix("out/").cut('/').0
-    })
-    .join(" ")
+// Returns the folders that a file of the tree is now below.
+fn homes_of(path: Str) -> List<Text> {
+  ["tree", "vault/personal-ann", "out/cy/from-ann", "out/dee/from-ann", "out/mia/from-ann"]
+    .filter(home => read_file("{home}/{path}") == path)
+    .map(home => "{home.trim_prefix("out/").cut('/').0}")
 }
+
+fn whereabouts() -> Text { tree_files.map(path => homes_of(path).join("+")).join(" ") }
 
 const unmoved = "tree tree tree tree tree tree tree tree tree"
 const all_moved = "mia vault cy cy cy tree tree dee tree"
@@ -327,5 +325,55 @@ test "a later plan leaves the notes where they are" with scenarios {
     write_listing("{listing_rows}ann/FORWARDED-ann.txt,root,*,,,,")
     expect run_command(plan_command).stdout
       .ends_with("forwarding note: 2 files\n  ann/FORWARDED-ann.txt\n  ann/coral/ (1 file)\n")
+  })
+}
+
+test "whatever fails, no file is lost, and a second run finishes the work" with scenarios {
+  set_time_limit(120s)
+  with_plan(() => {
+    first = simulate(() => run_command(apply_all))
+    if first.exit_code == 0 { expect whereabouts() == all_moved }
+    for at, goal in all_moved.words().list() {
+      expect ["tree", "{goal}", "tree+{goal}"].has(homes_of(tree_files[at]).join("+"))
+    }
+
+    expect run_command(apply_all).exit_code == 0
+    scenarios.power_loss()
+    main_host().start()
+    expect whereabouts() == all_moved
+    expect read_file("tree/ann/coral/FORWARDED-ann.txt") == coral_note
+  })
+}
+
+table Concurrent | arguments: Str {
+  to_cy          | "--accept cy --to out"
+  sealing        | "--seal vault"
+}
+
+test "two runs at once act as if one ran after the other" (first: Concurrent, second: Concurrent)
+    with scenarios {
+  set_time_limit(120s)
+  with_plan(() => {
+    check_concurrent(
+      "{apply_command} {first.arguments}",
+      "{apply_command} {second.arguments}",
+      busy: ["busy"],
+    )
+  })
+}
+
+test "a move that was cut off with both names is finished" with scenarios {
+  with_plan(() => {
+    main_host().run_function(() => {
+      {
+        io.make_folders("out/cy/from-ann/ann/coral")
+        file_details.make_hard_link("tree/ann/coral/plan.txt", "out/cy/from-ann/ann/coral/plan.txt")
+      } catch e {
+        panic("{e}")
+      }
+    })
+
+    expect run_command(apply_all).exit_code == 0
+    expect whereabouts() == all_moved
   })
 }

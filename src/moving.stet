@@ -1,5 +1,6 @@
 // Carries out the accepted moves. A plan may be days old, or edited, so nothing in it is trusted:
 // each move is judged again by today's records and by what's in the tree now.
+import file_details
 import io
 import ./acceptance { Move }
 import ./areas { Areas }
@@ -20,11 +21,14 @@ pub data Interrupted { cause: Text }
 
 pub type Mover { pub departure: Departure, pub top: io.Folder, pub areas: Areas }
 
-// `is_done` means that an earlier run made the move.
-data Step { move: Move, is_done: Bool }
+// How far earlier runs got with a move. A power cut, or a kill on NFS, can leave a file with both
+// its old name and its new one.
+type Progress = not_begun | has_both_names | done
 
-// Each move is one rename, so after a crash every file is at its old place or its new one, and
-// running this again finishes the work.
+data Step { move: Move, progress: Progress }
+
+// Each move is one rename, so after a crash every file is at its old place, its new one or
+// both, and running this again finishes the work.
 pub fn Mover.carry_out(self, moves: [Move]) {
   _lock = @top.lock(wait: 10s)
 
@@ -65,11 +69,12 @@ fn Mover.inspect(self, move: Move) -> Step {
   target = @target_of(move)
   is_taken = area.folder.stat(target) is not none
   leaves = tree.leaves_at(@top, move.place) else {
-    if is_taken { return Step { move, is_done: true } }
+    if is_taken { return Step { move, progress: :done } }
     fail refused(move.place, "it's no longer in the tree")
   }
 
-  if is_taken {
+  has_both_names = is_taken and @has_both_names(move)
+  if is_taken and not has_both_names {
     fail refused(move.place, "{area.folder.name_of(target)} already exists")
   }
 
@@ -83,7 +88,17 @@ fn Mover.inspect(self, move: Move) -> Step {
   }
 
   enforce_rules(@departure.records, leaves, move.destination)
-  Step { move, is_done: false }
+  Step { move, progress: if has_both_names { :has_both_names } else { :not_begun } }
+}
+
+// Counting the links tells two names from one name that's seen through two mounts.
+fn Mover.has_both_names(self, move: Move) -> Bool {
+  file_details.metadata_in(@top, places.path(move.place)) is some(source)
+    and source.kind is not :folder
+    and source.links > 1
+    and file_details.metadata_in(@areas.of(move.destination).folder, @target_of(move))
+      is some(target)
+    and source.is_same_file(target)
 }
 
 fn enforce_rules(records: Records, leaves: [Leaf], destination: Destination) {
@@ -102,19 +117,40 @@ fn refused(place: [Text], reason: Str) -> Refused {
 
 // These all leave one folder for another, so one sync of each and one note cover them.
 fn Mover.move_batch(self, parent: [Text], destination: Destination, batch: [Step]) {
-  if batch.any(step => not step.is_done) {
+  if batch.any(step => step.progress is not :done) {
     @areas.of(destination).prepare(@departure.leaver, destination, parent)
   }
 
   for at, step in batch {
-    if step.is_done { continue }
-    @move_one(step.move) catch e {
+    @take_step(step) catch e {
       if at > 0 { @finish_batch(parent, destination, batch[..at]) }
       fail e
     }
   }
 
   @finish_batch(parent, destination, batch)
+}
+
+fn Mover.take_step(self, step: Step) {
+  match step.progress {
+    :not_begun => @move_one(step.move)
+    :has_both_names => @drop_old_name(step.move)
+    :done => {}
+  }
+}
+
+fn Mover.drop_old_name(self, move: Move) {
+  claim before io.Folder.remove(_, path, _) {
+    path == places.path(move.place) and last Mover.has_both_names(_, move) returned true
+  }
+
+  new_parent = areas.target_of(@departure.leaver, move.destination, places.parent(move.place))
+  @areas.of(move.destination).folder.sync(new_parent)
+  if not @has_both_names(move) {
+    fail refused(move.place, "it changed while it was being moved")
+  }
+
+  @top.remove(places.path(move.place), durable: false)
 }
 
 // The note comes after the syncs, so that it never tells of a move that a power cut could undo.
@@ -134,7 +170,7 @@ fn Mover.finish_batch(self, parent: [Text], destination: Destination, moved: [St
   forwarding.leave_note(@top, @departure.leaver, parent, note_lines)
 
   report = moved.map(step => {
-    verb = if step.is_done { "already moved" } else { "moved" }
+    verb = if step.progress is :done { "already moved" } else { "moved" }
     "{verb} {places.path(step.move.place)} to {area.folder.name_of(@target_of(step.move))}"
   })
 
