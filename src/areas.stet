@@ -73,6 +73,10 @@ pub fn Areas.of(self, destination: Destination) -> read Area {
   }
 }
 
+pub fn Areas.has_folder_for(self, person: Str) -> Bool {
+  @of(:successor(person)).folder.exists(person)
+}
+
 // What has been handed over or sealed is no longer the leaver's to divide, even if it's in the
 // tree.
 pub fn Areas.contains(self, place: [Text]) -> Bool {

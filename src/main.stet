@@ -61,10 +61,10 @@ data ApplyOptions {
   listing: cli.File,       // the ownership listing, as it is now
   rosters: cli.File,       // the project rosters, as they are now
   staff: cli.File,         // the reporting lines and leaving dates, as they are now
-  accept: List<Text>,      // move this successor's packet; may be repeated
+  accept: List<Text>,      // move this successor's packet
   to: cli.File?,           // where packets go, each in PERSON/from-LEAVER
   seal: cli.File?,         // move personal material to this sealed holding area
-  exceptions: List<Text>,  // leave this part of the plan where it is; may be repeated
+  exceptions: List<Text>,  // leave this part of the plan where it is
 }
   where accept.is_empty() == (to is none), "--accept and --to go together",
     not accept.is_empty() or seal is not none, "give --accept, --seal or both"
@@ -121,6 +121,10 @@ fn run_plan(tree_path: Path, options: PlanOptions) {
     warn("listed as {leaver}'s, but not in the tree: {survey.missing.with_noun("path", "paths")}")
   }
 
+  for place in survey.missing_personal {
+    warn("marked personal, but not in the tree: {places.path(place)}")
+  }
+
   if survey.stray_files > 0 {
     warn("{leaver}'s, but left in other people's folders: {ties.files(survey.stray_files)}")
   }
@@ -150,8 +154,9 @@ fn run_show(plan_path: Path, options: ShowOptions) {
 
 fn run_apply(tree_path: Path, plan_path: Path, options: ApplyOptions) {
   plan = plan_file.decode(io.read(plan_path))
+  successors = options.accept.map(name => inputs.successor_in(plan, name))
   moves = acceptance.accepted_moves(plan, Acceptance {
-    successors: options.accept.map(name => inputs.successor_in(plan, name)),
+    successors,
     seals: options.seal is not none,
     exceptions: options.exceptions.map(path => {
       places.parse(path) else fail BadInput { message: "--except {path} isn't a path in the tree" }
@@ -177,6 +182,12 @@ fn run_apply(tree_path: Path, plan_path: Path, options: ApplyOptions) {
 
   top = io.Folder.open_to_edit(tree_path)
   areas = Areas.open(departure, tree_path, options.to?.path(), options.seal?.path())
+  for person in successors {
+    if not areas.has_folder_for(person) {
+      warn("{person} has no folder in --to, so the packet will be private to you and not to them")
+    }
+  }
+
   mover = Mover { departure, top, areas }
   mover.carry_out(moves)
   if moves.is_empty() { Console.print("nothing to move") }

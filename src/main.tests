@@ -122,6 +122,14 @@ test "plan mentions the leaver's rows that it leaves out" with scenarios {
   })
 }
 
+test "plan points out a personal mark that matches nothing" with scenarios {
+  with_department(() => {
+    write_listing("{listing_rows}ann/Budget,ann,,,personal,,")
+    expect run_command(plan_command).stderr
+      == "handover: marked personal, but not in the tree: ann/Budget\n"
+  })
+}
+
 test "plan refuses a wrong leaver, tree or record" with scenarios {
   with_department(() => {
     expect run_command("plan tree --leaver anne {records}")
@@ -144,7 +152,10 @@ fn with_plan(scene: fn()) {
   with_department(() => {
     expect run_command("{plan_command} --out plan.json") == CommandResult { stdout: full_preview }
     main_host().run_function(() => {
-      io.make_folders("out") catch e { panic("{e}") }
+      for person in ["cy", "dee", "mia"] {
+        io.make_folders("out/{person}") catch e { panic("{e}") }
+      }
+
       io.make_private_folders("vault") catch e { panic("{e}") }
     })
 
@@ -216,6 +227,15 @@ test "packets can be accepted a part at a time" with scenarios {
       == 0
     expect whereabouts() == "tree tree tree tree cy tree tree tree tree"
     expect run_command(apply_all).stdout.contains("already moved ann/coral/plan.txt")
+    expect whereabouts() == all_moved
+  })
+}
+
+test "apply says when a successor won't be able to open their packet" with scenarios {
+  with_plan(() => {
+    main_host().run_function(() => io.remove("out/dee") catch e { panic("{e}") })
+    expect run_command(apply_all).stderr
+      == "handover: dee has no folder in --to, so the packet will be private to you and not to them\n"
     expect whereabouts() == all_moved
   })
 }

@@ -1,20 +1,27 @@
 // Finds what's really in the tree, which may differ from the listing. No link is followed.
 import io
 import ./listing { Listing }
-import ./places
+import ./places { Place }
 import ./safety { Leaf }
 
 pub data Survey {
   // all that's in the leaver's folders, in the order of `places.is_before`
   leaves: List<Leaf> = [],
-  folders: Int = 0,      // the leaver's outermost folders
-  stray_files: Int = 0,  // the leaver's files in other people's folders
-  missing: Int = 0,      // the leaver's outermost rows that aren't in the tree
+  folders: Int = 0,                    // the leaver's outermost folders
+  stray_files: Int = 0,                // the leaver's files in other people's folders
+  missing: Int = 0,                    // the leaver's outermost rows that aren't in the tree
+  missing_personal: List<Place> = [],  // a misspelled mark protects nothing
 }
 
 pub fn survey(top: io.Folder, listing: Listing, leaver: Str) -> Survey {
   var found = Survey {}
   for place, row in listing.rows {
+    if row.kind == :personal
+        and listing.owned_depth(leaver, place) is not none
+        and not top.exists(places.path(place)) {
+      found.missing_personal.push(place)
+    }
+
     if row.access.owner != leaver or listing.owned_depth(leaver, place) != place.size { continue }
 
     match top.stat(places.path(place))?.kind {
