@@ -109,7 +109,8 @@ fn share_out(
   }
 }
 
-// Of those who may read all the leaves, picks the most active in them, or else the first chosen.
+// Of those who may read all the leaves, picks the first chosen who works in them, or else the first
+// chosen. Picking the most active would deal a busy project's folders out evenly.
 fn give_whole(
   departure: Departure,
   team: [Person],
@@ -117,10 +118,10 @@ fn give_whole(
   edit verdicts: List<Verdict>,
 ) -> Bool {
   able = team.filter(person => leaves.all(leaf => departure.records.may_read(person, leaf)))
-  if able.is_empty() { return false }
+  first = able.first() else return false
 
   activities = Activities.of(departure, leaves)
-  keeper = able.min_by(person => -activities.weight_of(person)) else panic("someone is able")
+  keeper = able.first_where(person => activities.weight_of(person) > 0) else first
   for leaf in leaves { verdicts.push(Verdict { leaf, fate: :hand_over(keeper) }) }
   true
 }

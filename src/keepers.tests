@@ -46,6 +46,17 @@ test "a folder that two keepers may read goes to the one who works in it" {
   expect divided("coral", rows) == "a/1.x=bob a/2.x=bob b/1.x=cy c/1.x=cy d/1.x=bob"
 }
 
+test "the first keeper keeps a folder that they work in, even if the second works there more" {
+  rows = """
+    a/1.x,ann,bob,,,,
+    a/2.x,ann,bob,,,,
+    b/1.x,ann,cy,,,,
+    c/1.x,ann,bob;cy,,,cy,2027-01-01
+    c/2.x,ann,bob;cy,,,bob,2026-03-01
+    """
+  expect divided("coral", rows) == "a/1.x=bob a/2.x=bob b/1.x=cy c/1.x=bob c/2.x=bob"
+}
+
 test "the manager gets only what nobody closer may read" {
   expect divided("coral", "a/1.x,ann,mia;cy,,,,\na/2.x,ann,mia,,,,") == "a/1.x=cy a/2.x=mia"
   expect divided(none, "a/1.x,ann,*,,,,") == "a/1.x=mia"
