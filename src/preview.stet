@@ -16,8 +16,8 @@ pub fn whole(plan: Plan) -> Text {
 
   var lines: List<Text> = [
     title_of(plan),
-    "{files(total)}: {handed_over} in {successors.size.with_noun("packet", "packets")}, "
-      + "{sealed} to seal, {held} held",
+    "{files(total)}: {handed_over.with_commas()} in {successors.size.with_noun("packet", "packets")}, "
+      + "{sealed.with_commas()} to seal, {held.with_commas()} held",
   ]
 
   for successor in successors { lines.append(packet_lines(plan, successor)) }
@@ -42,7 +42,8 @@ fn packet_lines(plan: Plan, successor: Person) -> List<Text> {
   var lines = section(plan, :hand_over(successor), "Packet for {successor}")
   for choice in plan.choices {
     if choice.successor != successor { continue }
-    lines.push("  Why, for {choice.subject} ({choice.files} of {files(choice.all_files)}):")
+    share = "{choice.files.with_commas()} of {files(choice.all_files)}"
+    lines.push("  Why, for {choice.subject} ({share}):")
     for reason in choice.reasons { lines.push("    - {reason}") }
   }
 

@@ -1,21 +1,52 @@
 #!/bin/sh
-# Runs the built program, $PROGRAM, on a real disk. It starts in an empty folder.
+# Runs the built program, $PROGRAM, on a real disk, for links, pipes, odd names and modes. It starts
+# in an empty folder.
 set -eu
+umask 022
 
-mkdir -p tree/ann/coral tree/ann/Personal
-echo data > tree/ann/coral/dive.csv
+expect_mode() { [ -n "$(find "$2" -prune -perm "$1")" ] || { ls -ld "$2"; exit 1; }; }
+
+mkdir -p tree/ann/coral/empty tree/ann/Personal tree/ann/odd elsewhere packets/bob
+mkdir -m 700 sealed
+echo data > 'tree/ann/coral/dive, 1.csv'
 echo cv > tree/ann/Personal/cv.txt
-printf 'person,manager,left\nann,bob,2020-01-01\nbob,,\n' > staff.csv
+echo secret > elsewhere/secret
+ln -s "$PWD/elsewhere" tree/ann/coral/link
+mkfifo tree/ann/odd/pipe
+not_utf8=$(printf 'private \377')
+touch "tree/ann/odd/$not_utf8"
+
+printf 'person,manager,left\r\nann,bob,2020-01-01\r\nbob,,\r\n' > staff.csv
 printf 'project,person,role\ncoral,bob,lead\n' > rosters.csv
 cat > listing.csv <<'END'
 path,owner,readers,project,kind,edited_by,edited_on
 ann,ann,*,,,,
 ann/coral,ann,@coral,coral,,,
-ann/coral/dive.csv,ann,@coral,,,,
+"ann/coral/dive, 1.csv",ann,@coral,,,,
+ann/coral/link,ann,@coral,,,,
 ann/Personal/cv.txt,ann,*,,,,
 END
 records='--listing listing.csv --rosters rosters.csv --staff staff.csv'
 
-"$PROGRAM" plan tree --leaver ann $records > preview
-grep -qx '2 files: 1 in 1 packet, 1 to seal, 0 held' preview
-grep -qx 'Packet for bob: 1 file' preview
+"$PROGRAM" plan tree --leaver ann $records --out plan.json > preview
+grep -qx '5 files: 2 in 1 packet, 2 to seal, 1 held' preview
+grep -qx 'Packet for bob: 2 files' preview
+expect_mode 600 plan.json
+
+"$PROGRAM" apply tree plan.json $records --accept bob --to packets --seal sealed > moved
+packet=packets/bob/from-ann
+grep -qx data "$packet/ann/coral/dive, 1.csv"
+test -d $packet/ann/coral/empty
+test -L $packet/ann/coral/link
+test -f elsewhere/secret
+test -f "sealed/personal-ann/ann/odd/$not_utf8"
+grep -qx cv sealed/personal-ann/ann/Personal/cv.txt
+test -p tree/ann/odd/pipe
+test ! -e tree/ann/coral
+grep -q '^coral is now kept by bob, at /' tree/ann/FORWARDED-ann.txt
+expect_mode 700 $packet
+expect_mode 700 sealed/personal-ann
+expect_mode 644 tree/ann/FORWARDED-ann.txt
+
+"$PROGRAM" apply tree plan.json $records --accept bob --to packets > moved
+grep -qx "already moved ann/coral to $packet/ann/coral" moved

@@ -1,0 +1,85 @@
+#!/usr/bin/env python3
+# Hands over a large tree with the built program, $PROGRAM, and then checks where every file is.
+# It starts in an empty folder. FILES sets the size.
+import os
+import random
+import subprocess
+import time
+
+FILES = int(os.environ.get("FILES", 30_000))
+FILES_PER_FOLDER = 25
+rng = random.Random(1)
+
+people = [f"p{n}" for n in range(5_000)]
+gone = set(people[::7])
+rosters = {f"project{n}": rng.sample(people, 300 if n == 0 else 12) for n in range(20)}
+with open("staff.csv", "w") as out:
+    out.write("person,manager,left\nann,p1,2020-01-01\n")
+    out.writelines(f"{p},p1,{'2019-01-01' if p in gone else ''}\n" for p in people)
+with open("rosters.csv", "w") as out:
+    out.write("project,person,role\n")
+    out.writelines(f"{name},{p},member\n" for name in rosters for p in rosters[name])
+
+# Each file's readers, or None if it's personal.
+readers_of = {}
+with open("listing.csv", "w") as out:
+    out.write("path,owner,readers,project,kind,edited_by,edited_on\nann,ann,*,,,,\n")
+    out.writelines(f"ann/{name},ann,*,{name},,,\n" for name in list(rosters)[:15])
+    for n in range(FILES // FILES_PER_FOLDER):
+        project = "project0" if n % 2 else rng.choice(list(rosters))
+        members = rosters[project]
+        is_personal = rng.random() < 0.02
+        folder = f"ann/{project}/year{n % 9}/set{n % 31}/{'Private ' if is_personal else ''}{n}"
+        os.makedirs(f"tree/{folder}")
+        for k in range(FILES_PER_FOLDER):
+            path = f"{folder}/{k}.csv"
+            open(f"tree/{path}", "w").close()
+            readers = rng.sample(members, 2) if rng.random() < 0.01 else members
+            cell = f"@{project}" if readers is members else ";".join(readers)
+            out.write(f"{path},ann,{cell},,,{rng.choice(members)},2019-{1 + k % 12:02}-01\n")
+            readers_of[path] = None if is_personal else readers
+
+
+def run(*arguments):
+    records = ["--listing", "listing.csv", "--rosters", "rosters.csv", "--staff", "staff.csv"]
+    start = time.time()
+    command = [os.environ["PROGRAM"], *arguments, *records]
+    output = subprocess.run(command, check=True, stdout=subprocess.PIPE, text=True).stdout
+    print(f"{arguments[0]}: {time.time() - start:.1f} s")
+    return output
+
+
+def files_below(top):
+    for folder, _, names in os.walk(top):
+        for name in names:
+            if name != "FORWARDED-ann.txt":
+                yield os.path.relpath(f"{folder}/{name}", top)
+
+
+preview = run("plan", "tree", "--leaver", "ann", "--as-of", "2020-01-01", "--out", "plan.json")
+lines = preview.splitlines()
+successors = [line.split()[2][:-1] for line in lines if line.startswith("Packet for ")]
+os.mkdir("sealed", 0o700)
+os.mkdir("packets", 0o755)
+for person in successors:
+    os.mkdir(f"packets/{person}")
+accepts = [f"--accept={person}" for person in successors]
+run("apply", "tree", "plan.json", "--to", "packets", "--seal", "sealed", *accepts)
+
+sealed = list(files_below("sealed/personal-ann"))
+held = list(files_below("tree"))
+handed_over = []
+for person in successors:
+    assert person not in gone
+    for path in files_below(f"packets/{person}/from-ann"):
+        assert person in (readers_of[path] or []), (person, path)
+        handed_over.append(path)
+
+assert sorted(sealed + held + handed_over) == sorted(readers_of)
+assert set(sealed) == {path for path, readers in readers_of.items() if readers is None}
+assert all(len(readers_of[path]) == 2 for path in held)
+assert lines[1] == (
+    f"{len(readers_of):,} files: {len(handed_over):,} in {len(successors):,} packets, "
+    f"{len(sealed):,} to seal, {len(held):,} held"
+)
+print(lines[1])
