@@ -8,6 +8,9 @@
   has the word "personal" or "private" in its name, unless the listing marks it as work.
 - **Does "held" mean sealed?** Here it doesn't. Personal material goes to the sealed area, and work
   that nobody suitable may read stays where it is.
+- **Should the files change owner, and who else should keep access?** They keep their owners and
+  modes, in a folder that's private to the successor. So a project's other members lose access until
+  the successor opens it up, and the note tells them whom to ask.
 
 ## Rules that must always hold
 1. Nobody receives a file that they weren't already allowed to read.
@@ -15,4 +18,36 @@
 3. Every file lands in exactly one packet, or is sealed, or stays held.
 4. No successor is someone who has also left.
 5. Nothing moves unless it was accepted, and no file is lost or overwritten, even by a crash.
-6. A project stays with one person if any one of its people may read all of it.
+6. A project stays with one person if any one of its people may read all of its listed work.
+
+## Other rules
+- Everything below a folder that the leaver owns is divided, even what a colleague owns there, and a
+  colleague's personal material there is sealed. The leaver's single files in other people's folders
+  stay, and are counted in a warning.
+- The leaver has to have a leaving date. A plan can be made before it, but not applied. Dates are UTC.
+- A leaving date in the future rules out a successor, and so does being missing from the staff list.
+- A file with no row is held, unless it's personal. An empty folder needs no row.
+- A link is a file like any other, and is never followed.
+- Names of people and projects ignore case, and paths don't. A person or a path that's listed twice
+  is refused.
+- A draw between candidates goes by points: 40 for a lead and 20 for a member, up to 60 for their
+  share of the activity, 10 for the leaver's manager or direct report, and 5 for having the same
+  manager. Then it goes by activity, and then by name.
+- A file's last edit counts 4 within 90 days and 2 within 365, and owning it counts 1. An edit dated
+  in the future doesn't count.
+- The manager is the nearest one above the leaver who is staying. As the last resort they get only
+  what the other keepers can't read, and they count toward `--max-keepers`.
+- With several keepers, a folder goes whole to one who may read all of it: the first chosen who works
+  there, or else the first chosen.
+- Outside a project, each of the leaver's outermost folders is a branch. A subfolder starts another
+  if colleagues work in it and the branch's most active colleague doesn't. `--max-keepers` applies to
+  each branch, so give a folder a project to keep it together.
+- Each folder that something moved out of gets `FORWARDED-LEAVER.txt`. Later runs add to it, later
+  plans hold it, and it never names sealed material. It's private if the folder's names are.
+- Only its owner may be able to open the `--seal` folder, or write to the `--to` folder. They have to
+  exist, and be apart from each other and from the leaver's folders. They may be elsewhere in the tree.
+- Sealed material lands in `personal-LEAVER/`, under its old path.
+- Moving more into a packet's folder makes it private again.
+- `--except` has to name a line of the preview, or a folder above some.
+- A saved plan is private to whoever made it, and can't be saved in the tree or over a record.
+- A second `apply` on the same tree waits 10 seconds for the first, and then gives up.

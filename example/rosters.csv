@@ -1,0 +1,4 @@
+project,person,role
+coral,gus,lead
+coral,bob,member
+coral,cy,member

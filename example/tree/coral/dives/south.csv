@@ -1,0 +1,1 @@
+A stand-in for south.csv.
