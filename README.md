@@ -72,20 +72,21 @@ divided in the same way, by branch. NOTES.md has the details.
 
 ## What's proved, checked and tested
 
-**Proved.** `apply` moves something only if, at its last look just before the move, all that was in
-it could go there by the records. So a successor is on the staff with no leaving date, was already
+**Proved.** `apply` moves something only if all that it found there, at its last look before the
+move, may go there by the records. So a successor is on the staff with no leaving date, was already
 allowed to read each file, and gets nothing personal, and only personal material is sealed. The
 moves that are picked from a plan were all accepted. Files are moved only by that one rename, which
-replaces nothing, and a name is removed only after the file was seen to have its new name too.
-`plan` writes only by saving the plan, and `show` writes no file.
+replaces nothing. `plan` writes only by saving the plan, and `show` writes no file.
 
 **Checked on every run** of `plan`, by a check that's proved: each file that was found is in exactly
 one packet, or is to be sealed, or is held, and none of those breaks the rules above.
 
-**Only tested.** Reading the records, listing the tree, telling a personal name, choosing
-successors, keeping a project together, the preview, the notes, the permissions of what's made, and
-recovery from kills, power cuts, disk errors and a second run at the same time. A tree of 500,000
-files took 12 s and 760 MB to plan, and under a minute to apply.
+**Only tested.** Reading the records and the options, listing the tree, telling a personal name,
+choosing successors, keeping a project together, the preview and the notes. So are the path and the
+permissions of the folder that a move lands in, and recovery from kills, power cuts, disk errors and
+a second run at the same time. That recovery is the only time that `apply` removes anything: the old
+name of a file that a crash left with two. A tree of 500,000 files took 12 s and 760 MB to plan, and
+under a minute to apply.
 
 **Not covered.** It trusts the listing about who may read, and never looks inside a file. A file
 that's saved into a folder in the instant between the last look and the move goes with it, so stop
