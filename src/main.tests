@@ -397,3 +397,169 @@ test "a move that was cut off with both names is finished" with scenarios {
     expect whereabouts() == all_moved
   })
 }
+
+// A share whose project folders lie directly in its top.
+
+const share_staff = "person,manager,left\nann,mia,2025-12-31\nbob,mia,\ncy,ann,\nmia,,\n"
+const share_rosters = "project,person,role\ncoral,bob,lead\nkelp,cy,lead\nreef,cy,member\n"
+const coral_rows = "coral,ann,@coral,coral,,,\ncoral/a.txt,ann,@coral,,,,\n"
+const kelp_rows = "kelp,ann,@kelp,kelp,,,\nkelp/b.txt,ann,@kelp,,,,\n"
+const plan_share = "{plan_command} --as-of 2026-01-05 --out plan.json"
+
+const top_note = "tree/FORWARDED-ann.txt"
+const note_heading = "ann has left, and some of what was in this folder has moved.\n"
+const coral_line = "coral is now kept by bob, at /here/to/bob/from-ann/coral\n"
+const kelp_line = "kelp is now kept by cy, at /here/to/cy/from-ann/kelp\n"
+const sealing_line = "Personal material was moved to the sealed holding area. Ask central IT.\n"
+
+// Each file of the tree holds its own path. Things move to the folders `to` and `vault`.
+fn with_share(rows: Str, files: [Text], scene: fn()) {
+  scenarios.run(main, autostart: false, () => {
+    write_file("staff.csv", share_staff)
+    write_file("rosters.csv", share_rosters)
+    write_listing(rows)
+    for path in files { write_file("tree/{path}", path) }
+    for person in ["bob", "cy", "mia"] { write_file("to/{person}/keep", "") }
+    main_host().run_function(() => io.make_private_folders("vault") catch e { panic("{e}") })
+    scene()
+  })
+}
+
+test "a folder in the top is handed over, with a note in the top" with scenarios {
+  with_share(coral_rows, ["coral/a.txt"], () => {
+    expect run_command(plan_share) == CommandResult {
+      stdout: """
+        Handover of ann's folders, planned on 2026-01-05
+        1 file: 1 in 1 packet, 0 to seal, 0 held
+
+        Packet for bob: 1 file
+          coral/ (1 file)
+          Why, for project coral (1 of 1 file):
+            - leads the project
+            - has the same manager as the leaver
+            - may already read all of it, so it stays together
+
+        """,
+    }
+
+    for verb in ["moved", "already moved"] {
+      expect run_command("{apply_command} --accept bob --to to")
+        == CommandResult { stdout: "{verb} coral to to/bob/from-ann/coral\n" }
+      expect read_file("to/bob/from-ann/coral/a.txt") == "coral/a.txt"
+      expect read_file(top_note) == "{note_heading}{coral_line}"
+    }
+  })
+}
+
+test "folders in the top move along with those further down" with scenarios {
+  reef_rows = "lab,mia,*,,,,\nlab/reef,ann,@reef,reef,,,\nlab/reef/c.txt,ann,@reef,,,,\n"
+  rows = "{coral_rows}{kelp_rows}{reef_rows}"
+  with_share(rows, ["coral/a.txt", "kelp/b.txt", "lab/reef/c.txt"], () => {
+    expect run_command(plan_share) == CommandResult {
+      stdout: """
+        Handover of ann's folders, planned on 2026-01-05
+        3 files: 3 in 2 packets, 0 to seal, 0 held
+
+        Packet for bob: 1 file
+          coral/ (1 file)
+          Why, for project coral (1 of 1 file):
+            - leads the project
+            - has the same manager as the leaver
+            - may already read all of it, so it stays together
+
+        Packet for cy: 2 files
+          kelp/ (1 file)
+          lab/reef/ (1 file)
+          Why, for project kelp (1 of 1 file):
+            - leads the project
+            - reported to the leaver
+            - may already read all of it, so it stays together
+          Why, for project reef (1 of 1 file):
+            - is on the project's roster
+            - reported to the leaver
+            - may already read all of it, so it stays together
+
+        """,
+    }
+
+    expect run_command("{apply_command} --accept bob --accept cy --to to") == CommandResult {
+      stdout: """
+        moved coral to to/bob/from-ann/coral
+        moved kelp to to/cy/from-ann/kelp
+        moved lab/reef to to/cy/from-ann/lab/reef
+
+        """,
+    }
+
+    expect read_file(top_note) == "{note_heading}{coral_line}{kelp_line}"
+  })
+}
+
+test "a file in the top is handed over" with scenarios {
+  rows = ".,ann,*,,,,\nbudget.csv,ann,mia,,,,\nreview.txt,ann,,,,,\n"
+  with_share(rows, ["budget.csv", "review.txt"], () => {
+    expect run_command(plan_share) == CommandResult {
+      stdout: """
+        Handover of ann's folders, planned on 2026-01-05
+        2 files: 1 in 1 packet, 0 to seal, 1 held
+
+        Packet for mia: 1 file
+          budget.csv
+          Why, for the top of the tree (1 of 2 files):
+            - is the leaver's nearest remaining manager
+            - may already read the most of it
+
+        Held in place, as no suitable colleague may read it: 1 file
+          review.txt
+
+        """,
+    }
+
+    expect run_command("{apply_command} --accept mia --to to")
+      == CommandResult { stdout: "moved budget.csv to to/mia/from-ann/budget.csv\n" }
+    expect read_file(top_note)
+      == "{note_heading}budget.csv is now kept by mia, at /here/to/mia/from-ann/budget.csv\n"
+  })
+}
+
+test "a file in the top is sealed, and the note doesn't name it" with scenarios {
+  with_share(".,ann,*,,,,\n", ["private.txt"], () => {
+    expect run_command(plan_share).exit_code == 0
+    expect run_command("{apply_command} --seal vault")
+      == CommandResult { stdout: "moved private.txt to vault/personal-ann/private.txt\n" }
+    expect read_file(top_note) == "{note_heading}{sealing_line}"
+  })
+}
+
+test "a handover that stopped before the top had its note is finished" with scenarios {
+  with_share("{coral_rows}{kelp_rows}", ["kelp/b.txt"], () => {
+    write_file("to/bob/from-ann/coral/a.txt", "coral/a.txt")
+    write_file(
+      "plan.json",
+      `{"leaver": "ann", "date": "2026-01-05", "choices": [], "parcels": [`
+        + `{"path": "coral", "is_folder": true, "files": 1, "fate": {"hand_over": "bob"}}, `
+        + `{"path": "kelp", "is_folder": true, "files": 1, "fate": {"hand_over": "cy"}}]}`,
+    )
+
+    expect run_command("{apply_command} --accept bob --accept cy --to to") == CommandResult {
+      stdout: "already moved coral to to/bob/from-ann/coral\nmoved kelp to to/cy/from-ann/kelp\n",
+    }
+
+    expect read_file(top_note) == "{note_heading}{coral_line}{kelp_line}"
+  })
+}
+
+test "the top's note is private if the top's names are" with scenarios {
+  (top_mode, note_mode) = each((0o755, 0o644), (0o711, 0o600))
+  with_share(coral_rows, ["coral/a.txt"], () => {
+    main_host().run_function(() => file_details.chmod("tree", top_mode) catch e { panic("{e}") })
+    expect run_command(plan_share).exit_code == 0
+    expect run_command("{apply_command} --accept bob --to to").exit_code == 0
+
+    note = main_host().run_function(() => {
+      file_details.metadata("tree/FORWARDED-ann.txt", follow: false) catch e { panic("{e}") }
+    })
+
+    expect note?.mode == note_mode
+  })
+}
