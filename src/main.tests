@@ -2,9 +2,11 @@
 import file_details
 import io
 import sim
+import system
 import server/scenarios {
   CommandResult, check_concurrent, main_host, read_file, remove_file, run_command, write_file,
 }
+import ./acceptance { Move }
 import ./fixtures
 
 const listing_rows = """
@@ -562,4 +564,192 @@ test "the top's note is private if the top's names are" with scenarios {
 
     expect note?.mode == note_mode
   })
+}
+
+// The drawn shares have each kind of thing at each depth, in and around the leaver's folders.
+table Top      | row: Str {
+  unlisted     | ""
+  a_colleagues | ".,mia,*,,,,\n"
+  the_leavers  | ".,ann,*,,,,\n"
+  personal     | ".,ann,*,,personal,,\n"
+}
+
+table Spot | prefix: Str {
+  top      | ""
+  own      | "own/"
+  deeper   | "own/a/b/"
+  coral    | "coral/"
+  diary    | "Private/"
+  lab      | "lab/"
+  kelp     | "lab/kelp/"
+}
+
+const spot_rows = """
+  own,ann,*,,,,
+  coral,ann,*,coral,,,
+  Private,ann,*,,,,
+  lab,mia,*,,,,
+  lab/kelp,ann,*,kelp,,,
+
+  """
+
+table Thing    | cells: Str {
+  open_file    | "ann,*,,,,"
+  bobs_file    | "bob,,,,,"
+  closed_file  | "ann,,,,,"
+  private_file | "ann,*,,personal,,"
+  link         | "ann,*,,,,"
+  empty_folder | "ann,*,,,,"
+}
+
+type Things = List<(Spot, Thing)> where it.size <= 8
+
+fn with_drawn_share(top: Top, things: Things, scene: fn()) {
+  paths = List.filled_by(things.size, at => "{things[at].0.prefix}{at}")
+  var rows = "{top.row}{spot_rows}"
+  for at, (_, thing) in things { rows.add("{paths[at]},{thing.cells}\n") }
+
+  with_share(rows, [], () => {
+    main_host().run_function(() => make_things(paths, things) catch e { panic("{e}") })
+    scene()
+  })
+}
+
+fn make_things(paths: [Text], things: Things) {
+  io.make_folders("tree/own")  // A tree with no folder of the leaver's can't be planned.
+  top = io.Folder.open_to_edit("tree")
+  for at, (spot, thing) in things {
+    if spot is not :top { top.make_folders(spot.prefix.trim_suffix("/")) }
+    match thing {
+      :empty_folder => top.make_folders(paths[at])
+      :link => file_details.make_symlink("nowhere", system.any_path("tree/{paths[at]}"))
+      else => top.save(paths[at], paths[at])
+    }
+  }
+}
+
+// Returns each path below a folder, with what's in it if it's a file.
+fn contents_of(folder: Path) -> Map<Text, Text?> {
+  main_host().run_function(() => {
+    {
+      top = io.Folder.open_to_read(folder)
+      var contents = Map<Text, Text?>()
+      for entry in top.walk("", _ => true) {
+        contents[entry.name] = if entry.stat.kind is :file {
+          top.read_text(entry.name)
+        } else {
+          none
+        }
+      }
+
+      contents
+    } catch e {
+      panic("{e}")
+    }
+  })
+}
+
+// Plans the share. Returns the command that accepts all of the plan, and the moves in it.
+fn plan_everything() -> (Text, List<Move>) {
+  expect run_command(plan_share).exit_code == 0
+  plan = plan_file.decode(read_file("plan.json") else panic("it was saved"))
+
+  var command = "{apply_command} --seal vault"
+  if not plan.successors().is_empty() { command.add(" --to to") }
+  for person in plan.successors() { command.add(" --accept {person}") }
+  moves = plan.parcels.filter_map((place, parcel) => {
+    Move { place, destination: try parcel.fate.destination() }
+  })
+
+  (command, moves)
+}
+
+fn Move.old_path(self) -> Text { "tree/{@place.join("/")}" }
+
+fn Move.new_path(self) -> Text {
+  match @destination {
+    :successor(person) => "to/{person}/from-ann/{@place.join("/")}"
+    :sealed => "vault/personal-ann/{@place.join("/")}"
+  }
+}
+
+// Returns the note that has to tell of this move, and its line there.
+fn Move.forwarding(self) -> (Text, Text) {
+  (folder, some(name)) = @old_path().cut_last('/') else panic("it's in the tree")
+  line = match @destination {
+    :successor(person) => "{name} is now kept by {person}, at /here/{@new_path()}\n"
+    :sealed => sealing_line
+  }
+
+  ("{folder}/FORWARDED-ann.txt", line)
+}
+
+fn expect_report(run: CommandResult, verb: Str, moves: [Move]) {
+  var lines = moves.map(move => "{verb} {move.place.join("/")} to {move.new_path()}")
+  if moves.is_empty() { lines.push("nothing to move") }
+  expect (run.exit_code, run.stderr) == (0, "")
+  expect run.stdout.lines().sorted().join("\n") == lines.sorted().join("\n")
+}
+
+// The moves were made, each is told of once in the folder that it left, and no other file changed.
+fn expect_carried_out(moves: [Move], before: Map<Text, Text?>, after: Map<Text, Text?>) {
+  var notes = Map<Text, Set<Text>>()
+  for move in moves {
+    (note, line) = move.forwarding()
+    notes.get_or_insert(note, Set.of([Text(note_heading)])).add(line)
+  }
+
+  for note, lines in notes {
+    some(some(text)) = after.get(note) else panic("{note} is missing")
+    expect text.starts_with(note_heading)
+    expect text.lines().map(line => "{line}\n").sorted() == lines.keys().sorted()
+  }
+
+  var expected = Map<Text, Text?>()
+  for path, contents in before {
+    match moves.first_where(move => "{path}/".starts_with("{move.old_path()}/")) {
+      some(move) => expected["{move.new_path()}{path[move.old_path().size..]}"] = contents
+      none => expected[path] = contents
+    }
+  }
+
+  for path, contents in expected { expect after.get(path) == some(contents) }
+  for path, contents in after {
+    is_new_folder = contents is none and not path.starts_with("tree/")
+    expect expected.has(path) or notes.has(path) or is_new_folder
+  }
+}
+
+test "whatever the tree's shape, apply moves all that was accepted and leaves its notes" (
+  top: Top,
+  things: Things,
+) with scenarios {
+  set_time_limit(120s)
+  with_drawn_share(top, things, () => {
+    (command, moves) = plan_everything()
+    before = contents_of(".")
+    expect_report(run_command(command), "moved", moves)
+    after = contents_of(".")
+    expect_carried_out(moves, before, after)
+
+    expect_report(run_command(command), "already moved", moves)
+    expect contents_of(".") == after
+  })
+}
+
+test "whatever fails while things leave the top, a second run finishes the work" with scenarios {
+  set_time_limit(120s)
+  with_drawn_share(
+    :the_leavers,
+    [(:top, :open_file), (:top, :private_file), (:coral, :open_file)],
+    () => {
+      (command, moves) = plan_everything()
+      before = contents_of(".")
+      _ = simulate(() => run_command(command))
+      expect run_command(command).exit_code == 0
+      scenarios.power_loss()
+      main_host().start()
+      expect_carried_out(moves, before, contents_of("."))
+    },
+  )
 }
