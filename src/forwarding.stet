@@ -30,8 +30,8 @@ pub fn leave_note(top: io.Folder, leaver: Str, folder: [Text], lines: [Text]) {
     if not known.has(printable) { note.extend(printable) }
   }
 
-  parent = top.subfolder(places.path(folder))
-  top.save(path, note, mode: note_mode(file_details.metadata_of(parent).mode))
+  folder_mode = top.with_parent(path, (parent, _) => file_details.metadata_of(parent).mode)
+  top.save(path, note, mode: note_mode(folder_mode))
 }
 
 // A note has names in it, so it's private in a folder that some may pass through but not list.
