@@ -753,3 +753,37 @@ test "whatever fails while things leave the top, a second run finishes the work"
     },
   )
 }
+
+// Everything in a personal top is planned for sealing, even the note that an earlier run left.
+test "a note that's sealed isn't mistaken for the one that replaces it" with scenarios {
+  with_share(".,ann,*,,personal,,\n", ["diary.txt", "tax.txt"], () => {
+    seal = "{apply_command} --seal vault"
+    expect run_command(plan_share).exit_code == 0
+    expect run_command("{seal} --except tax.txt").exit_code == 0
+    expect run_command(plan_share).exit_code == 0
+
+    for verb in ["moved", "already moved"] {
+      expect run_command(seal) == CommandResult {
+        stdout: "{verb} FORWARDED-ann.txt to vault/personal-ann/FORWARDED-ann.txt\n"
+          + "{verb} tax.txt to vault/personal-ann/tax.txt\n",
+      }
+
+      expect read_file(top_note) == "{note_heading}{sealing_line}"
+    }
+
+    // Anything that someone has added hasn't been sealed.
+    write_file(top_note, "{note_heading}Dear diary\n")
+    expect run_command(seal).exit_code == 1
+  })
+}
+
+test "a personal file that has the note's name doesn't take the note with it" with scenarios {
+  rows = ".,ann,*,,,,\nBudget.csv,ann,mia,,,,\nFORWARDED-ann.txt,ann,,,personal,,\n"
+  with_share(rows, ["Budget.csv", "FORWARDED-ann.txt"], () => {
+    expect run_command(plan_share).exit_code == 0
+    expect run_command("{apply_command} --accept mia --to to --seal vault").exit_code == 0
+    expect read_file("vault/personal-ann/FORWARDED-ann.txt") == "FORWARDED-ann.txt"
+    expect read_file(top_note)
+      == "{note_heading}{sealing_line}Budget.csv is now kept by mia, at /here/to/mia/from-ann/Budget.csv\n"
+  })
+}
