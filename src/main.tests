@@ -585,6 +585,7 @@ table Spot | prefix: Str {
 }
 
 const spot_rows = """
+  spare,ann,*,,,,
   own,ann,*,,,,
   coral,ann,*,coral,,,
   Private,ann,*,,,,
@@ -616,7 +617,7 @@ fn with_drawn_share(top: Top, things: Things, scene: fn()) {
 }
 
 fn make_things(paths: [Text], things: Things) {
-  io.make_folders("tree/own")  // A tree with no folder of the leaver's can't be planned.
+  io.make_folders("tree/spare")  // A tree with no folder of the leaver's can't be planned.
   top = io.Folder.open_to_edit("tree")
   for at, (spot, thing) in things {
     if spot is not :top { top.make_folders(spot.prefix.trim_suffix("/")) }
@@ -693,6 +694,14 @@ fn expect_report(run: CommandResult, verb: Str, moves: [Move]) {
 
 // The moves were made, each is told of once in the folder that it left, and no other file changed.
 fn expect_carried_out(moves: [Move], before: Map<Text, Text?>, after: Map<Text, Text?>) {
+  var expected = Map<Text, Text?>()
+  for path, contents in before {
+    match moves.first_where(move => "{path}/".starts_with("{move.old_path()}/")) {
+      some(move) => expected["{move.new_path()}{path[move.old_path().size..]}"] = contents
+      none => expected[path] = contents
+    }
+  }
+
   var notes = Map<Text, Set<Text>>()
   for move in moves {
     (note, line) = move.forwarding()
@@ -700,17 +709,13 @@ fn expect_carried_out(moves: [Move], before: Map<Text, Text?>, after: Map<Text, 
   }
 
   for note, lines in notes {
-    some(some(text)) = after.get(note) else panic("{note} is missing")
+    some(some(whole)) = after.get(note) else panic("{note} is missing")
+
+    // A file that had the note's name, and that stayed, keeps its line above the note.
+    kept = if expected.swap_remove(note) is some(some(line)) { "{line}\n" } else { "" }
+    text = whole.strip_prefix(kept) else panic("{note} lost what it had")
     expect text.starts_with(note_heading)
     expect text.lines().map(line => "{line}\n").sorted() == lines.keys().sorted()
-  }
-
-  var expected = Map<Text, Text?>()
-  for path, contents in before {
-    match moves.first_where(move => "{path}/".starts_with("{move.old_path()}/")) {
-      some(move) => expected["{move.new_path()}{path[move.old_path().size..]}"] = contents
-      none => expected[path] = contents
-    }
   }
 
   for path, contents in expected { expect after.get(path) == some(contents) }
@@ -720,20 +725,40 @@ fn expect_carried_out(moves: [Move], before: Map<Text, Text?>, after: Map<Text, 
   }
 }
 
+fn expect_complete_handover() {
+  (command, moves) = plan_everything()
+  before = contents_of(".")
+  expect_report(run_command(command), "moved", moves)
+  after = contents_of(".")
+  expect_carried_out(moves, before, after)
+
+  expect_report(run_command(command), "already moved", moves)
+  expect contents_of(".") == after
+}
+
 test "whatever the tree's shape, apply moves all that was accepted and leaves its notes" (
   top: Top,
   things: Things,
 ) with scenarios {
   set_time_limit(120s)
   with_drawn_share(top, things, () => {
-    (command, moves) = plan_everything()
-    before = contents_of(".")
-    expect_report(run_command(command), "moved", moves)
-    after = contents_of(".")
-    expect_carried_out(moves, before, after)
+    expect_complete_handover()
+    expect_complete_handover()  // This plan finds the first one's notes in the tree.
+  })
+}
 
-    expect_report(run_command(command), "already moved", moves)
-    expect contents_of(".") == after
+test "wherever a personal file has the note's name, it's sealed and the note is whole" (
+  top: Top,
+  things: Things,
+  spot: Spot,
+) with scenarios {
+  set_time_limit(120s)
+  with_drawn_share(top, things, () => {
+    path = "{spot.prefix}FORWARDED-ann.txt"
+    rows = read_file("listing.csv") else panic("it was written")
+    write_file("listing.csv", "{rows}{path},{Thing.private_file.cells}\n")
+    write_file("tree/{path}", path)
+    expect_complete_handover()
   })
 }
 
