@@ -9,12 +9,25 @@ pub fn note_name(leaver: Str) -> Text { "FORWARDED-{leaver}.txt" }
 
 pub fn note_path(leaver: Str, folder: [Text]) -> Text { places.path(folder + [note_name(leaver)]) }
 
+fn heading(leaver: Str) -> Text {
+  "{leaver} has left, and some of what was in this folder has moved."
+}
+
+const kept_by = " is now kept by "
+
 pub fn handed_over_line(name: Str, successor: Person, new_path: Str) -> Text {
-  "{name} is now kept by {successor}, at {new_path}"
+  "{name}{kept_by}{successor}, at {new_path}"
 }
 
 // This says neither what it was nor where it went.
 pub const sealed_line = "Personal material was moved to the sealed holding area. Ask central IT."
+
+// Tells a note from a file that has its name, or that someone has added to.
+pub fn is_only_a_note(leaver: Str, contents: [u8]) -> Bool {
+  text = contents.utf8() else return false
+  lines = text.strip_prefix("{heading(leaver)}\n") else return false
+  lines.lines().all(line => line == sealed_line or line.contains(kept_by))
+}
 
 // Adds the lines that the note lacks, so it's safe to repeat, and keeps all that the note had.
 pub fn leave_note(top: io.Folder, leaver: Str, folder: [Text], lines: [Text]) {
@@ -24,8 +37,7 @@ pub fn leave_note(top: io.Folder, leaver: Str, folder: [Text], lines: [Text]) {
 
   var known = Set<Text>()
   known.extend(note.utf8_lossy().lines().map(line => "{line}\n"))
-  heading = "{leaver} has left, and some of what was in this folder has moved."
-  for line in [heading] + lines {
+  for line in [heading(leaver)] + lines {
     printable = preview.printable([line])
     if not known.has(printable) { note.extend(printable) }
   }

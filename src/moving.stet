@@ -42,6 +42,9 @@ pub fn Mover.carry_out(self, moves: [Move]) {
 
   if not refusals.is_empty() { fail NotStarted { refusals } }
 
+  // A personal file that has a note's name goes first, or it would take the others' lines with it.
+  steps.sort_by(step => not @has_note_name(step.move))
+
   batches = steps.group_by(step => (copy places.parent(step.move.place), step.move.destination))
   for (parent, destination), batch in batches {
     @move_batch(parent, destination, batch) catch e {
@@ -57,6 +60,10 @@ pub fn Mover.carry_out(self, moves: [Move]) {
 
 fn Mover.target_of(self, move: Move) -> Text {
   areas.target_of(@departure.leaver, move.destination, move.place)
+}
+
+fn Mover.has_note_name(self, move: Move) -> Bool {
+  move.place.last() == forwarding.note_name(@departure.leaver)
 }
 
 fn Mover.inspect(self, move: Move) -> Step {
@@ -75,6 +82,11 @@ fn Mover.inspect(self, move: Move) -> Step {
 
   has_both_names = is_taken and @has_both_names(move)
   if is_taken and not has_both_names {
+    // Sealing a file that has the note's name leaves a note in its place.
+    if @has_note_name(move) and forwarding.is_only_a_note(@departure.leaver, @top.read(note_path)) {
+      return Step { move, progress: :done }
+    }
+
     fail refused(move.place, "{area.folder.name_of(target)} already exists")
   }
 
