@@ -50,3 +50,19 @@ expect_mode 644 tree/ann/FORWARDED-ann.txt
 
 "$PROGRAM" apply tree plan.json $records --accept bob --to packets > moved
 grep -qx "already moved ann/coral to $packet/ann/coral" moved
+
+# A folder and a file that lie directly in the top.
+mkdir -p share/coral
+touch share/coral/a.txt share/private.txt
+cat > listing.csv <<'END'
+path,owner,readers,project,kind,edited_by,edited_on
+.,ann,*,,,,
+coral/a.txt,ann,@coral,coral,,,
+END
+"$PROGRAM" plan share --leaver ann $records --out plan.json > preview
+"$PROGRAM" apply share plan.json $records --accept bob --to packets --seal sealed > moved
+test -f $packet/coral/a.txt
+test -f sealed/personal-ann/private.txt
+test "$(ls -A share)" = FORWARDED-ann.txt
+grep -qxF "coral is now kept by bob, at $(pwd -P)/$packet/coral" share/FORWARDED-ann.txt
+expect_mode 644 share/FORWARDED-ann.txt
