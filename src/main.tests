@@ -566,6 +566,18 @@ test "the top's note is private if the top's names are" with scenarios {
   })
 }
 
+test "nothing moves out of the top if a folder has the note's name" with scenarios {
+  with_share(coral_rows, ["coral/a.txt", "FORWARDED-ann.txt/b.txt"], () => {
+    expect run_command(plan_share).exit_code == 0
+    expect run_command("{apply_command} --accept bob --to to") == stopped(
+      1,
+      "can't move coral: FORWARDED-ann.txt is in the way of its forwarding note\n"
+        + "handover: nothing was moved; make a new plan, or leave those out with --except",
+    )
+    expect read_file("tree/coral/a.txt") == "coral/a.txt"
+  })
+}
+
 // The drawn shares have each kind of thing at each depth, in and around the leaver's folders.
 table Top      | row: Str {
   unlisted     | ""
