@@ -1,16 +1,10 @@
 # Notes
 
 ## Open questions
-- **Who says who may read a file?** The spec names an ownership listing, so the listing does, and
-  not the modes on the disk. A reader has to be allowed by the file's row and by the row of every
-  folder above it. That's stricter than some file servers are, and errs toward holding.
-- **What's personal?** The spec doesn't say. Here it's whatever the listing marks so, and whatever
-  has the word "personal" or "private" in its name, unless the listing marks it as work.
-- **Does "held" mean sealed?** Here it doesn't. Personal material goes to the sealed area, and work
-  that nobody suitable may read stays where it is.
-- **Should the files change owner, and who else should keep access?** They keep their owners and
-  modes, in a folder that's private to the successor. So a project's other members lose access until
-  the successor opens it up, and the note tells them whom to ask.
+- **What if a name that `apply` needs is taken?** Rule 7 holds "whatever the shape of the tree", but
+  a folder or a link may have the note's name, or an earlier handover may have put something at a
+  move's new path. Going on would break rule 5 or rule 8, so `apply` says what's in the way, moves
+  nothing and exits with 1. Should it choose another name instead?
 
 ## Rules that must always hold
 1. Nobody receives a file that they weren't already allowed to read.
@@ -19,8 +13,19 @@
 4. No successor is someone who has also left.
 5. Nothing moves unless it was accepted, and no file is lost or overwritten, even by a crash.
 6. A project stays with one person if any one of its people may read all of its listed work.
+7. When nothing has changed since the plan and the disk works, applying it moves all that was
+   accepted and exits with 0, whatever the shape of the tree. The open question has the exception.
+8. Every folder that something left, the top included, has a forwarding note, and running again adds
+   no line twice.
 
 ## Other rules
+- The listing says who may read, and not the modes on the disk. A reader has to be allowed by the
+  file's row and by the row of every listed folder above it.
+- Personal material is whatever the listing marks so, and whatever has the word "personal" or
+  "private" in its name and isn't marked as work.
+- Held work stays in place. Only personal material is sealed.
+- Moved files keep their owners and modes, in a folder that's private to the successor. So a project's
+  other members lose access until the successor opens it up, and the note tells them whom to ask.
 - Everything below a folder that the leaver owns is divided, even what a colleague owns there, and a
   colleague's personal material there is sealed. The leaver's single files in other people's folders
   stay, and are counted in a warning.
@@ -44,6 +49,8 @@
   each branch, so give a folder a project to keep it together.
 - Each folder that something moved out of gets `FORWARDED-LEAVER.txt`. Later runs add to it, later
   plans hold it, and it never names sealed material. It's private if the folder's names are.
+- A file of the note's name that's personal, as all in a personal top is, is sealed before anything
+  else moves. The note that replaces it stays, and later runs report it as already moved.
 - Only its owner may be able to open the `--seal` folder, or write to the `--to` folder. They have to
   exist, and be apart from each other and from the leaver's folders. They may be elsewhere in the tree.
 - Sealed material lands in `personal-LEAVER/`, under its old path.

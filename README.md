@@ -38,7 +38,8 @@ Build it with `stet release -o out/handover`.
 records. `--except PATH` leaves part of a packet where it is. A packet lands in
 `packets/PERSON/from-LEAVER/`, which only the owner of `packets/PERSON` can open, so make that
 folder the successor's first. The moved files keep their own owners and modes. Everything has to be
-on one file system.
+on one file system. Each folder that something leaves, the top of the tree included, gets a note
+named `FORWARDED-LEAVER.txt`.
 
 It exits with 0 when it's done, 1 if a move was refused and none was made, 2 for a bad option or
 input, and 3 if it stopped partway. After a stop or a crash, run the same `apply` again.
@@ -85,9 +86,10 @@ one packet, or is to be sealed, or is held, and none of those breaks the rules a
 choosing successors, keeping a project together, the preview and the notes. So are the path and the
 permissions of the folder that a move lands in, and recovery from kills, power cuts, disk errors and
 a second run at the same time. That recovery is the only time that `apply` removes anything: the old
-name of a file that a crash left with two. A tree of 500,000 files took 12 s and 760 MB to plan, and
-under a minute to apply.
+name of a file that a crash left with two. That `apply` makes every accepted move and leaves every
+note is tested on drawn trees. A tree of 500,000 files took 12 s and 760 MB to plan, and under a
+minute to apply.
 
-**Not covered.** It trusts the listing about who may read, and never looks inside a file. A file
-that's saved into a folder in the instant between the last look and the move goes with it, so stop
-writes to the leaver's folders while `apply` runs.
+**Not covered.** It trusts the listing about who may read, and looks inside no file but one that has
+a note's name. A file that's saved into a folder in the instant between the last look and the move
+goes with it, so stop writes to the leaver's folders while `apply` runs.
