@@ -1,6 +1,7 @@
 // The rules about where a file may go. Planning and moving both ask this module.
 import ./listing { Access, Listing }
 import ./people { Person, Rosters, Staff }
+import ./personal_names
 import ./places { Place }
 
 pub data Records { staff: Staff, rosters: Rosters, listing: Listing }
@@ -47,7 +48,7 @@ spec fn starts_personal_material(listing: Listing, place: [Text]) -> Bool {
   if listing.rows.get(place) is some(row) and row.kind is some(kind) {
     kind is :personal
   } else {
-    place.size > 0 and sounds_personal(place[place.size - 1])
+    place.size > 0 and personal_names.is_personal_name(place[place.size - 1])
   }
 }
 
@@ -96,24 +97,6 @@ pub fn Records.may_read(self, person: Str, leaf: Leaf) -> Bool {
   true
 }
 
-// Matches whole words, so that "MyPrivateNotes" is personal and "personality-study" isn't.
-fn sounds_personal(name: Str) -> Bool {
-  bytes = name.bytes
-  var start = 0
-  for end in 1..bytes.size + 1 {
-    if end < bytes.size and is_within_word(bytes[end - 1], bytes[end]) { continue }
-    word = bytes[start..end]
-    if word.equals_no_case_ascii("personal") or word.equals_no_case_ascii("private") { return true }
-    start = end
-  }
-
-  false
-}
-
-fn is_within_word(before: u8, after: u8) -> Bool {
-  before.is_letter() and after.is_letter() and not (before is 'a'..='z' and after is 'A'..='Z')
-}
-
 // A row's kind overrules its own name, but nothing overrules a personal folder above it.
 pub fn Records.is_personal(self, place: [Text]) -> Bool {
   claim result == is_personal_material(@listing, place)
@@ -129,7 +112,7 @@ fn Records.is_marked_personal(self, place: [Text]) -> Bool {
   claim result == starts_personal_material(@listing, place)
 
   if @listing.rows.get(place) is some(row) and row.kind is some(kind) { return kind is :personal }
-  place.last() is some(name) and sounds_personal(name)
+  place.last() is some(name) and personal_names.sounds_personal(name)
 }
 
 pub fn Records.refusal(self, leaf: Leaf, destination: Destination) -> Refusal? {

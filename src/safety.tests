@@ -49,8 +49,3 @@ test "personal material can only be sealed" {
 test "work can't be sealed" {
   expect refusal_of(each("lab/open", "lab/private-sector/survey"), :sealed) == :not_personal
 }
-
-test "a name is personal by its whole words" {
-  expect sounds_personal(each("personal", "PRIVATE", "my_personal 2", "MyPrivateNotes", ".private"))
-  expect not sounds_personal(each("", "personality", "impersonal", "personnel", "privateer"))
-}
