@@ -12,9 +12,39 @@ pub type Area {
   pub readonly place_in_tree: Place?,
 }
 
-pub type Areas { packets: Area?, sealed: Area? }
+pub type Areas { pub readonly packets: Area?, pub readonly sealed: Area? }
+
+// The spec functions say where a move has to land, apart from the code that works it out.
+
+pub spec fn is_area_for(areas: Areas, destination: Destination, folder: io.Folder) -> Bool {
+  match destination {
+    :successor(_) => areas.packets is some(area) and identical(area.folder, folder)
+    :sealed => areas.sealed is some(area) and identical(area.folder, folder)
+  }
+}
+
+pub spec fn is_target_for(leaver: Str, destination: Destination, place: [Text], path: Str) -> Bool {
+  match destination {
+    :successor(person) => path == ([person, "from-{leaver}"] + place).join("/")
+    :sealed => path == (["personal-{leaver}"] + place).join("/")
+  }
+}
+
+pub spec fn was_opened_at(folder: io.Folder, path: Path) -> Bool {
+  any io.Folder.open_to_edit(named) returned opened {
+    identical(named, path) and identical(opened, folder)
+  }
+}
 
 pub fn Areas.open(departure: Departure, tree: Path, packets: Path?, sealed: Path?) -> Areas {
+  claim if succeeds and result.packets is some(area) {
+    packets is some(path) and was_opened_at(area.folder, path)
+  }
+
+  claim if succeeds and result.sealed is some(area) {
+    sealed is some(path) and was_opened_at(area.folder, path)
+  }
+
   if packets is some(first)
       and sealed is some(second)
       and (io.is_within(first, second) or io.is_within(second, first)) {
@@ -97,6 +127,8 @@ fn base_of(leaver: Str, destination: Destination) -> Place {
 
 // Returns where in its area a place moves to. It keeps its whole path, so no two can collide.
 pub fn target_of(leaver: Str, destination: Destination, place: [Text]) -> Text {
+  claim is_target_for(leaver, destination, place, result)
+
   places.path(base_of(leaver, destination) + place)
 }
 

@@ -42,6 +42,8 @@ pub fn leaving_date(staff: Staff, leaver: Str) -> time.Date {
 
 // Returns the account name of a successor whom the command line names.
 pub fn successor_in(plan: Plan, name: Str) -> Person {
+  claim if succeeds { result == sheets.normalized(name) }
+
   person = sheets.normalized(name)
   if not plan.successors().has(person) {
     fail BadInput { message: "the plan has no packet for {person}" }

@@ -24,6 +24,11 @@ claim never uses io.Folder.rename_new except [moving.Mover.move_one]
 claim never uses io.Folder.remove except [moving.Mover.drop_old_name]
 claim never uses io.Folder.save except [forwarding.leave_note]
 
+// There's no way to those two calls that goes around the claims of `run_apply` and `carry_out`.
+claim never uses moving.Mover.move_one except [moving.Mover.carry_out]
+claim never uses moving.Mover.drop_old_name except [moving.Mover.carry_out]
+claim never uses moving.Mover.carry_out except [run_apply]
+
 claim never uses files except [
   files.read,
   io.Folder.open_to_edit,
@@ -153,6 +158,31 @@ fn run_show(plan_path: Path, options: ShowOptions) {
 }
 
 fn run_apply(tree_path: Path, plan_path: Path, options: ApplyOptions) {
+  // Each folder that the mover has is the one that its own option names.
+  claim before Mover.carry_out(mover, _) {
+    areas.was_opened_at(mover.top, tree_path)
+      and (if mover.areas.packets is some(area) {
+        options.to is some(to) and areas.was_opened_at(area.folder, to.path())
+      })
+      and (if mover.areas.sealed is some(area) {
+        options.seal is some(seal) and areas.was_opened_at(area.folder, seal.path())
+      })
+  }
+
+  // Its moves are the saved plan's that the options accept.
+  claim before Mover.carry_out(mover, moves) {
+    last acceptance.accepted_moves(plan, accepted) returned picked
+      and picked == moves
+      and last plan_file.decode returned saved
+      and identical(plan, saved)
+      and mover.departure.leaver == plan.leaver
+      and accepted.seals == (options.seal is not none)
+      and accepted.successors.size == options.accept.size
+      and (every at, name in options.accept { accepted.successors[at] == sheets.normalized(name) })
+      and accepted.exceptions.size == options.exceptions.size
+      and every at, path in options.exceptions { places.parse(path) == accepted.exceptions[at] }
+  }
+
   plan = plan_file.decode(io.read(plan_path))
   successors = options.accept.map(name => inputs.successor_in(plan, name))
   moves = acceptance.accepted_moves(plan, Acceptance {

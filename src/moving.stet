@@ -27,13 +27,59 @@ type Progress = not_begun | has_both_names | done
 
 data Step { move: Move, progress: Progress }
 
+// These are the move's old name in the tree, and its new name in the area for its destination.
+spec fn is_about(
+  mover: Mover,
+  move: Move,
+  source: io.Folder,
+  from: Str,
+  area: io.Folder,
+  to: Str,
+) -> Bool {
+  identical(source, mover.top)
+    and from == move.place.join("/")
+    and areas.is_area_for(mover.areas, move.destination, area)
+    and areas.is_target_for(mover.departure.leaver, move.destination, move.place, to)
+}
+
+// The latest look was at this place in this tree, and all that it found may go where the move goes.
+spec fn was_just_checked(mover: Mover, move: Move) -> Bool {
+  last tree.leaves_at(searched, place) returned some(found)
+    and identical(searched, mover.top)
+    and place == move.place
+    and every leaf in found {
+      safety.may_go(mover.departure.records, leaf, move.destination)
+    }
+}
+
+// This is the move's old name, and the latest look found the same file under its new one.
+spec fn is_spare_name(mover: Mover, move: Move, source: io.Folder, path: Str) -> Bool {
+  identical(source, mover.top)
+    and path == move.place.join("/")
+    and last Mover.has_both_names(asked, about) returned true
+    and identical(asked.top, mover.top)
+    and about == move
+}
+
 // Each move is one rename, so after a crash every file is at its old place, its new one or
 // both, and running this again finishes the work.
 pub fn Mover.carry_out(self, moves: [Move]) {
+  claim before io.Folder.rename_new(source, from, to, _, into) {
+    into is some(area) and any move in moves {
+      is_about(self, move, source, from, area, to) and was_just_checked(self, move)
+    }
+  }
+
+  claim before io.Folder.remove(source, path, _) {
+    any move in moves { is_spare_name(self, move, source, path) }
+  }
+
   _lock = @top.lock(wait: 10s)
 
   var steps = List<Step>(), refusals = List<Refused>()
   for move in moves {
+    invariant every step in steps { moves.has(step.move) }
+
     steps.push(@inspect(move) catch Refused(refusal) {
       refusals.push(refusal)
       continue
@@ -45,8 +91,11 @@ pub fn Mover.carry_out(self, moves: [Move]) {
   // A personal file that has a note's name goes first, or it would take the others' lines with it.
   steps.sort_by(step => not @has_note_name(step.move))
 
+  prove every step in steps { moves.has(step.move) }
   batches = steps.group_by(step => (copy places.parent(step.move.place), step.move.destination))
   for (parent, destination), batch in batches {
+    prove every step in batch { steps.has(step) }
+    prove every step in batch { moves.has(step.move) }
     @move_batch(parent, destination, batch) catch e {
       fail Interrupted {
         cause: match e {
@@ -67,6 +116,8 @@ fn Mover.has_note_name(self, move: Move) -> Bool {
 }
 
 fn Mover.inspect(self, move: Move) -> Step {
+  claim if succeeds { result.move == move }
+
   note_path = forwarding.note_path(@departure.leaver, places.parent(move.place))
   if @top.stat(note_path) is some(note) and note.kind is not :file {
     fail refused(move.place, "{note_path} is in the way of its forwarding note")
@@ -105,6 +156,17 @@ fn Mover.inspect(self, move: Move) -> Step {
 
 // Counting the links tells two names from one name that's seen through two mounts.
 fn Mover.has_both_names(self, move: Move) -> Bool {
+  claim if succeeds and result {
+    any file_details.metadata_in(source, from) returned some(first) {
+      any file_details.metadata_in(area, to) returned some(second) {
+        is_about(self, move, source, from, area, to)
+          and first.kind is not :folder
+          and first.links > 1
+          and (first.device, first.inode) == (second.device, second.inode)
+      }
+    }
+  }
+
   file_details.metadata_in(@top, places.path(move.place)) is some(source)
     and source.kind is not :folder
     and source.links > 1
@@ -129,6 +191,16 @@ fn refused(place: [Text], reason: Str) -> Refused {
 
 // These all leave one folder for another, so one sync of each and one note cover them.
 fn Mover.move_batch(self, parent: [Text], destination: Destination, batch: [Step]) {
+  claim before io.Folder.rename_new(source, from, to, _, into) {
+    into is some(area) and any step in batch {
+      is_about(self, step.move, source, from, area, to) and was_just_checked(self, step.move)
+    }
+  }
+
+  claim before io.Folder.remove(source, path, _) {
+    any step in batch { is_spare_name(self, step.move, source, path) }
+  }
+
   if batch.any(step => step.progress is not :done) {
     @areas.of(destination).prepare(@departure.leaver, destination, parent)
   }
@@ -152,9 +224,7 @@ fn Mover.take_step(self, step: Step) {
 }
 
 fn Mover.drop_old_name(self, move: Move) {
-  claim before io.Folder.remove(_, path, _) {
-    path == places.path(move.place) and last Mover.has_both_names(_, move) returned true
-  }
+  claim before io.Folder.remove(source, path, _) { is_spare_name(self, move, source, path) }
 
   new_parent = areas.target_of(@departure.leaver, move.destination, places.parent(move.place))
   @areas.of(move.destination).folder.sync(new_parent)
@@ -191,11 +261,10 @@ fn Mover.finish_batch(self, parent: [Text], destination: Destination, moved: [St
 
 // Looks once more, because people may still be saving files while the earlier moves are made.
 fn Mover.move_one(self, move: Move) {
-  claim before io.Folder.rename_new(_, from, to, _, _) {
-    from == places.path(move.place)
-      and to == areas.target_of(@departure.leaver, move.destination, move.place)
-      and last tree.leaves_at(_, move.place) returned some(found)
-      and every leaf in found { safety.may_go(@departure.records, leaf, move.destination) }
+  claim before io.Folder.rename_new(source, from, to, _, into) {
+    into is some(area)
+      and is_about(self, move, source, from, area, to)
+      and was_just_checked(self, move)
   }
 
   leaves =
