@@ -29,8 +29,15 @@ pub fn is_only_a_note(leaver: Str, contents: [u8]) -> Bool {
   lines.lines().all(line => line == sealed_line or line.contains(kept_by))
 }
 
+pub spec fn note_was_left(folder: [Text]) -> Bool { leave_note(_, _, folder, _) returned _ }
+
 // Adds the lines that the note lacks, so it's safe to repeat, and keeps all that the note had.
 pub fn leave_note(top: io.Folder, leaver: Str, folder: [Text], lines: [Text]) {
+  claim if succeeds { io.Folder.save returned _ }
+  claim before io.Folder.save(tree, path, _, _, _) {
+    identical(tree, top) and path == (folder + ["FORWARDED-{leaver}.txt"]).join("/")
+  }
+
   path = note_path(leaver, folder)
   var note = top.read(path) catch io.Error { reason: :missing, .. } { List<u8>() }
   if note.last() is some(byte) and byte != '\n' { note.push('\n') }

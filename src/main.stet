@@ -183,6 +183,8 @@ fn run_apply(tree_path: Path, plan_path: Path, options: ApplyOptions) {
       and every at, path in options.exceptions { places.parse(path) == accepted.exceptions[at] }
   }
 
+  claim if succeeds { Mover.carry_out returned _ }
+
   plan = plan_file.decode(io.read(plan_path))
   successors = options.accept.map(name => inputs.successor_in(plan, name))
   moves = acceptance.accepted_moves(plan, Acceptance {

@@ -5,7 +5,7 @@ import io
 import ./acceptance { Move }
 import ./areas { Areas }
 import ./forwarding
-import ./places
+import ./places { Place }
 import ./preview
 import ./safety { Destination, Leaf, Records }
 import ./ties { Departure }
@@ -61,6 +61,21 @@ spec fn is_spare_name(mover: Mover, move: Move, source: io.Folder, path: Str) ->
     and about == move
 }
 
+spec fn folder_left_by(move: Move) -> List<Text> { move.place[..max(move.place.size - 1, 0)] }
+
+spec fn was_taken(step: Step) -> Bool {
+  step.progress is :done
+    or Mover.move_one(_, step.move) returned _
+    or Mover.drop_old_name(_, step.move) returned _
+}
+
+// This run made the move, or found that an earlier one had.
+spec fn was_made(move: Move) -> Bool {
+  Mover.move_one(_, move) returned _
+    or Mover.drop_old_name(_, move) returned _
+    or any Mover.inspect(_, _) returned step { step.move == move and step.progress is :done }
+}
+
 // Each move is one rename, so after a crash every file is at its old place, its new one or
 // both, and running this again finishes the work.
 pub fn Mover.carry_out(self, moves: [Move]) {
@@ -74,11 +89,27 @@ pub fn Mover.carry_out(self, moves: [Move]) {
     any move in moves { is_spare_name(self, move, source, path) }
   }
 
+  claim if succeeds {
+    every move in moves {
+      was_made(move) and forwarding.note_was_left(folder_left_by(move))
+    }
+  }
+
+  claim if fails NotStarted(_) {
+    io.Folder.rename_new never called and io.Folder.remove never called
+  }
+
   _lock = @top.lock(wait: 10s)
 
   var steps = List<Step>(), refusals = List<Refused>()
-  for move in moves {
+  for at, move in moves {
     invariant every step in steps { moves.has(step.move) }
+    invariant every step in steps { Mover.inspect returned step }
+    invariant if refusals.is_empty() {
+      every earlier in moves[..at] {
+        any step in steps { step.move == earlier }
+      }
+    }
 
     steps.push(@inspect(move) catch Refused(refusal) {
       refusals.push(refusal)
@@ -92,8 +123,18 @@ pub fn Mover.carry_out(self, moves: [Move]) {
   steps.sort_by(step => not @has_note_name(step.move))
 
   prove every step in steps { moves.has(step.move) }
-  batches = steps.group_by(step => (copy places.parent(step.move.place), step.move.destination))
+  batches = batches_of(steps)
+  prove every move in moves {
+    any step in steps { step.move == move }
+  }
+
+  prove every step in steps { Mover.inspect returned step }
   for (parent, destination), batch in batches {
+    invariant every key, group in batches {
+      _rest.has(key)
+        or (forwarding.note_was_left(key.0) and every step in group { was_taken(step) })
+    }
+
     prove every step in batch { steps.has(step) }
     prove every step in batch { moves.has(step.move) }
     @move_batch(parent, destination, batch) catch e {
@@ -105,6 +146,37 @@ pub fn Mover.carry_out(self, moves: [Move]) {
       }
     }
   }
+
+  prove every step in steps {
+    was_taken(step) and forwarding.note_was_left(folder_left_by(step.move))
+  }
+}
+
+// Groups the steps by the folder that they leave, and by where they go.
+fn batches_of(steps: [Step]) -> Map<(Place, Destination), List<Step>> {
+  claim every _, batch in result {
+    every step in batch { steps.has(step) }
+  }
+
+  claim every step in steps {
+    any key, batch in result { batch.has(step) and key.0 == folder_left_by(step.move) }
+  }
+
+  var batches = Map<(Place, Destination), List<Step>>()
+  for at, step in steps {
+    invariant every _, batch in batches {
+      every earlier in batch { steps.has(earlier) }
+    }
+
+    invariant every earlier in steps[..at] {
+      any key, batch in batches { batch.has(earlier) and key.0 == folder_left_by(earlier.move) }
+    }
+
+    batches.get_or_insert((copy places.parent(step.move.place), step.move.destination), [])
+      .push(step)
+  }
+
+  batches
 }
 
 fn Mover.target_of(self, move: Move) -> Text {
@@ -117,6 +189,13 @@ fn Mover.has_note_name(self, move: Move) -> Bool {
 
 fn Mover.inspect(self, move: Move) -> Step {
   claim if succeeds { result.move == move }
+
+  // A move only counts as done if something has its new name.
+  claim if succeeds and result.progress is :done {
+    any io.Folder.stat(area, to) returned some(_) {
+      is_about(self, move, @top, move.place.join("/"), area, to)
+    }
+  }
 
   note_path = forwarding.note_path(@departure.leaver, places.parent(move.place))
   if @top.stat(note_path) is some(note) and note.kind is not :file {
@@ -201,11 +280,19 @@ fn Mover.move_batch(self, parent: [Text], destination: Destination, batch: [Step
     any step in batch { is_spare_name(self, step.move, source, path) }
   }
 
+  claim if succeeds {
+    every step in batch { was_taken(step) }
+  }
+
+  claim if succeeds { forwarding.note_was_left(parent) }
+
   if batch.any(step => step.progress is not :done) {
     @areas.of(destination).prepare(@departure.leaver, destination, parent)
   }
 
   for at, step in batch {
+    invariant every earlier in batch[..at] { was_taken(earlier) }
+
     @take_step(step) catch e {
       if at > 0 { @finish_batch(parent, destination, batch[..at]) }
       fail e
@@ -225,6 +312,8 @@ fn Mover.take_step(self, step: Step) {
 
 fn Mover.drop_old_name(self, move: Move) {
   claim before io.Folder.remove(source, path, _) { is_spare_name(self, move, source, path) }
+
+  claim if succeeds { io.Folder.remove returned _ }
 
   new_parent = areas.target_of(@departure.leaver, move.destination, places.parent(move.place))
   @areas.of(move.destination).folder.sync(new_parent)
@@ -266,6 +355,8 @@ fn Mover.move_one(self, move: Move) {
       and is_about(self, move, source, from, area, to)
       and was_just_checked(self, move)
   }
+
+  claim if succeeds { io.Folder.rename_new returned _ }
 
   leaves =
     tree.leaves_at(@top, move.place) else fail refused(move.place, "it's no longer in the tree")
