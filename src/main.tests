@@ -105,6 +105,57 @@ test "--as-of moves the day that activity is counted from" with scenarios {
   })
 }
 
+// Each folder has one reader, and by their points they come in the order dee, bob, cy and
+// then the manager.
+const scattered_rows = """
+  reef,ann,*,coral,,,
+  reef/a/1.txt,ann,bob,,,,
+  reef/b/1.txt,ann,cy,,,,
+  reef/c/1.txt,dee,,,,,
+  reef/d/1.txt,ann,mia,,,,
+  """
+
+fn with_scattered_project(scene: fn()) {
+  with_department(() => {
+    write_listing(scattered_rows)
+    for name in ["a", "b", "c", "d"] { write_file("tree/reef/{name}/1.txt", "") }
+    scene()
+  })
+}
+
+test "--max-keepers limits a project's keepers, and is 3 if it's left out" with scenarios {
+  (option, summary) = each(
+    ("--max-keepers 1", "4 files: 1 in 1 packet, 0 to seal, 3 held"),
+    ("--max-keepers 2", "4 files: 2 in 2 packets, 0 to seal, 2 held"),
+    ("", "4 files: 3 in 3 packets, 0 to seal, 1 held"),
+    ("--max-keepers 4", "4 files: 4 in 4 packets, 0 to seal, 0 held"),
+    ("--max-keepers 9223372036854775807", "4 files: 4 in 4 packets, 0 to seal, 0 held"),
+  )
+
+  with_scattered_project(() => {
+    run = run_command("{plan_command} {option}")
+    expect (run.exit_code, run.stderr) == (0, "")
+    expect run.stdout.lines()[1] == summary
+  })
+}
+
+test "the preview says what --max-keepers holds back" with scenarios {
+  with_scattered_project(() => {
+    expect run_command("{plan_command} --max-keepers 2").stdout.ends_with("""
+      Held in place, as one more keeper would scatter the work: 2 files
+        reef/b/ (1 file)
+        reef/d/ (1 file)
+
+      """)
+  })
+}
+
+test "--max-keepers counts each project apart" with scenarios {
+  with_department(() => {
+    expect run_command("{plan_command} --max-keepers 1") == CommandResult { stdout: full_preview }
+  })
+}
+
 test "a file's name can't forge a line of the preview" with scenarios {
   with_department(() => {
     write_file("tree/ann/x\nPacket for eve", "")
