@@ -1,5 +1,6 @@
 // Chooses a few keepers for one subject, and then divides its folders among them.
 import ./fates { Hold, Verdict }
+import ./listing { Access, Listing }
 import ./people { Person }
 import ./places
 import ./safety { Leaf }
@@ -17,8 +18,38 @@ fn Lot.is_open_to(self, departure: Departure, person: Str) -> Bool {
   departure.records.may_read(person, @leaves[0])
 }
 
+spec fn are_counted(lots: [Lot]) -> Bool {
+  every lot in lots { lot.files == lot.leaves.count(leaf => not leaf.is_folder) }
+}
+
+spec fn is_in_a_lot(lots: [Lot], leaf: Leaf) -> Bool {
+  any lot in lots { lot.leaves.has(leaf) }
+}
+
+spec fn has_files(lots: [Lot]) -> Bool {
+  any lot in lots { lot.files > 0 }
+}
+
+spec fn covers(departure: Departure, person: Str, lots: [Lot]) -> Bool {
+  every lot in lots {
+    lot.files == 0
+      or (lot.leaves.size > 0
+        and safety.could_already_read(departure.records, person, lot.leaves[0]))
+  }
+}
+
+pub spec fn is_decided(verdicts: [Verdict], leaf: Leaf) -> Bool {
+  any verdict in verdicts { verdict.leaf == leaf }
+}
+
 pub spec fn is_on_team(team: [Tie], person: Str) -> Bool {
   any tie in team { tie.person == person }
+}
+
+pub spec fn may_read_every_file(departure: Departure, person: Str, leaves: [Leaf]) -> Bool {
+  every leaf in leaves {
+    leaf.is_folder or safety.could_already_read(departure.records, person, leaf)
+  }
 }
 
 // The leaves have to be work, and the files among them have to be listed.
@@ -28,9 +59,20 @@ pub fn divide(
   leaves: [Leaf],
   limit: KeeperLimit,
 ) -> Division {
+  claim every leaf in leaves { is_decided(result.verdicts, leaf) }
   claim result.team.size <= limit
   claim every verdict in result.verdicts {
     if verdict.fate is :hand_over(person) { is_on_team(result.team, person) }
+  }
+
+  // If any insider may read all the files, then one person gets them all.
+  claim if any person: Text {
+    ties.is_insider(departure, project, leaves, person)
+      and may_read_every_file(departure, person, leaves)
+  } {
+    result.team.size <= 1 and every verdict in result.verdicts {
+      verdict.leaf.is_folder or verdict.fate is :hand_over(_)
+    }
   }
 
   insiders = ties.insiders(departure, project, leaves)
@@ -50,9 +92,70 @@ pub fn divide(
 }
 
 fn lots_of(departure: Departure, leaves: [Leaf]) -> List<Lot> {
-  leaves
-    .group_by(leaf => departure.records.listing.gates_to(leaf.place))
-    .map((_, group) => Lot { leaves: group, files: group.count(leaf => not leaf.is_folder) })
+  claim are_counted(result)
+  claim every person: Text {
+    if may_read_every_file(departure, person, leaves) { covers(departure, person, result) }
+  }
+
+  claim every leaf in leaves { is_in_a_lot(result, leaf) }
+
+  groups = group_by_gates(departure.records.listing, leaves)
+  var lots = List<Lot>()
+  for gates, group in groups {
+    invariant are_counted(lots)
+    invariant every person: Text {
+      if may_read_every_file(departure, person, leaves) { covers(departure, person, lots) }
+    }
+
+    invariant every key, done in groups {
+      _rest.has(key) or any lot in lots { lot.leaves == done }
+    }
+
+    files = group.count(leaf => not leaf.is_folder)
+    prove every person: Text {
+      if files > 0 and may_read_every_file(departure, person, leaves) {
+        safety.could_already_read(departure.records, person, group[0])
+      }
+    } by {
+      if group.first_where(leaf => not leaf.is_folder) is some(file) {
+        prove leaves.has(file) and leaves.has(group[0])
+        safety.same_gates_admit_alike(departure.records, person, gates, file, group[0])
+      }
+    }
+
+    lots.push(Lot { leaves: group, files })
+  }
+
+  lots
+}
+
+fn group_by_gates(rows: Listing, leaves: [Leaf]) -> Map<List<Access>, List<Leaf>> {
+  claim every leaf in leaves {
+    any _, group in result { group.has(leaf) }
+  }
+
+  claim every gates, group in result {
+    every leaf in group {
+      leaves.has(leaf) and listing.are_gates_to(rows, leaf.place, gates)
+    }
+  }
+
+  var groups = Map<List<Access>, List<Leaf>>()
+  for at, leaf in leaves {
+    invariant every earlier in leaves[..at] {
+      any _, group in groups { group.has(earlier) }
+    }
+
+    invariant every gates, group in groups {
+      every earlier in group {
+        leaves.has(earlier) and listing.are_gates_to(rows, earlier.place, gates)
+      }
+    }
+
+    groups.get_or_insert(rows.gates_to(leaf.place), []).push(leaf)
+  }
+
+  groups
 }
 
 spec fn gives_all_to_team(division: Division) -> Bool {
@@ -72,19 +175,43 @@ fn Division.take_turn(
 ) {
   claim @team.size <= max(limit, old @team.size)
   claim if gives_all_to_team(old self) { gives_all_to_team(self) }
+  claim every lot in open_lots { (old open_lots).has(lot) }
+  claim every verdict in old @verdicts { @verdicts.has(verdict) }
+  claim every lot in old open_lots {
+    open_lots.has(lot) or every leaf in lot.leaves { is_decided(@verdicts, leaf) }
+  }
+
+  claim if not has_files(old open_lots) { @team.size == old @team.size }
+  claim if old @team.size < limit
+      and any person in candidates { covers(departure, person, old open_lots) } {
+    @team.size <= old @team.size + 1 and not has_files(open_lots)
+  }
 
   var chosen = List<Person>(), taken = List<Leaf>()
   while @team.size < limit
       and widest_reader(departure, project, open_lots, candidates) is some(tie) {
     invariant @team.size <= max(limit, old @team.size)
+    invariant every lot in open_lots { (old open_lots).has(lot) }
+    invariant @team.size == old @team.size + chosen.size
+    invariant if chosen.size == 0 {
+      identical(open_lots, old open_lots)
+    } else {
+      has_files(old open_lots)
+    }
+
+    invariant if chosen.size > 0
+        and any person in candidates { covers(departure, person, old open_lots) } {
+      chosen.size == 1 and not has_files(open_lots)
+    }
+
+    invariant every lot in old open_lots {
+      open_lots.has(lot) or every leaf in lot.leaves { taken.has(leaf) }
+    }
+
     invariant every person in chosen { is_on_team(@team, person) }
     invariant if gives_all_to_team(old self) { gives_all_to_team(self) }
 
-    for lot in open_lots {
-      if lot.is_open_to(departure, tie.person) { taken.extend(lot.leaves) }
-    }
-
-    open_lots.retain(lot => not lot.is_open_to(departure, tie.person))
+    take_lots(departure, tie.person, edit open_lots, edit taken)
     chosen.push(tie.person)
     @team.push(tie)
   }
@@ -93,9 +220,39 @@ fn Division.take_turn(
   share_out(departure, chosen, taken, 0, edit @verdicts)
 }
 
+fn take_lots(departure: Departure, person: Str, edit lots: List<Lot>, edit taken: List<Leaf>) {
+  claim every lot in lots { (old lots).has(lot) }
+  claim if covers(departure, person, old lots) { not has_files(lots) }
+  claim every leaf in old taken { taken.has(leaf) }
+  claim every lot in old lots {
+    lots.has(lot) or every leaf in lot.leaves { taken.has(leaf) }
+  }
+
+  for at, lot in lots {
+    invariant every leaf in old taken { taken.has(leaf) }
+    invariant every earlier in lots[..at] {
+      if earlier.is_open_to(departure, person) {
+        every leaf in earlier.leaves { taken.has(leaf) }
+      }
+    }
+
+    if lot.is_open_to(departure, person) { taken.extend(lot.leaves) }
+  }
+
+  lots.retain(lot => not lot.is_open_to(departure, person))
+}
+
 fn Division.hold(edit self, departure: Departure, candidates: [Person], lots: [Lot]) {
+  claim every verdict in old @verdicts { @verdicts.has(verdict) }
+  claim every lot in lots {
+    every leaf in lot.leaves { is_decided(@verdicts, leaf) }
+  }
+
   claim identical(@team, old @team)
-  claim every verdict in @verdicts { (old @verdicts).has(verdict) or verdict.fate is :hold(_) }
+  claim every verdict in @verdicts {
+    (old @verdicts).has(verdict)
+      or (verdict.fate is :hold(_) and any lot in lots { lot.leaves.has(verdict.leaf) })
+  }
 
   for lot in lots {
     has_reader = candidates.any(person => lot.is_open_to(departure, person))
@@ -114,19 +271,51 @@ table why_held(is_folder: Bool, has_reader: Bool) -> Hold {
 // Returns whoever may read the most of these files, and of those the most closely tied. Putting the
 // count first is what keeps a project together.
 fn widest_reader(departure: Departure, project: Text?, lots: [Lot], people: [Person]) -> Tie? {
+  claim if result is not none { has_files(lots) }
+  claim if has_files(lots) and any person in people { covers(departure, person, lots) } {
+    result is some(tie) and covers(departure, tie.person, lots)
+  }
+
   all_files = lots.sum(lot => lot.files)
   var best: Tie? = none, best_files = 0
-  for tie in ties.rank(departure, project, lots.flat_map(lot => lot.leaves), people) {
+  ranked = ties.rank(departure, project, lots.flat_map(lot => lot.leaves), people)
+  for at, tie in ranked {
+    invariant 0 <= best_files <= all_files
+    invariant (best is none) == (best_files == 0)
+    invariant if best is some(leader) and best_files == all_files {
+      covers(departure, leader.person, lots)
+    }
+
+    invariant every earlier in ranked[..at] {
+      if covers(departure, earlier.person, lots) { best_files == all_files }
+    }
+
     if best_files == all_files { break }
-    files = lots.sum(lot => if lot.is_open_to(departure, tie.person) { lot.files } else { 0 })
+    files = files_open_to(departure, tie.person, lots)
     if files > best_files { (best, best_files) = (some(tie), files) }
   }
 
   best
 }
 
+fn files_open_to(departure: Departure, person: Str, lots: [Lot]) -> Int {
+  claim 0 <= result <= lots.sum(lot => lot.files)
+  claim (result == lots.sum(lot => lot.files)) == covers(departure, person, lots)
+
+  var files = 0
+  for at, lot in lots {
+    invariant 0 <= files <= lots[..at].sum(other => other.files)
+    invariant (files == lots[..at].sum(other => other.files))
+      == covers(departure, person, lots[..at])
+
+    if lot.is_open_to(departure, person) { files += lot.files }
+  }
+
+  files
+}
+
 spec fn adds_only_for(team: [Person], before: [Verdict], after: [Verdict]) -> Bool {
-  every verdict in after {
+  (every verdict in before { after.has(verdict) }) and every verdict in after {
     before.has(verdict) or (verdict.fate is :hand_over(person) and team.has(person))
   }
 }
@@ -141,14 +330,30 @@ fn share_out(
   edit verdicts: List<Verdict>,
 ) {
   claim adds_only_for(team, old verdicts, verdicts)
+  claim every leaf in leaves { is_decided(verdicts, leaf) }
 
   if give_whole(departure, team, leaves, edit verdicts) { return }
 
-  for group in leaves.chunks_by(leaf => places.subfolder_name(leaf.place, depth)) {
+  groups = leaves.chunks_by(leaf => places.subfolder_name(leaf.place, depth))
+  prove identical(groups.flat_map(group => group), leaves)
+  prove every leaf in leaves {
+    any group in groups { group.has(leaf) }
+  }
+
+  for at, group in groups {
+    invariant adds_only_for(team, old verdicts, verdicts)
+    invariant every earlier in groups[..at] {
+      every leaf in earlier { is_decided(verdicts, leaf) }
+    }
+
     if places.subfolder_name(group[0].place, depth) is not none {
       share_out(departure, team, group, depth + 1, edit verdicts)
     } else if not give_whole(departure, team, group, edit verdicts) {
-      for leaf in group {
+      spec before = verdicts
+      for done, leaf in group {
+        invariant adds_only_for(team, before, verdicts)
+        invariant every earlier in group[..done] { is_decided(verdicts, earlier) }
+
         if not give_whole(departure, team, [leaf], edit verdicts) {
           panic("each leaf was taken for someone on the team")
         }
@@ -166,6 +371,9 @@ fn give_whole(
   edit verdicts: List<Verdict>,
 ) -> Bool {
   claim adds_only_for(team, old verdicts, verdicts)
+  claim if result {
+    every leaf in leaves { is_decided(verdicts, leaf) }
+  }
 
   able = team.filter(person => leaves.all(leaf => departure.records.may_read(person, leaf)))
   first = able.first() else return false

@@ -92,8 +92,21 @@ pub fn Listing.owned_depth(self, person: Str, place: [Text]) -> Size? {
   none
 }
 
+pub spec fn are_gates_to(listing: Listing, place: [Text], gates: [Access]) -> Bool {
+  (every gate in gates {
+    any depth in 0..place.size + 1 {
+      listing.rows.get(place[..depth]) is some(row) and row.access == gate
+    }
+  })
+    and every depth in 0..place.size + 1 {
+      if listing.rows.get(place[..depth]) is some(row) { gates.has(row.access) }
+    }
+}
+
 // Returns the different rules that a reader has to pass to reach this place.
 pub fn Listing.gates_to(self, place: [Text]) -> List<Access> {
+  claim are_gates_to(self, place, result)
+
   var gates = List<Access>()
   for depth in 0..place.size + 1 {
     if @rows.get(place[..depth]) is some(row) { gates.push_unique(row.access) }

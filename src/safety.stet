@@ -21,7 +21,7 @@ pub table Refusal | message: Str {
 
 // The spec functions state the rules for the claims, apart from the code that applies them.
 
-spec fn is_on_roster(rosters: Rosters, project: Str, person: Str) -> Bool {
+pub spec fn is_on_roster(rosters: Rosters, project: Str, person: Str) -> Bool {
   rosters.projects.get(project) is some(roster) and roster.has(person)
 }
 
@@ -95,6 +95,21 @@ pub fn Records.may_read(self, person: Str, leaf: Leaf) -> Bool {
   }
 
   true
+}
+
+pub proof fn same_gates_admit_alike(
+  records: Records,
+  person: Str,
+  gates: [Access],
+  first: Leaf,
+  second: Leaf,
+) {
+  claim if listing.are_gates_to(records.listing, first.place, gates)
+      and listing.are_gates_to(records.listing, second.place, gates)
+      and could_already_read(records, person, first)
+      and (second.is_folder or records.listing.rows.has(second.place)) {
+    could_already_read(records, person, second)
+  }
 }
 
 // A row's kind overrules its own name, but nothing overrules a personal folder above it.

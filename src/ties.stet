@@ -11,6 +11,23 @@ pub fn Departure.outermost_depth(self, leaf: Leaf) -> Size {
     else panic("a survey has only what's in the leaver's folders")
 }
 
+// The person owns this file, or made its last edit within a year.
+spec fn works_on(departure: Departure, person: Str, leaf: Leaf) -> Bool {
+  not leaf.is_folder
+    and departure.records.listing.rows.get(leaf.place) is some(row)
+    and (row.access.owner == person
+      or (row.last_edit is some(last_edit)
+        and last_edit.person == person
+        and 0 <= time.days_between(last_edit.date, departure.today) <= 365))
+}
+
+// The person is staying, and is on the project's roster or works in these files.
+pub spec fn is_insider(departure: Departure, project: Text?, leaves: [Leaf], person: Str) -> Bool {
+  safety.is_still_here(departure.records.staff, person)
+    and ((project is some(name) and safety.is_on_roster(departure.records.rosters, name, person))
+      or any leaf in leaves { works_on(departure, person, leaf) })
+}
+
 // What one colleague has done with the files.
 pub data Activity { recent_edits: Int = 0, older_edits: Int = 0, owned: Int = 0 }
 
@@ -20,12 +37,30 @@ pub fn Activity.weight(self) -> Int { 4 * @recent_edits + 2 * @older_edits + @ow
 pub data Activities { by_person: Map<Person, Activity> = Map() }
 
 pub fn Activities.of(departure: Departure, leaves: [Leaf]) -> Activities {
+  claim every person: Text {
+    result.by_person.has(person) == is_insider(departure, none, leaves, person)
+  }
+
   var activities = Activities {}
-  for leaf in leaves { activities.add(departure, leaf) }
+  for at, leaf in leaves {
+    invariant every person: Text {
+      activities.by_person.has(person) == is_insider(departure, none, leaves[..at], person)
+    }
+
+    activities.add(departure, leaf)
+  }
+
   activities
 }
 
 pub fn Activities.add(edit self, departure: Departure, leaf: Leaf) {
+  claim every person: Text {
+    @by_person.has(person)
+      == ((old @by_person).has(person)
+        or (safety.is_still_here(departure.records.staff, person)
+          and works_on(departure, person, leaf)))
+  }
+
   if leaf.is_folder { return }
   row = departure.records.listing.rows.get(leaf.place) else return
   staff = departure.records.staff
@@ -76,6 +111,10 @@ pub data Tie { person: Person, role: Role?, activity: Activity, line: Line?, poi
 
 // Returns a tie for each of these people, with the closest first.
 pub fn rank(departure: Departure, project: Text?, leaves: [Leaf], people: [Person]) -> List<Tie> {
+  claim every person in people {
+    any tie in result { tie.person == person }
+  }
+
   activities = Activities.of(departure, leaves)
   total_weight = activities.by_person.values().sum(activity => activity.weight())
 
@@ -98,6 +137,10 @@ pub fn rank(departure: Departure, project: Text?, leaves: [Leaf], people: [Perso
 
 // Returns those who are staying, and are on the project's roster or work in these files.
 pub fn insiders(departure: Departure, project: Text?, leaves: [Leaf]) -> List<Person> {
+  claim every person: Text {
+    result.has(person) == is_insider(departure, project, leaves, person)
+  }
+
   var found = Set.of(Activities.of(departure, leaves).by_person.keys())
   if project is some(name) and departure.records.rosters.projects.get(name) is some(roster) {
     found.extend(roster.keys().filter(person => departure.records.staff.is_staying(person)))
