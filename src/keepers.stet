@@ -4,6 +4,7 @@ import ./listing { Access, Listing }
 import ./people { Person }
 import ./places
 import ./safety { Leaf }
+import ./scattering { is_decided, is_on_team, may_read_every_file }
 import ./ties { Activities, Departure, Tie }
 
 pub type KeeperLimit = Int where it >= 1
@@ -38,20 +39,6 @@ spec fn covers(departure: Departure, person: Str, lots: [Lot]) -> Bool {
   }
 }
 
-pub spec fn is_decided(verdicts: [Verdict], leaf: Leaf) -> Bool {
-  any verdict in verdicts { verdict.leaf == leaf }
-}
-
-pub spec fn is_on_team(team: [Tie], person: Str) -> Bool {
-  any tie in team { tie.person == person }
-}
-
-pub spec fn may_read_every_file(departure: Departure, person: Str, leaves: [Leaf]) -> Bool {
-  every leaf in leaves {
-    leaf.is_folder or safety.could_already_read(departure.records, person, leaf)
-  }
-}
-
 // The leaves have to be work, and the files among them have to be listed.
 pub fn divide(
   departure: Departure,
@@ -59,21 +46,7 @@ pub fn divide(
   leaves: [Leaf],
   limit: KeeperLimit,
 ) -> Division {
-  claim every leaf in leaves { is_decided(result.verdicts, leaf) }
-  claim result.team.size <= limit
-  claim every verdict in result.verdicts {
-    if verdict.fate is :hand_over(person) { is_on_team(result.team, person) }
-  }
-
-  // If any insider may read all the files, then one person gets them all.
-  claim if any person: Text {
-    ties.is_insider(departure, project, leaves, person)
-      and may_read_every_file(departure, person, leaves)
-  } {
-    result.team.size <= 1 and every verdict in result.verdicts {
-      verdict.leaf.is_folder or verdict.fate is :hand_over(_)
-    }
-  }
+  claim scattering.is_sound_division(departure, project, leaves, limit, result)
 
   insiders = ties.insiders(departure, project, leaves)
   var managers = List<Person>()

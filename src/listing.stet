@@ -74,8 +74,21 @@ fn parse_edit(cells: Cells) -> Edit? {
   Edit { person: try people.parse_optional_person(cells.edited_by), date: try cells.edited_on }
 }
 
+pub spec fn is_in_project(listing: Listing, place: [Text], project: Str) -> Bool {
+  any depth in 0..place.size + 1 {
+    listing.rows.get(place[..depth]) is some(row)
+      and row.project is some(name)
+      and name == project
+      and every below in depth + 1..place.size + 1 {
+        listing.rows.get(place[..below])?.project is none
+      }
+  }
+}
+
 // Returns the project on this place's row, or else on that of the nearest folder above it.
 pub fn Listing.project_of(self, place: [Text]) -> Text? {
+  claim every project: Text { (result == project) == is_in_project(self, place, project) }
+
   for depth in reverse 0..place.size + 1 {
     if @rows.get(place[..depth]) is some(row) and row.project is some(project) { return project }
   }

@@ -80,6 +80,27 @@ fn is_sound_for(records: Records, parcels: Parcels, leaf: Leaf) -> Bool {
   is_allowed
 }
 
+pub spec fn has_fate(parcels: Parcels, leaf: Leaf, fate: Fate) -> Bool {
+  (any depth in 0..leaf.place.size + 1 { parcels.has(leaf.place[..depth]) })
+    and every depth in 0..leaf.place.size + 1 {
+      if parcels.get(leaf.place[..depth]) is some(parcel) { parcel.fate == fate }
+    }
+}
+
+// Makes sure that drawing the boundaries changed no leaf's fate.
+pub fn is_faithful(parcels: Parcels, verdicts: [Verdict]) -> Bool {
+  claim if result {
+    every verdict in verdicts { has_fate(parcels, verdict.leaf, verdict.fate) }
+  }
+
+  for Verdict { leaf, fate } in verdicts {
+    depth = only_depth(parcels, leaf.place) else return false
+    if parcels[leaf.place[..depth]].fate != fate { return false }
+  }
+
+  true
+}
+
 // Returns the depth of the parcel that a place is in, or none unless there's exactly one.
 pub fn only_depth(parcels: Parcels, place: [Text]) -> Size? {
   claim if result is some(depth) {

@@ -53,3 +53,17 @@ test "the check finds a file that's left out, covered twice or sent astray" {
   ])
   expect not passes([("a", each(:hand_over("bob"), :seal, :hold(:no_reader)))])
 }
+
+test "the second check finds a file whose parcel has another fate" {
+  verdicts = [Verdict { leaf: Leaf { place: ["a", "1.x"] }, fate: :hand_over("bob") }]
+  (path, fate, is_right) = each(
+    ("a", Fate.hand_over("bob"), true),
+    ("a/1.x", Fate.hand_over("bob"), true),
+    ("a", Fate.hand_over("cy"), false),
+    ("a", Fate.hold(:no_reader), false),
+    ("b", Fate.hand_over("bob"), false),
+  )
+
+  parcels = Map.of_pairs([(place_of(path), Parcel { is_folder: true, files: 1, fate })])
+  expect is_faithful(parcels, verdicts) == is_right
+}

@@ -7,6 +7,7 @@ import ./parcels { Parcels }
 import ./people { Person }
 import ./places
 import ./safety { Leaf }
+import ./scattering
 import ./subjects { Subject }
 import ./ties { Departure }
 
@@ -30,12 +31,37 @@ pub fn Plan.successors(self) -> List<Person> {
   successors.keys().sorted()
 }
 
+spec fn is_listed_work(departure: Departure, leaf: Leaf) -> Bool {
+  not safety.is_personal_material(departure.records.listing, leaf.place)
+    and not (leaf.place.last() is some(name) and name == "FORWARDED-{departure.leaver}.txt")
+    and (leaf.is_folder or departure.records.listing.rows.has(leaf.place))
+}
+
+spec fn work_of(departure: Departure, project: Str, leaves: [Leaf]) -> List<Leaf> {
+  subjects.of_project(
+    departure.records.listing,
+    project,
+    leaves.filter(leaf => is_listed_work(departure, leaf)),
+  )
+}
+
 // The leaves have to be a whole survey, in its order.
 pub fn make_plan(departure: Departure, leaves: [Leaf], limit: KeeperLimit) -> Plan {
   claim every leaf in leaves { parcels.lands_once(departure.records, result.parcels, leaf) }
+  claim every project: Text {
+    scattering.is_not_scattered(
+      departure,
+      project,
+      work_of(departure, project, leaves),
+      limit,
+      result.parcels,
+    )
+  }
 
   var verdicts = List<Verdict>(), work = List<Leaf>(), choices = List<Choice>()
-  for leaf in leaves {
+  for at, leaf in leaves {
+    invariant work == leaves[..at].filter(earlier => is_listed_work(departure, earlier))
+
     if fixed_fate(departure, leaf) is some(fate) {
       verdicts.push(Verdict { leaf, fate })
     } else {
@@ -43,16 +69,60 @@ pub fn make_plan(departure: Departure, leaves: [Leaf], limit: KeeperLimit) -> Pl
     }
   }
 
-  for subject, group in subjects.group(departure, work) {
+  groups = subjects.group(departure, work)
+  for subject, group in groups {
+    invariant every done, members in groups {
+      _rest.has(done)
+        or scattering.has_sound_division(departure, done.project_name(), members, limit, verdicts)
+    }
+
     division = keepers.divide(departure, subject.project_name(), group, limit)
     choices.append(explain(subject, division))
+    spec before = verdicts
+    spec made = division
     verdicts.append(take division.verdicts)
+    proof scattering.division_is_found(
+      departure,
+      subject.project_name(),
+      group,
+      limit,
+      made,
+      verdicts,
+    )
+    prove every done, members in groups {
+      if scattering.has_sound_division(departure, done.project_name(), members, limit, before) {
+        scattering.has_sound_division(departure, done.project_name(), members, limit, verdicts)
+      }
+    }
   }
+
+  spec decided = verdicts
 
   verdicts.sort_with((a, b) => places.is_before(a.leaf.place, b.leaf.place))
   boundaries = parcels.wrap(departure, verdicts)
-  if not parcels.is_sound(departure.records, boundaries, leaves) {
+  if not (parcels.is_sound(departure.records, boundaries, leaves)
+      and parcels.is_faithful(boundaries, verdicts)) {
     panic("the plan would break a rule of the handover")
+  }
+
+  prove every verdict in decided { parcels.has_fate(boundaries, verdict.leaf, verdict.fate) }
+  prove every project: Text {
+    scattering.is_not_scattered(
+      departure,
+      project,
+      work_of(departure, project, leaves),
+      limit,
+      boundaries,
+    )
+  } by {
+    scattering.parcels_follow_division(
+      departure,
+      project,
+      work_of(departure, project, leaves),
+      limit,
+      decided,
+      boundaries,
+    )
   }
 
   Plan { leaver: departure.leaver, date: departure.today, parcels: boundaries, choices }
@@ -60,6 +130,8 @@ pub fn make_plan(departure: Departure, leaves: [Leaf], limit: KeeperLimit) -> Pl
 
 // Returns the fate of a leaf that's kept out of the handover, whoever works on it.
 fn fixed_fate(departure: Departure, leaf: Leaf) -> Fate? {
+  claim (result is none) == is_listed_work(departure, leaf)
+
   if departure.records.is_personal(leaf.place) { return :seal }
   if leaf.place.last() == forwarding.note_name(departure.leaver) { return :hold(:note) }
   if departure.records.is_unlisted(leaf) { return :hold(:unlisted) }

@@ -1,4 +1,5 @@
 // Divides the work into the groups of files that ought to stay together.
+import ./listing { Listing }
 import ./people { Person }
 import ./places { Place }
 import ./safety { Leaf }
@@ -22,10 +23,28 @@ pub fn Subject.title(self) -> Text {
   }
 }
 
+pub spec fn of_project(rows: Listing, project: Str, leaves: [Leaf]) -> List<Leaf> {
+  leaves.filter(leaf => listing.is_in_project(rows, leaf.place, project))
+}
+
+spec fn has_whole_projects(
+  groups: Map<Subject, List<Leaf>>,
+  rows: Listing,
+  leaves: [Leaf],
+) -> Bool {
+  every project: Text {
+    (groups.get(:project(project)) else []) == of_project(rows, project, leaves)
+  }
+}
+
 // The leaves have to be in the leaver's folders. Each group keeps them in their order.
 pub fn group(departure: Departure, take leaves: List<Leaf>) -> Map<Subject, List<Leaf>> {
+  claim has_whole_projects(result, departure.records.listing, old leaves)
+
   var groups = Map<Subject, List<Leaf>>(), unlabeled = List<Leaf>()
-  for leaf in take leaves {
+  for at, leaf in take leaves {
+    invariant has_whole_projects(groups, departure.records.listing, (old leaves)[..at])
+
     if departure.records.listing.project_of(leaf.place) is some(project) {
       groups.get_or_insert(:project(project), []).push(leaf)
     } else {
@@ -35,6 +54,8 @@ pub fn group(departure: Departure, take leaves: List<Leaf>) -> Map<Subject, List
 
   workers = workers_by_folder(departure, unlabeled)
   for leaf in take unlabeled {
+    invariant has_whole_projects(groups, departure.records.listing, old leaves)
+
     branch = branch_of(leaf, departure.outermost_depth(leaf), workers)
     groups.get_or_insert(:branch(branch), []).push(leaf)
   }
