@@ -4,7 +4,9 @@
 - **What if a name that `apply` needs is taken?** Rule 7 holds "whatever the shape of the tree", but
   a folder or a link may have the note's name, or an earlier handover may have put something at a
   move's new path. Going on would break rule 5 or rule 8, so `apply` says what's in the way, moves
-  nothing and exits with 1. Should it choose another name instead?
+  nothing and exits with 1. Should it choose another name instead? It's the same if a crash cuts off
+  the sealing of a personal file of the note's name, and a different `apply` writes to that note
+  before the sealing is run again. Both copies are kept until someone clears the sealed one away.
 
 ## Rules that must always hold
 1. Nobody receives a file that they weren't already allowed to read.
@@ -51,7 +53,9 @@
 - Each folder that something moved out of gets `FORWARDED-LEAVER.txt`. Later runs add to it, later
   plans hold it, and it never names sealed material. It's private if the folder's names are.
 - A file of the note's name that's personal, as all in a personal top is, is sealed before anything
-  else moves. The note that replaces it stays, and later runs report it as already moved.
+  else moves. The note that replaces it stays, and later runs report it as already moved. If
+  it's only sealed by a later run, it gets the handovers' lines, keeps its mode, and takes those
+  lines with it. Running the earlier `apply` again writes them back.
 - Only its owner may be able to open the `--seal` folder, or write to the `--to` folder. They have to
   exist, and be apart from each other and from the leaver's folders. They may be elsewhere in the tree.
 - Sealed material lands in `personal-LEAVER/`, under its old path.

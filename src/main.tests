@@ -875,3 +875,92 @@ test "a personal file that has the note's name doesn't take the note with it" wi
       == "{note_heading}{sealing_line}Budget.csv is now kept by mia, at /here/to/mia/from-ann/Budget.csv\n"
   })
 }
+
+// The handover adds its line to the personal file, and the file is only sealed by a later run.
+const hand_over_budget = "{apply_command} --accept mia --to to"
+const seal_only = "{apply_command} --seal vault"
+const budget_line = "Budget.csv is now kept by mia, at /here/to/mia/from-ann/Budget.csv\n"
+const sealed_note = "vault/personal-ann/FORWARDED-ann.txt"
+const personal_note_text = "FORWARDED-ann.txt\n{note_heading}{budget_line}"
+
+fn with_unsealed_personal_note(scene: fn()) {
+  rows = ".,ann,*,,,,\nBudget.csv,ann,mia,,,,\nFORWARDED-ann.txt,ann,,,personal,,\n"
+  with_share(rows, ["Budget.csv", "FORWARDED-ann.txt"], () => {
+    main_host().run_function(() => file_details.chmod(top_note, 0o600) catch e { panic("{e}") })
+    expect run_command(plan_share).exit_code == 0
+    expect run_command(hand_over_budget).exit_code == 0
+    expect read_file(top_note) == personal_note_text
+    scene()
+  })
+}
+
+fn mode_of(path: Path) -> Int? {
+  main_host()
+    .run_function(() => file_details.metadata(path, follow: false) catch e { panic("{e}") })?.mode
+}
+
+test "lines that are sealed with a personal file are written back by the earlier apply"
+    with scenarios {
+  with_unsealed_personal_note(() => {
+    expect run_command(seal_only)
+      == CommandResult { stdout: "moved FORWARDED-ann.txt to {sealed_note}\n" }
+    expect read_file(top_note) == "{note_heading}{sealing_line}"
+
+    for _ in 0..2 {
+      expect run_command(hand_over_budget)
+        == CommandResult { stdout: "already moved Budget.csv to to/mia/from-ann/Budget.csv\n" }
+      expect read_file(top_note) == "{note_heading}{sealing_line}{budget_line}"
+      expect run_command(seal_only)
+        == CommandResult { stdout: "already moved FORWARDED-ann.txt to {sealed_note}\n" }
+    }
+
+    expect read_file(top_note) == "{note_heading}{sealing_line}{budget_line}"
+    expect read_file(sealed_note) == personal_note_text
+  })
+}
+
+test "a personal file isn't opened up by getting a note's lines" with scenarios {
+  with_unsealed_personal_note(() => {
+    expect mode_of(top_note) == 0o600
+    expect run_command(seal_only).exit_code == 0
+    expect (mode_of(sealed_note), mode_of(top_note)) == (some(0o600), some(0o644))
+  })
+}
+
+test "whatever fails in the later sealing, running both again restores the note" with scenarios {
+  set_time_limit(120s)
+  with_unsealed_personal_note(() => {
+    _ = simulate(() => run_command(seal_only))
+    expect run_command(seal_only).exit_code == 0
+    expect run_command(hand_over_budget).exit_code == 0
+    expect read_file(top_note) == "{note_heading}{sealing_line}{budget_line}"
+    expect read_file(sealed_note) == personal_note_text
+  })
+}
+
+// Saving the note parts the file's two names, and then neither is known to be spare. See the open
+// question in NOTES.md.
+test "a handover that comes between a cut-off sealing and its rerun loses nothing" with scenarios {
+  with_unsealed_personal_note(() => {
+    main_host().run_function(() => {
+      {
+        io.make_folders("vault/personal-ann")
+        file_details.make_hard_link(top_note, sealed_note)
+      } catch e {
+        panic("{e}")
+      }
+    })
+
+    expect run_command(hand_over_budget).exit_code == 0
+    expect run_command(seal_only) == stopped(
+      1,
+      "can't move FORWARDED-ann.txt: {sealed_note} already exists\n"
+        + "handover: nothing was moved; make a new plan, or leave those out with --except",
+    )
+    expect read_file(each(top_note, sealed_note)) == personal_note_text
+
+    remove_file(sealed_note)
+    expect run_command(seal_only).exit_code == 0
+    expect read_file(sealed_note) == personal_note_text
+  })
+}
