@@ -58,6 +58,8 @@
   lines with it. Running the earlier `apply` again writes them back.
 - Only its owner may be able to open the `--seal` folder, or write to the `--to` folder. They have to
   exist, and be apart from each other and from the leaver's folders. They may be elsewhere in the tree.
+  If a later listing shows what's in them as the leaver's, `apply` refuses to move it again, and it
+  has to be left out with `--except`.
 - Sealed material lands in `personal-LEAVER/`, under its old path.
 - Moving more into a packet's folder makes it private again.
 - `--except` has to name a line of the preview, or a folder above some.

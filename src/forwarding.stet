@@ -63,3 +63,10 @@ test "a note is private where the folder's names are" {
   expect note_mode(each(0o755, 0o770, 0o700)) == 0o644
   expect note_mode(each(0o711, 0o751, 0o710)) == 0o600
 }
+
+test "a file that has more in it than a note isn't taken for one" {
+  note = "{heading("ann")}\n{sealed_line}\n{handed_over_line("a", "bob", "/b")}\n"
+  expect is_only_a_note("ann", note)
+  expect not is_only_a_note("ann", each("", "Dear diary\n{note}", "{note}Dear diary\n"))
+  expect not is_only_a_note("ann", concat([note, [u8(0xff)]]))
+}

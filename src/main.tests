@@ -337,6 +337,14 @@ test "an edited plan can't get around the rules" with scenarios {
   })
 }
 
+test "an --except that leaves the tree is refused" with scenarios {
+  with_plan(() => {
+    expect run_command("{apply_all} --except ../tree/lab/kelp")
+      == stopped(2, "--except ../tree/lab/kelp isn't a path in the tree")
+    expect whereabouts() == unmoved
+  })
+}
+
 test "nothing moves to another file system" with scenarios {
   with_plan(() => {
     main_host().edit_disk(disk => disk.mount("tree/lab"))
@@ -629,6 +637,37 @@ test "nothing moves out of the top if a folder has the note's name" with scenari
   })
 }
 
+// Moved files keep their owners, so a fresh listing shows them as the leaver's again.
+test "what was moved to an area in the tree isn't handed over a second time" with scenarios {
+  with_share(
+    "{coral_rows}own,ann,*,,,,\nown/tax.txt,ann,*,,personal,,\n",
+    ["coral/a.txt", "own/tax.txt"],
+    () => {
+      for person in ["bob", "mia"] { write_file("tree/to/{person}/keep", "") }
+      main_host().run_function(() => io.make_private_folders("tree/vault") catch e { panic("{e}") })
+      expect run_command(plan_share).exit_code == 0
+      expect run_command("{apply_command} --accept bob --to tree/to --seal tree/vault").exit_code
+        == 0
+
+      // The personal mark is gone too.
+      write_listing("""
+        to/bob/from-ann/coral,ann,*,,,,
+        to/bob/from-ann/coral/a.txt,ann,*,,,,
+        vault/personal-ann/own,ann,*,,,,
+        vault/personal-ann/own/tax.txt,ann,*,,,,
+        """)
+      expect run_command(plan_share).stdout.lines()[1]
+        == "2 files: 1 in 1 packet, 1 to seal, 0 held"
+      expect run_command("{apply_command} --accept mia --to tree/to --seal tree/vault") == stopped(
+        1,
+        "can't move to/bob/from-ann/coral: it has been moved once already\n"
+          + "handover: can't move vault/personal-ann/own: it has been moved once already\n"
+          + "handover: nothing was moved; make a new plan, or leave those out with --except",
+      )
+    },
+  )
+}
+
 // The drawn shares have each kind of thing at each depth, in and around the leaver's folders.
 table Top      | row: Str {
   unlisted     | ""
@@ -807,6 +846,38 @@ test "whatever the tree's shape, apply moves all that was accepted and leaves it
   with_drawn_share(top, things, () => {
     expect_complete_handover()
     expect_complete_handover()  // This plan finds the first one's notes in the tree.
+  })
+}
+
+// Says where a thing has to end up from how it was drawn, without the plan or the rules' code.
+fn allowed_homes(top: Top, spot: Spot, thing: Thing) -> List<Text> {
+  is_in_anns_folder = top is :the_leavers | :personal or spot is not :top | :lab
+  if not is_in_anns_folder { return ["tree"] }
+  if top is :personal or spot is :diary { return ["vault/personal-ann"] }
+
+  everyone: List<Text> = ["to/bob/from-ann", "to/cy/from-ann", "to/mia/from-ann"]
+  match thing {
+    :private_file => ["vault/personal-ann"]
+    :closed_file => ["tree"]
+    :bobs_file => ["to/bob/from-ann"]
+    :open_file | :link => everyone
+    :empty_folder => everyone + ["tree"]
+  }
+}
+
+test "each drawn thing ends up in one place, and one where it may be" (top: Top, things: Things)
+    with scenarios {
+  set_time_limit(120s)
+  with_drawn_share(top, things, () => {
+    (command, _) = plan_everything()
+    expect run_command(command).exit_code == 0
+
+    paths = contents_of(".").keys()
+    for at, (spot, thing) in things {
+      homes = paths.filter_map(path => Text(try path.strip_suffix("/{spot.prefix}{at}")))
+      expect homes.size == 1
+      expect allowed_homes(top, spot, thing).has(homes[0])
+    }
   })
 }
 
