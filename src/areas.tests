@@ -15,6 +15,10 @@ test "the areas have to be apart from each other and from the leaver's folders" 
     message: "--to and --seal have to be apart",
   }
 
+  expect open_areas("safe/out", "safe") fails BadInput {
+    message: "--to and --seal have to be apart",
+  }
+
   expect open_areas("tree", "vault") fails BadInput {
     message: "the tree can't be in the --to folder",
   }
@@ -32,7 +36,7 @@ test "an area may be elsewhere in the tree" {
 
 test "a sealed area that others can open is refused" {
   io.make_folders("vault")
-  file_details.chmod("vault", each(0o750, 0o701))
+  file_details.chmod("vault", each(0o750, 0o701, 0o740, 0o720, 0o710, 0o704, 0o702))
   expect open_areas("out", "vault") fails BadInput {
     message: "others can open the --seal folder (chmod 700 mends that)",
   }

@@ -15,6 +15,10 @@ test "a row is read in full" {
   }
 }
 
+test "only a star by itself lets everyone in" {
+  expect listing_of("a,ann,{each("*bob", "bob*", "**")},,,,") fails BadLine { line: 2, .. }
+}
+
 test "the nearest project applies" {
   listing = listing_of("a,ann,,coral,,,\na/b/c,ann,,kelp,,,\n")
   expect listing.project_of(["a", "b", "x"]) == "coral"

@@ -327,6 +327,14 @@ test "nothing moves if a file has been added, or a new name is taken" with scena
   })
 }
 
+test "a hidden file that's been added stops its folder too" with scenarios {
+  with_plan(() => {
+    path = each("lab/kelp/.netrc", "lab/kelp/.ssh/key")
+    write_file("tree/{path}", "")
+    expect_refusal("{path}: the listing has no row for it")
+  })
+}
+
 test "an edited plan can't get around the rules" with scenarios {
   with_plan(() => {
     plan = read_file("plan.json") else panic("it was saved")
@@ -360,6 +368,18 @@ test "apply waits for the leaving date, and has to be told what's accepted" with
     write_file("staff.csv", fixtures.staff_csv.replace("2026-12-31", "2027-03-02"))
     expect run_command(apply_all) == stopped(2, "ann doesn't leave until 2027-03-02")
     expect whereabouts() == unmoved
+  })
+}
+
+test "apply goes by today's date, and may run on the leaving date itself" with scenarios {
+  with_plan(() => {
+    write_file("staff.csv", fixtures.staff_csv.replace("2026-12-31", "2027-03-02"))
+    expect run_command("{plan_command} --as-of 2027-03-02 --out plan.json").exit_code == 0
+    expect run_command(apply_all) == stopped(2, "ann doesn't leave until 2027-03-02")
+
+    write_file("staff.csv", fixtures.staff_csv.replace("2026-12-31", "2027-03-01"))
+    expect run_command(apply_all).exit_code == 0
+    expect whereabouts() == all_moved
   })
 }
 

@@ -41,3 +41,8 @@ test "one place can be spelled in several ways" {
 }
 
 test "a path can't leave the tree" { expect parse(each("", "/a", "..", "a/../../b")) is none }
+
+test "a name is kept just as it's spelled" {
+  name = each(".git", "...", "..a", " a ", "A", "a\\b", "~")
+  expect parse("a/{name}/b") == ["a", name, "b"]
+}

@@ -43,3 +43,43 @@ test "a folder that can't be opened stops the survey" {
   file_details.chmod("tree/ann/locked", 0)
   expect survey_of([], "ann,ann,,,,,\n") fails io.Error { reason: :denied, .. }
 }
+
+// A leaf that's overlooked would move with its folder, and no rule would be asked about it.
+table Name | text: Str {
+  plain    | "a"
+  longer   | "a b"
+  hidden   | ".git"
+  dots     | "..."
+  spaced   | " a "
+  capital  | "A"
+  accented | "é\\"
+  backup   | "a~"
+}
+
+type Folders = List<Name> where it.size <= 3
+
+test "nothing is overlooked, whatever it's called" (drawn: List<(Folders, Name, Bool)>) {
+  var expected = Set<Leaf>()
+  for (folders, name, is_folder) in drawn {
+    // The endings keep a folder that has something in it from being drawn as a leaf too.
+    parent = [Text("ann")] + folders.map(folder => Text(folder.text))
+    place = parent + ["{name.text}{if is_folder { "-empty" } else { ".x" }}"]
+    if is_folder {
+      io.make_folders(system.any_path("tree/{place.join("/")}"))
+    } else {
+      Fs.files["tree/{place.join("/")}"] = []
+    }
+
+    expected.add(Leaf { place, is_folder })
+  }
+
+  io.make_folders("tree/ann")
+  if drawn.is_empty() { expected.add(Leaf { place: ["ann"], is_folder: true }) }
+
+  surveyed = survey_of([], "ann,ann,,,,,\n").leaves
+  looked_at = leaves_at(io.Folder.open_to_read("tree"), ["ann"]) else panic("it was made")
+  for found in [surveyed, looked_at] {
+    expect Set.of(found) == expected
+    expect found.size == expected.size
+  }
+}
