@@ -61,6 +61,13 @@ spec fn is_spare_name(mover: Mover, move: Move, source: io.Folder, path: Str) ->
     and about == move
 }
 
+spec fn new_folder_was_synced(mover: Mover, destination: Destination, parent: [Text]) -> Bool {
+  any io.Folder.sync(area, path) returned _ {
+    areas.is_area_for(mover.areas, destination, area)
+      and areas.is_target_for(mover.departure.leaver, destination, parent, path)
+  }
+}
+
 spec fn folder_left_by(move: Move) -> List<Text> { move.place[..max(move.place.size - 1, 0)] }
 
 spec fn was_taken(step: Step) -> Bool {
@@ -312,6 +319,9 @@ fn Mover.take_step(self, step: Step) {
 
 fn Mover.drop_old_name(self, move: Move) {
   claim before io.Folder.remove(source, path, _) { is_spare_name(self, move, source, path) }
+  claim before io.Folder.remove(_, _, _) {
+    new_folder_was_synced(self, move.destination, folder_left_by(move))
+  }
 
   claim if succeeds { io.Folder.remove returned _ }
 
@@ -326,6 +336,13 @@ fn Mover.drop_old_name(self, move: Move) {
 
 // The note comes after the syncs, so that it never tells of a move that a power cut could undo.
 fn Mover.finish_batch(self, parent: [Text], destination: Destination, moved: [Step]) {
+  claim before forwarding.leave_note(_, _, _, _) {
+    new_folder_was_synced(self, destination, parent)
+      and any io.Folder.sync(source, path) returned _ {
+        identical(source, @top) and path == parent.join("/")
+      }
+  }
+
   area = @areas.of(destination)
   area.folder.sync(areas.target_of(@departure.leaver, destination, parent))
   @top.sync(places.path(parent))
