@@ -31,6 +31,7 @@ spec fn has_files(lots: [Lot]) -> Bool {
   any lot in lots { lot.files > 0 }
 }
 
+// The person may read each lot that has a file in it.
 spec fn covers(departure: Departure, person: Str, lots: [Lot]) -> Bool {
   every lot in lots {
     lot.files == 0
@@ -75,15 +76,6 @@ fn lots_of(departure: Departure, leaves: [Leaf]) -> List<Lot> {
   groups = group_by_gates(departure.records.listing, leaves)
   var lots = List<Lot>()
   for gates, group in groups {
-    invariant are_counted(lots)
-    invariant every person: Text {
-      if may_read_every_file(departure, person, leaves) { covers(departure, person, lots) }
-    }
-
-    invariant every key, done in groups {
-      _rest.has(key) or any lot in lots { lot.leaves == done }
-    }
-
     files = group.count(leaf => not leaf.is_folder)
     prove every person: Text {
       if files > 0 and may_read_every_file(departure, person, leaves) {
@@ -163,15 +155,13 @@ fn Division.take_turn(
   var chosen = List<Person>(), taken = List<Leaf>()
   while @team.size < limit
       and widest_reader(departure, project, open_lots, candidates) is some(tie) {
-    invariant @team.size <= max(limit, old @team.size)
-    invariant every lot in open_lots { (old open_lots).has(lot) }
-    invariant @team.size == old @team.size + chosen.size
     invariant if chosen.size == 0 {
       identical(open_lots, old open_lots)
     } else {
       has_files(old open_lots)
     }
 
+    // The first choice takes all the files if any candidate could, so there's no second.
     invariant if chosen.size > 0
         and any person in candidates { covers(departure, person, old open_lots) } {
       chosen.size == 1 and not has_files(open_lots)
@@ -182,7 +172,6 @@ fn Division.take_turn(
     }
 
     invariant every person in chosen { is_on_team(@team, person) }
-    invariant if gives_all_to_team(old self) { gives_all_to_team(self) }
 
     take_lots(departure, tie.person, edit open_lots, edit taken)
     chosen.push(tie.person)
@@ -201,14 +190,7 @@ fn take_lots(departure: Departure, person: Str, edit lots: List<Lot>, edit taken
     lots.has(lot) or every leaf in lot.leaves { taken.has(leaf) }
   }
 
-  for at, lot in lots {
-    invariant every leaf in old taken { taken.has(leaf) }
-    invariant every earlier in lots[..at] {
-      if earlier.is_open_to(departure, person) {
-        every leaf in earlier.leaves { taken.has(leaf) }
-      }
-    }
-
+  for lot in lots {
     if lot.is_open_to(departure, person) { taken.extend(lot.leaves) }
   }
 
@@ -278,8 +260,6 @@ fn files_open_to(departure: Departure, person: Str, lots: [Lot]) -> Int {
   var files = 0
   for at, lot in lots {
     invariant 0 <= files <= lots[..at].sum(other => other.files)
-    invariant (files == lots[..at].sum(other => other.files))
-      == covers(departure, person, lots[..at])
 
     if lot.is_open_to(departure, person) { files += lot.files }
   }
@@ -287,6 +267,7 @@ fn files_open_to(departure: Departure, person: Str, lots: [Lot]) -> Int {
   files
 }
 
+// The earlier verdicts are kept, and each new one hands its leaf to one of the team.
 spec fn adds_only_for(team: [Person], before: [Verdict], after: [Verdict]) -> Bool {
   (every verdict in before { after.has(verdict) }) and every verdict in after {
     before.has(verdict) or (verdict.fate is :hand_over(person) and team.has(person))
@@ -314,7 +295,6 @@ fn share_out(
   }
 
   for at, group in groups {
-    invariant adds_only_for(team, old verdicts, verdicts)
     invariant every earlier in groups[..at] {
       every leaf in earlier { is_decided(verdicts, leaf) }
     }
@@ -322,9 +302,7 @@ fn share_out(
     if places.subfolder_name(group[0].place, depth) is not none {
       share_out(departure, team, group, depth + 1, edit verdicts)
     } else if not give_whole(departure, team, group, edit verdicts) {
-      spec before = verdicts
       for done, leaf in group {
-        invariant adds_only_for(team, before, verdicts)
         invariant every earlier in group[..done] { is_decided(verdicts, earlier) }
 
         if not give_whole(departure, team, [leaf], edit verdicts) {

@@ -135,7 +135,6 @@ pub fn Mover.carry_out(self, moves: [Move]) {
     any step in steps { step.move == move }
   }
 
-  prove every step in steps { Mover.inspect returned step }
   for (parent, destination), batch in batches {
     invariant every key, group in batches {
       _rest.has(key)
@@ -143,7 +142,6 @@ pub fn Mover.carry_out(self, moves: [Move]) {
     }
 
     prove every step in batch { steps.has(step) }
-    prove every step in batch { moves.has(step.move) }
     @move_batch(parent, destination, batch) catch e {
       fail Interrupted {
         cause: match e {

@@ -78,22 +78,7 @@ pub fn make_plan(departure: Departure, leaves: [Leaf], limit: KeeperLimit) -> Pl
 
     division = keepers.divide(departure, subject.project_name(), group, limit)
     choices.append(explain(subject, division))
-    spec before = verdicts
-    spec made = division
     verdicts.append(take division.verdicts)
-    proof scattering.division_is_found(
-      departure,
-      subject.project_name(),
-      group,
-      limit,
-      made,
-      verdicts,
-    )
-    prove every done, members in groups {
-      if scattering.has_sound_division(departure, done.project_name(), members, limit, before) {
-        scattering.has_sound_division(departure, done.project_name(), members, limit, verdicts)
-      }
-    }
   }
 
   spec decided = verdicts
@@ -105,7 +90,6 @@ pub fn make_plan(departure: Departure, leaves: [Leaf], limit: KeeperLimit) -> Pl
     panic("the plan would break a rule of the handover")
   }
 
-  prove every verdict in decided { parcels.has_fate(boundaries, verdict.leaf, verdict.fate) }
   prove every project: Text {
     scattering.is_not_scattered(
       departure,

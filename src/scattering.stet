@@ -75,6 +75,7 @@ pub spec fn is_not_scattered(
     }
 }
 
+// A sound division of this work is among the verdicts.
 pub spec fn has_sound_division(
   departure: Departure,
   project: Text?,
@@ -88,19 +89,7 @@ pub spec fn has_sound_division(
   }
 }
 
-pub proof fn division_is_found(
-  departure: Departure,
-  project: Text?,
-  work: [Leaf],
-  limit: KeeperLimit,
-  division: Division,
-  verdicts: [Verdict],
-) {
-  require is_sound_division(departure, project, work, limit, division)
-  require every verdict in division.verdicts { verdicts.has(verdict) }
-  claim has_sound_division(departure, project, work, limit, verdicts)
-}
-
+// Parcels that keep each verdict's fate carry the rule from a division to the plan.
 pub proof fn parcels_follow_division(
   departure: Departure,
   project: Text,
@@ -113,17 +102,12 @@ pub proof fn parcels_follow_division(
   require every verdict in verdicts { parcels.has_fate(boundaries, verdict.leaf, verdict.fate) }
   claim is_not_scattered(departure, project, work, limit, boundaries)
 
-  prove if work.is_empty() {
-    goes_only_to(boundaries, work, []) and all_goes_to(boundaries, work, "")
-  }
-
   prove every division: Division {
     if is_sound_division(departure, project, work, limit, division)
         and every verdict in division.verdicts { verdicts.has(verdict) } {
       is_not_scattered(departure, project, work, limit, boundaries)
     }
   } by {
-    prove goes_only_to(boundaries, work, division.team)
     prove if can_stay_together(departure, project, work) {
       all_goes_to(
         boundaries,

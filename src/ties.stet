@@ -42,14 +42,7 @@ pub fn Activities.of(departure: Departure, leaves: [Leaf]) -> Activities {
   }
 
   var activities = Activities {}
-  for at, leaf in leaves {
-    invariant every person: Text {
-      activities.by_person.has(person) == is_insider(departure, none, leaves[..at], person)
-    }
-
-    activities.add(departure, leaf)
-  }
-
+  for leaf in leaves { activities.add(departure, leaf) }
   activities
 }
 
