@@ -73,22 +73,48 @@ divided in the same way, by branch. NOTES.md has the details.
 
 ## What's proved, checked and tested
 
-**Proved.** `apply` moves something only if all that it found there, at its last look before the
-move, may go there by the records. So a successor is on the staff with no leaving date, was already
-allowed to read each file, and gets nothing personal, and only personal material is sealed. The
-moves that are picked from a plan were all accepted. Files are moved only by that one rename, which
-replaces nothing. `plan` writes only by saving the plan, and `show` writes no file.
+The proofs start from the records, the options and the plan as they were read, and from what a look
+at the tree found.
 
-**Checked on every run** of `plan`, by a check that's proved: each file that was found is in exactly
-one packet, or is to be sealed, or is held, and none of those breaks the rules above.
+**Proved of `apply`**
+- It moves something only if all that it found there, at its last look before the move, may go there
+  by the records. So a successor is on the staff with no leaving date, was already allowed to read
+  each file, and gets nothing personal, and only personal material is sealed.
+- A move leaves the tree that was looked at, and lands under its old path. That's in
+  `PERSON/from-LEAVER` in the `--to` folder for a successor, and in `personal-LEAVER` in the `--seal`
+  folder for personal material.
+- Its moves are just the plan's parcels that `--accept` or `--seal` covers and `--except` doesn't.
+- Files are moved only by one rename, which replaces nothing. It only removes the old name of a file
+  that it has just seen under its new name too, and only after syncing the new folder.
+- If it succeeds, it made each of those moves or found something already at the new path, and it
+  saved a note in each folder that they leave, after syncing both folders. If it says that nothing
+  was moved, it renamed and removed nothing.
 
-**Only tested.** Reading the records and the options, listing the tree, telling a personal name,
-choosing successors, keeping a project together, the preview and the notes. So are the path and the
-permissions of the folder that a move lands in, and recovery from kills, power cuts, disk errors and
-a second run at the same time. That recovery is the only time that `apply` removes anything: the old
-name of a file that a crash left with two. That `apply` makes every accepted move and leaves every
-note is tested on drawn trees. A tree of 500,000 files took 12 s and 760 MB to plan, and under a
-minute to apply.
+**Proved of `plan`**
+- A project or a branch is given at most `--max-keepers` keepers.
+- If any of a project's people may read all of its listed work, one person is given all those files.
+  Its people are those who are staying, and are on its roster, own one of those files or made the
+  last edit to one within a year.
+- It writes only by saving the plan, and `show` writes no file.
+
+**Proved of both.** A name sounds personal just if it has "personal" or "private" as a whole word,
+as NOTES.md defines that. The word is never missed, in any mix of cases, if no other letter touches it.
+
+**Checked on every run** of `plan`, by checks that are proved: each file that was found is in exactly
+one packet, or is to be sealed, or is held, and may go there by the records. And gathering files
+into whole folders changed no file's fate, which is how the two rules about keepers reach the plan.
+
+**Only tested**
+- Reading the records, the options and a saved plan, listing the tree, and the exit codes.
+- That `plan` ends with a plan, and that `apply` succeeds when nothing has changed. Both are tried
+  on drawn trees, which also check where each file ends up.
+- Which of the possible successors is chosen, where a branch starts, and that no more is held than
+  has to be when a project can't stay together.
+- The preview, and what a note says.
+- That the `--to` and `--seal` folders are private and apart, and the permissions of what's made in them.
+- Recovery from kills, power cuts, disk errors and a second run at the same time.
+
+A tree of 500,000 files took 12 s and 760 MB to plan, and under a minute to apply.
 
 **Not covered.** It trusts the listing about who may read, and looks inside no file but one that has
 a note's name. A file that's saved into a folder in the instant between the last look and the move
