@@ -25,7 +25,8 @@
   file's row and by the row of every listed folder above it.
 - Personal material is whatever the listing marks so, and whatever has the word "personal" or
   "private" in its name and isn't marked as work. The word may be in any case. It ends at anything
-  but a letter from A to Z, or where the case changes, as in `myPrivate`, `CVPersonal` and `HRprivate`.
+  but a letter from A to Z, or where the case changes, as in `myPrivate`, `CVPersonal` and
+  `HRprivate`.
 - Held work stays in place. Only personal material is sealed.
 - Moved files keep their owners and modes, in a folder that's private to the successor. So a project's
   other members lose access until the successor opens it up, and the note tells them whom to ask.

@@ -98,11 +98,13 @@ at the tree found.
 - It writes only by saving the plan, and `show` writes no file.
 
 **Proved of both.** A name sounds personal just if it has "personal" or "private" as a whole word,
-as NOTES.md defines that. The word is never missed, in any mix of cases, if no other letter touches it.
+as NOTES.md defines that. The word is never missed, in any mix of cases, if no other letter
+touches it.
 
-**Checked on every run** of `plan`, by checks that are proved: each file that was found is in exactly
-one packet, or is to be sealed, or is held, and may go there by the records. And gathering files
-into whole folders changed no file's fate, which is how the two rules about keepers reach the plan.
+**Checked on every run** of `plan`, by checks that are proved: each file that was found is in
+exactly one packet, or is to be sealed, or is held, and may go there by the records. And gathering
+files into whole folders changed no file's fate, which is how the two rules about keepers reach the
+plan.
 
 **Only tested**
 - Reading the records, the options and a saved plan, listing the tree, and the exit codes.
@@ -111,7 +113,8 @@ into whole folders changed no file's fate, which is how the two rules about keep
 - Which of the possible successors is chosen, where a branch starts, and that no more is held than
   has to be when a project can't stay together.
 - The preview, and what a note says.
-- That the `--to` and `--seal` folders are private and apart, and the permissions of what's made in them.
+- That the `--to` and `--seal` folders are private and apart, and the permissions of what's made
+  in them.
 - Recovery from kills, power cuts, disk errors and a second run at the same time.
 
 A tree of 500,000 files took 12 s and 760 MB to plan, and under a minute to apply.
