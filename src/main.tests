@@ -1055,3 +1055,15 @@ test "a handover that comes between a cut-off sealing and its rerun loses nothin
     expect read_file(sealed_note) == personal_note_text
   })
 }
+
+fn set_umask(mask: Int) {
+  main_host().edit_disk(disk => { disk.default_umask = mask })
+}
+
+test "colleagues can read a note even if apply is run with a strict umask" with scenarios {
+  with_plan(() => {
+    set_umask(0o077)
+    expect run_command(apply_all).exit_code == 0
+    expect mode_of("tree/lab/FORWARDED-ann.txt") == 0o644
+  })
+}
