@@ -1067,3 +1067,23 @@ test "colleagues can read a note even if apply is run with a strict umask" with 
     expect mode_of("tree/lab/FORWARDED-ann.txt") == 0o644
   })
 }
+
+// Returns the mode of everything on the disk after a whole handover.
+fn modes_after_handover(top: Top, things: Things, umask: Int) -> Map<Text, Int?> {
+  var modes = Map<Text, Int?>()
+  with_drawn_share(top, things, () => {
+    set_umask(umask)
+    (command, _) = plan_everything()
+    expect run_command(command).exit_code == 0
+    for path, _ in contents_of(".") { modes[path] = mode_of(system.any_path(path)) }
+  })
+
+  modes
+}
+
+test "the caller's umask has no say in who can open anything" (top: Top, things: Things)
+    with scenarios {
+  set_time_limit(120s)
+  expect modes_after_handover(top, things, each(0, 0o027, 0o077))
+    == modes_after_handover(top, things, 0o022)
+}
