@@ -52,7 +52,8 @@
   if colleagues work in it and the branch's most active colleague doesn't. `--max-keepers` applies to
   each branch, so give a folder a project to keep it together.
 - Each folder that something moved out of gets `FORWARDED-LEAVER.txt`. Later runs add to it, later
-  plans hold it, and it never names sealed material. It's private if the folder's names are.
+  plans hold it, and it never names sealed material. It's private if the folder's names are, and
+  otherwise anyone who can reach it may read it, whatever the umask.
 - A file of the note's name that's personal, as all in a personal top is, is sealed before anything
   else moves. The note that replaces it stays, and later runs report it as already moved. If
   it's only sealed by a later run, it gets the handovers' lines, keeps its mode, and takes those

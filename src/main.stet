@@ -4,6 +4,7 @@ import file_details
 import io
 import printf
 import time
+import unix { ProcessControl }
 import ./acceptance { Acceptance }
 import ./areas { Areas }
 import ./forwarding
@@ -211,6 +212,9 @@ fn run_apply(tree_path: Path, plan_path: Path, options: ApplyOptions) {
   if leaving_date > departure.today {
     fail BadInput { message: "{plan.leaver} doesn't leave until {leaving_date}" }
   }
+
+  // All that's made is given its mode, and a stricter umask would hide the notes from colleagues.
+  _ = ProcessControl.umask(0o022)
 
   top = io.Folder.open_to_edit(tree_path)
   areas = Areas.open(departure, tree_path, options.to?.path(), options.seal?.path())

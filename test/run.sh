@@ -60,6 +60,7 @@ path,owner,readers,project,kind,edited_by,edited_on
 coral/a.txt,ann,@coral,coral,,,
 END
 "$PROGRAM" plan share --leaver ann $records --out plan.json > preview
+umask 077
 "$PROGRAM" apply share plan.json $records --accept bob --to packets --seal sealed > moved
 test -f $packet/coral/a.txt
 test -f sealed/personal-ann/private.txt
