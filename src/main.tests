@@ -360,6 +360,51 @@ test "nothing moves to another file system" with scenarios {
   })
 }
 
+test "nothing moves if a successor's folder, or the parcel itself, is another file system"
+    with scenarios {
+  with_plan(() => {
+    (mounted, named) = each(("out/dee", "out/dee"), ("tree/lab/kelp", "out"))
+    main_host().edit_disk(disk => disk.mount(mounted))
+    expect_refusal("lab/kelp: it isn't on the same file system as {named}")
+  })
+}
+
+test "nothing moves if a file is where a new path needs a folder" with scenarios {
+  with_plan(() => {
+    write_file("out/dee/from-ann/lab", "")
+    expect_refusal("lab/kelp: out/dee/from-ann/lab is in the way, and isn't a folder")
+  })
+}
+
+test "nothing moves if a stranger's file has the note's name in a drop folder" with scenarios {
+  with_plan(() => {
+    write_file("tree/lab/FORWARDED-ann.txt", "")
+    main_host().run_function(() => {
+      {
+        file_details.chown("tree/lab/FORWARDED-ann.txt", 1002, none)
+        file_details.chmod("tree/lab", 0o1777)
+      } catch e {
+        panic("{e}")
+      }
+    })
+
+    expect_refusal("lab/kelp: lab/FORWARDED-ann.txt is in the way of its forwarding note")
+  })
+}
+
+test "a folder that was cleared away after its move can be left out" with scenarios {
+  with_plan(() => {
+    expect run_command("{apply_command} --accept dee --to out").exit_code == 0
+    main_host().run_function(() => io.remove_tree("tree/lab") catch e { panic("{e}") })
+    expect run_command(apply_all) == stopped(
+      1,
+      "can't move lab/kelp: the folder that it was in is no longer in the tree\n"
+        + "handover: nothing was moved; make a new plan, or leave those out with --except",
+    )
+    expect run_command("{apply_all} --except lab").exit_code == 0
+  })
+}
+
 test "apply waits for the leaving date, and has to be told what's accepted" with scenarios {
   with_plan(() => {
     expect run_command(apply_command).exit_code == 2
