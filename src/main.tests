@@ -405,6 +405,67 @@ test "a folder that was cleared away after its move can be left out" with scenar
   })
 }
 
+// Every name that the last packet needs, and some that the sealing does.
+table Need    | path: Str {
+  old_folder  | "tree/lab"
+  old_name    | "tree/lab/kelp"
+  note        | "tree/lab/FORWARDED-ann.txt"
+  successor   | "out/dee"
+  packet      | "out/dee/from-ann"
+  new_folder  | "out/dee/from-ann/lab"
+  new_name    | "out/dee/from-ann/lab/kelp"
+  sealed_base | "vault/personal-ann"
+  sealed_deep | "vault/personal-ann/ann/coral"
+}
+
+type Obstacle = nothing | file | strangers_file | hard_link | link | folder | mount
+
+// Replaces whatever is at the path. Everyone may write to the old folder, as to a drop folder.
+fn put_obstacle(path: Str, obstacle: Obstacle) {
+  main_host().run_function(() => {
+    {
+      at = system.any_path(path)
+      file_details.chmod("tree/lab", 0o1777)
+      io.make_folders(system.any_path(path.cut_last('/').0))
+      if obstacle is not :mount { io.remove_tree(at) }
+      match obstacle {
+        :nothing => {}
+        :file => io.save(at, "")
+        :strangers_file => {
+          io.save(at, "")
+          file_details.chown(at, 1002, none)
+        }
+        :hard_link => file_details.make_hard_link("tree/ann/new.txt", at)
+        :link => file_details.make_symlink(".", at)
+        :folder | :mount => io.make_folders(at)
+      }
+    } catch e {
+      panic("{e}")
+    }
+  })
+
+  if obstacle is :mount { main_host().edit_disk(disk => disk.mount(path)) }
+}
+
+test "whatever is in the way from the start, apply finishes or changes nothing" with scenarios {
+  set_time_limit(120s)
+  with_plan(() => {
+    if each(false, true) {
+      expect run_command("{apply_command} --accept dee --to out").exit_code == 0
+    }
+
+    put_obstacle(each(Need.all).path, each(Obstacle.all))
+    before = contents_of(".")
+    run = run_command(apply_all)
+    if run.exit_code == 0 {
+      expect whereabouts().starts_with("mia vault cy cy cy")
+    } else {
+      expect run.exit_code == 1
+      expect contents_of(".") == before
+    }
+  })
+}
+
 test "apply waits for the leaving date, and has to be told what's accepted" with scenarios {
   with_plan(() => {
     expect run_command(apply_command).exit_code == 2
