@@ -118,7 +118,7 @@ fn is_in(area: Area?, place: [Text]) -> Bool {
 }
 
 // Returns the folder in an area that stands for the top of the tree.
-fn base_of(leaver: Str, destination: Destination) -> Place {
+pub fn base_of(leaver: Str, destination: Destination) -> Place {
   match destination {
     :successor(person) => [person, "from-{leaver}"]
     :sealed => ["personal-{leaver}"]

@@ -1,6 +1,7 @@
 // Leaves a note in each folder that something has moved out of.
 import file_details
 import io
+import unix { Process }
 import ./people { Person }
 import ./places
 import ./preview
@@ -27,6 +28,20 @@ pub fn is_only_a_note(leaver: Str, contents: [u8]) -> Bool {
   text = contents.utf8() else return false
   lines = text.strip_prefix("{heading(leaver)}\n") else return false
   lines.lines().all(line => line == sealed_line or line.contains(kept_by))
+}
+
+// Says whether something that a note can't be added to has its name. A file that `is_leaving` makes
+// way for the note.
+pub fn is_blocked(top: io.Folder, leaver: Str, folder: [Text], is_leaving: Bool) -> Bool {
+  path = note_path(leaver, folder)
+  note = file_details.metadata_in(top, path) else return false
+  if note.kind is not :file { return true }
+  if is_leaving { return false }
+
+  // A save refuses a file that may have been planted in a sticky folder that's open to all.
+  parent = top.with_parent(path, (opened, _) => file_details.metadata_of(opened))
+  (parent.mode & 0o1002) == 0o1002
+    and (note.links > 1 or (note.user != parent.user and note.user != Process.user()))
 }
 
 pub spec fn note_was_left(folder: [Text]) -> Bool { leave_note(_, _, folder, _) returned _ }

@@ -420,14 +420,15 @@ table Need    | path: Str {
 
 type Obstacle = nothing | file | strangers_file | hard_link | link | folder | mount
 
-// Replaces whatever is at the path. Everyone may write to the old folder, as to a drop folder.
+// Replaces whatever is at the path, except that a mount keeps a folder's contents. Everyone may
+// write to tree/lab, as to a drop folder.
 fn put_obstacle(path: Str, obstacle: Obstacle) {
   main_host().run_function(() => {
     {
       at = system.any_path(path)
       file_details.chmod("tree/lab", 0o1777)
       io.make_folders(system.any_path(path.cut_last('/').0))
-      if obstacle is not :mount { io.remove_tree(at) }
+      if obstacle is not :mount or io.stat(at)?.kind != :folder { io.remove_tree(at) }
       match obstacle {
         :nothing => {}
         :file => io.save(at, "")
@@ -1059,6 +1060,15 @@ test "a note that's sealed isn't mistaken for the one that replaces it" with sce
     // Anything that someone has added hasn't been sealed.
     write_file(top_note, "{note_heading}Dear diary\n")
     expect run_command(seal).exit_code == 1
+  })
+}
+
+test "a stranger's file of the note's name in a drop folder makes way if it's sealed"
+    with scenarios {
+  rows = "lab,ann,*,,,,\nlab/a.csv,ann,mia,,,,\nlab/FORWARDED-ann.txt,bob,,,personal,,\n"
+  with_share(rows, ["lab/a.csv", "lab/FORWARDED-ann.txt"], () => {
+    put_obstacle("tree/lab/FORWARDED-ann.txt", :strangers_file)
+    expect_complete_handover()
   })
 }
 

@@ -108,6 +108,7 @@ pub fn Mover.carry_out(self, moves: [Move]) {
 
   _lock = @top.lock(wait: 10s)
 
+  leaving_notes = Set.of(moves.filter(move => @has_note_name(move)).map(move => move.place))
   var steps = List<Step>(), refusals = List<Refused>()
   for at, move in moves {
     invariant every step in steps { moves.has(step.move) }
@@ -118,10 +119,12 @@ pub fn Mover.carry_out(self, moves: [Move]) {
       }
     }
 
-    steps.push(@inspect(move) catch Refused(refusal) {
+    {
+      @check_way(move, leaving_notes)
+      steps.push(@inspect(move))
+    } catch Refused(refusal) {
       refusals.push(refusal)
-      continue
-    })
+    }
   }
 
   if not refusals.is_empty() { fail NotStarted { refusals } }
@@ -192,6 +195,41 @@ fn Mover.has_note_name(self, move: Move) -> Bool {
   move.place.last() == forwarding.note_name(@departure.leaver)
 }
 
+// Refuses a move whose folders or note would stop the run partway, and every later run too.
+fn Mover.check_way(self, move: Move, leaving_notes: Set<Place>) {
+  leaver = @departure.leaver
+  parent = places.parent(move.place)
+  old_folder = tree.nearest(@top, parent)
+  if old_folder.depth < parent.size or old_folder.stat.kind is not :folder {
+    fail refused(move.place, "the folder that it was in is no longer in the tree")
+  }
+
+  is_leaving = leaving_notes.has(parent + [forwarding.note_name(leaver)])
+  if forwarding.is_blocked(@top, leaver, parent, is_leaving) {
+    note_path = forwarding.note_path(leaver, parent)
+    fail refused(move.place, "{note_path} is in the way of its forwarding note")
+  }
+
+  area = @areas.of(move.destination).folder
+  new_parent = areas.base_of(leaver, move.destination) + parent
+  new_folder = tree.nearest(area, new_parent)
+  new_name = area.name_of(places.path(new_parent[..new_folder.depth]))
+  if new_folder.stat.kind is not :folder {
+    fail refused(move.place, "{new_name} is in the way, and isn't a folder")
+  }
+
+  // A file is judged by its folder, since on an overlay it may seem to be on another device.
+  source = @top.stat(places.path(move.place)) else return
+  device = old_folder.stat.device
+  if device != area.stat()?.device or (source.kind is :folder and source.device != device) {
+    fail refused(move.place, "it isn't on the same file system as {area.name}")
+  }
+
+  if device != new_folder.stat.device {
+    fail refused(move.place, "it isn't on the same file system as {new_name}")
+  }
+}
+
 fn Mover.inspect(self, move: Move) -> Step {
   claim if succeeds { result.move == move }
 
@@ -200,11 +238,6 @@ fn Mover.inspect(self, move: Move) -> Step {
     any io.Folder.stat(area, to) returned some(_) {
       is_about(self, move, @top, move.place.join("/"), area, to)
     }
-  }
-
-  note_path = forwarding.note_path(@departure.leaver, places.parent(move.place))
-  if @top.stat(note_path) is some(note) and note.kind is not :file {
-    fail refused(move.place, "{note_path} is in the way of its forwarding note")
   }
 
   area = @areas.of(move.destination)
@@ -218,7 +251,8 @@ fn Mover.inspect(self, move: Move) -> Step {
   has_both_names = is_taken and @has_both_names(move)
   if is_taken and not has_both_names {
     // Sealing a file that has the note's name leaves a note in its place.
-    if @has_note_name(move) and forwarding.is_only_a_note(@departure.leaver, @top.read(note_path)) {
+    if @has_note_name(move)
+        and forwarding.is_only_a_note(@departure.leaver, @top.read(places.path(move.place))) {
       return Step { move, progress: :done }
     }
 
@@ -228,10 +262,6 @@ fn Mover.inspect(self, move: Move) -> Step {
   if @areas.contains(move.place) { fail refused(move.place, "it has been moved once already") }
   if @departure.records.listing.owned_depth(@departure.leaver, move.place) is none {
     fail refused(move.place, "it isn't {@departure.leaver}'s")
-  }
-
-  if @top.stat(places.path(places.parent(move.place)))?.device != area.folder.stat()?.device {
-    fail refused(move.place, "it isn't on the same file system as {area.folder.name}")
   }
 
   enforce_rules(@departure.records, leaves, move.destination)

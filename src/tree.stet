@@ -44,6 +44,19 @@ pub fn leaves_at(top: io.Folder, place: [Text]) -> List<Leaf>? {
   if stat.kind is :folder { leaves_in(top, place) } else { [Leaf { place }] }
 }
 
+// The place made of the first `depth` names of another, and what's there.
+pub data Nearest { depth: Size, stat: io.Stat }
+
+// Returns what's at this place, or else the nearest thing above it, which may be a file or a link.
+pub fn nearest(top: io.Folder, place: [Text]) -> Nearest {
+  for depth in reverse 0..place.size + 1 {
+    found = top.stat(places.path(place[..depth])) catch io.Error { reason: :link, .. } { none }
+    if found is some(stat) { return Nearest { depth, stat } }
+  }
+
+  fail top.error("", :missing)
+}
+
 fn leaves_in(top: io.Folder, folder: [Text]) -> List<Leaf> {
   entries = top.walk(places.path(folder), _ => true)
   if entries.is_empty() and folder.size > 0 { return [Leaf { place: folder, is_folder: true }] }
