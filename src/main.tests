@@ -737,6 +737,26 @@ test "a handover that stopped before the top had its note is finished" with scen
   })
 }
 
+test "a move that was cut off before its note gets one, even if the rerun is refused"
+    with scenarios {
+  with_share("{coral_rows}{kelp_rows}", ["coral/a.txt", "kelp/b.txt"], () => {
+    expect run_command(plan_share).exit_code == 0
+    main_host().run_function(() => {
+      {
+        io.make_folders("to/bob/from-ann")
+        io.rename("tree/coral", "to/bob/from-ann/coral")
+      } catch e {
+        panic("{e}")
+      }
+    })
+
+    write_file("tree/kelp/late.txt", "")
+    run = run_command("{apply_command} --accept bob --accept cy --to to")
+    expect read_file(top_note) == "{note_heading}{coral_line}"
+    expect (run.exit_code, run.stdout) == (1, "already moved coral to to/bob/from-ann/coral\n")
+  })
+}
+
 test "the top's note is private if the top's names are" with scenarios {
   (top_mode, note_mode) = each((0o755, 0o644), (0o711, 0o600))
   with_share(coral_rows, ["coral/a.txt"], () => {
