@@ -1060,6 +1060,38 @@ test "whatever fails while things leave the top, a second run finishes the work"
   )
 }
 
+test "whatever fails, and whichever move is then refused, a rerun tells of all that has left"
+    with scenarios {
+  set_time_limit(120s)
+  with_drawn_share(
+    :the_leavers,
+    [(:top, :open_file), (:top, :private_file), (:coral, :open_file)],
+    () => {
+      (command, moves) = plan_everything()
+      _ = simulate(() => run_command(command))
+
+      // Something new takes one of the old names, so that move is refused unless it may be sealed.
+      taken = moves[each(0..moves.size)].old_path()
+      main_host().run_function(() => {
+        {
+          io.remove_tree(system.any_path(taken))
+          io.make_folders(system.any_path("{taken}/new"))
+          io.save(system.any_path("{taken}/new/late.txt"), "")
+        } catch e {
+          panic("{e}")
+        }
+      })
+
+      expect run_command(command).exit_code <= 1
+      after = contents_of(".")
+      for move in moves {
+        (note, line) = move.forwarding()
+        if not after.has(move.old_path()) { expect (read_file(note) else "").contains(line) }
+      }
+    },
+  )
+}
+
 // Everything in a personal top is planned for sealing, even the note that an earlier run left.
 test "a note that's sealed isn't mistaken for the one that replaces it" with scenarios {
   with_share(".,ann,*,,personal,,\n", ["diary.txt", "tax.txt"], () => {
