@@ -127,7 +127,10 @@ pub fn Mover.carry_out(self, moves: [Move]) {
     }
   }
 
-  if not refusals.is_empty() { fail NotStarted { refusals } }
+  if not refusals.is_empty() {
+    @note_earlier_moves(steps) catch e { fail Interrupted { cause: "{e.unquoted()}" } }
+    fail NotStarted { refusals }
+  }
 
   // A personal file that has a note's name goes first, or it would take the others' lines with it.
   steps.sort_by(step => not @has_note_name(step.move))
@@ -157,6 +160,13 @@ pub fn Mover.carry_out(self, moves: [Move]) {
 
   prove every step in steps {
     was_taken(step) and forwarding.note_was_left(folder_left_by(step.move))
+  }
+}
+
+// A run that was cut off may not have left its notes, and a new plan wouldn't know of its moves.
+fn Mover.note_earlier_moves(self, steps: [Step]) {
+  for (parent, destination), batch in batches_of(steps.filter(step => step.progress is :done)) {
+    @finish_batch(parent, destination, batch)
   }
 }
 
