@@ -1,0 +1,35 @@
+#!/usr/bin/env python3
+# Plans a folder in which thousands of colleagues each own a file, as with expense claims, using the
+# built program, $PROGRAM. It starts in an empty folder.
+import os
+import subprocess
+import time
+
+
+def plan(owners, readers, max_keepers):
+    people = [f"p{n}" for n in range(owners)]
+    with open("staff.csv", "w") as out:
+        out.write("person,manager,left\nann,mia,2020-01-01\nmia,,\naudit,mia,\n")
+        out.writelines(f"{p},mia,\n" for p in people)
+    with open("rosters.csv", "w") as out:
+        out.write("project,person,role\nfinance,audit,lead\n")
+        out.writelines(f"all,{p},member\n" for p in people)
+    tree = f"tree{owners}"
+    os.makedirs(f"{tree}/claims", exist_ok=True)
+    with open("listing.csv", "w") as out:
+        out.write("path,owner,readers,project,kind,edited_by,edited_on\nclaims,ann,@all,,,,\n")
+        for p in people:
+            open(f"{tree}/claims/{p}.pdf", "w").close()
+            out.write(f"claims/{p}.pdf,{p},{readers},,,,\n")
+
+    records = ["--listing", "listing.csv", "--rosters", "rosters.csv", "--staff", "staff.csv"]
+    options = ["--leaver", "ann", "--max-keepers", str(max_keepers), *records]
+    start = time.time()
+    command = [os.environ["PROGRAM"], "plan", tree, *options]
+    run = subprocess.run(command, check=True, stdout=subprocess.PIPE, text=True, timeout=30)
+    print(f"{owners} owners, readers {readers}, {max_keepers} keepers: {time.time() - start:.1f} s")
+    return run.stdout.splitlines()[1]
+
+
+assert plan(15_000, "ann", 3) == "15,000 files: 3 in 3 packets, 0 to seal, 14,997 held"
+assert plan(1_000, "ann", 1_000) == "1,000 files: 1,000 in 1,000 packets, 0 to seal, 0 held"
