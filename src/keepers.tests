@@ -76,3 +76,61 @@ test "an empty folder alone doesn't make anyone a keeper" {
   expect divide(departure_of("a,ann,*,,,,"), "coral", [leaf], 3)
     == Division { team: [], verdicts: [Verdict { leaf, fate: :hold(:empty) }] }
 }
+
+type Owner = ann | bob | cy | dee | eve
+
+table Readers | cell: Str {
+  nobody      | ""
+  everyone    | "*"
+  coral       | "@coral"
+  kelp        | "@kelp"
+  named       | "bob;eve"
+  mixed       | "mia;cy;@kelp"
+}
+
+data Gate { owner: Owner, readers: Readers }
+
+// Picks the team the slow way, by asking each candidate about each file that's left.
+fn slow_team(departure: Departure, files: [Leaf], limit: KeeperLimit) -> List<Person> {
+  var team = List<Person>(), left = copy files
+  for candidates in [ties.insiders(departure, "coral", files), [Text("mia")]] {
+    while team.size < limit {
+      counts = ties.rank(departure, "coral", left, candidates).map(tie => {
+        (tie.person, left.count(file => departure.records.may_read(tie.person, file)))
+      })
+
+      most = counts.map(count => count.1).max() else 0
+      (person, _) = counts.first_where(count => count.1 == most and most > 0) else break
+      left.retain(file => not departure.records.may_read(person, file))
+      team.push(person)
+    }
+  }
+
+  team
+}
+
+test "each keeper is the closest of those who may read the most of what's left" (
+  folders: (Gate, Gate),
+  drawn: List<(Bool, Gate)>,
+) {
+  var rows = ""
+  for name, gate in [folders.0, folders.1] {
+    rows.add("{name},{gate.owner.name},{gate.readers.cell},,,,\n")
+  }
+
+  for at, (is_in_first, gate) in drawn {
+    rows.add("{if is_in_first { 0 } else { 1 }}/{at}.x,{gate.owner.name},{gate.readers.cell},,,,\n")
+  }
+
+  departure = departure_of(rows)
+  files = listed_files(departure)
+  limit = each(1, 2, 9)
+  division = divide(departure, "coral", files, limit)
+  expect division.team.map(tie => tie.person) == slow_team(departure, files, limit)
+
+  candidates = ties.insiders(departure, "coral", files) + [Text("mia")]
+  for Verdict { leaf, fate } in division.verdicts {
+    expect (fate is :hold(:no_reader))
+      == not candidates.any(person => departure.records.may_read(person, leaf))
+  }
+}

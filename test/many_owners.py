@@ -22,6 +22,10 @@ def plan(owners, readers, max_keepers):
             open(f"{tree}/claims/{p}.pdf", "w").close()
             out.write(f"claims/{p}.pdf,{p},{readers},,,,\n")
 
+        # Nobody who's staying may read this, so there's no quick end to the search for a keeper.
+        open(f"{tree}/claims/summary.pdf", "w").close()
+        out.write("claims/summary.pdf,ann,,,,,\n")
+
     records = ["--listing", "listing.csv", "--rosters", "rosters.csv", "--staff", "staff.csv"]
     options = ["--leaver", "ann", "--max-keepers", str(max_keepers), *records]
     start = time.time()
@@ -31,5 +35,8 @@ def plan(owners, readers, max_keepers):
     return run.stdout.splitlines()[1]
 
 
-assert plan(15_000, "ann", 3) == "15,000 files: 3 in 3 packets, 0 to seal, 14,997 held"
-assert plan(1_000, "ann", 1_000) == "1,000 files: 1,000 in 1,000 packets, 0 to seal, 0 held"
+for readers in ["ann", "@finance"]:
+    assert plan(15_000, readers, 3) == "15,001 files: 3 in 3 packets, 0 to seal, 14,998 held"
+for readers in ["*", "@all", "audit;@all"]:
+    assert plan(15_000, readers, 3) == "15,001 files: 15,000 in 1 packet, 0 to seal, 1 held"
+assert plan(1_000, "ann", 1_000) == "1,001 files: 1,000 in 1,000 packets, 0 to seal, 1 held"
