@@ -1,4 +1,5 @@
 // Chooses a few keepers for one subject, and then divides its folders among them.
+import ./audiences { Audience, Groups, Tally }
 import ./fates { Hold, Verdict }
 import ./listing { Access, Listing }
 import ./people { Person }
@@ -209,8 +210,15 @@ fn Division.hold(edit self, departure: Departure, candidates: [Person], lots: [L
       or (verdict.fate is :hold(_) and any lot in lots { lot.leaves.has(verdict.leaf) })
   }
 
+  people = Set.of(candidates)
+  var open_groups = Map<Groups, Bool>()
   for lot in lots {
-    has_reader = candidates.any(person => lot.is_open_to(departure, person))
+    Audience { groups, others } = Audience.of(departure.records, lot.leaves[0])
+    has_reader = others.any(person => people.has(person))
+      or open_groups.get_or_insert_by(groups, () => {
+        candidates.any(person => audiences.is_in_groups(departure.records, groups, person))
+      })
+
     for leaf in lot.leaves {
       @verdicts.push(Verdict { leaf, fate: :hold(why_held(leaf.is_folder, has_reader)) })
     }
@@ -232,6 +240,7 @@ fn widest_reader(departure: Departure, project: Text?, lots: [Lot], people: [Per
   }
 
   all_files = lots.sum(lot => lot.files)
+  tally = tally_of(departure, lots)
   var best: Tie? = none, best_files = 0
   ranked = ties.rank(departure, project, lots.flat_map(lot => lot.leaves), people)
   for at, tie in ranked {
@@ -246,25 +255,30 @@ fn widest_reader(departure: Departure, project: Text?, lots: [Lot], people: [Per
     }
 
     if best_files == all_files { break }
-    files = files_open_to(departure, tie.person, lots)
+    files = tally.files_open_to(departure.records, tie.person)
     if files > best_files { (best, best_files) = (some(tie), files) }
   }
 
   best
 }
 
-fn files_open_to(departure: Departure, person: Str, lots: [Lot]) -> Int {
-  claim 0 <= result <= lots.sum(lot => lot.files)
-  claim (result == lots.sum(lot => lot.files)) == covers(departure, person, lots)
+spec fn is_counted_in(tally: Tally, departure: Departure, person: Str, lots: [Lot]) -> Bool {
+  files = tally.count_for(departure.records, person)
+  0 <= files <= lots.sum(lot => lot.files)
+    and (files == lots.sum(lot => lot.files)) == covers(departure, person, lots)
+}
 
-  var files = 0
+fn tally_of(departure: Departure, lots: [Lot]) -> Tally {
+  claim every person: Text { is_counted_in(result, departure, person, lots) }
+
+  var tally = Tally.new()
   for at, lot in lots {
-    invariant 0 <= files <= lots[..at].sum(other => other.files)
+    invariant every person: Text { is_counted_in(tally, departure, person, lots[..at]) }
 
-    if lot.is_open_to(departure, person) { files += lot.files }
+    tally.add(departure.records, lot.leaves[0], lot.files)
   }
 
-  files
+  tally
 }
 
 // The earlier verdicts are kept, and each new one hands its leaf to one of the team.

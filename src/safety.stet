@@ -1,5 +1,5 @@
 // The rules about where a file may go. Planning and moving both ask this module.
-import ./listing { Access, Listing }
+import ./listing { Access, Listing, Reader }
 import ./people { Person, Rosters, Staff }
 import ./personal_names
 import ./places { Place }
@@ -25,7 +25,7 @@ pub spec fn is_on_roster(rosters: Rosters, project: Str, person: Str) -> Bool {
   rosters.projects.get(project) is some(roster) and roster.has(person)
 }
 
-spec fn lets_in(access: Access, rosters: Rosters, person: Str) -> Bool {
+pub spec fn lets_in(access: Access, rosters: Rosters, person: Str) -> Bool {
   access.owner == person or any reader in access.readers {
     match reader {
       :everyone => true
@@ -72,12 +72,15 @@ pub spec fn may_go(records: Records, leaf: Leaf, destination: Destination) -> Bo
 fn Records.admits(self, access: Access, person: Str) -> Bool {
   claim result == lets_in(access, @rosters, person)
 
-  if access.owner == person { return true }
-  access.readers.any(reader => match reader {
+  access.owner == person or access.readers.any(reader => @includes(reader, person))
+}
+
+pub fn Records.includes(self, reader: Reader, person: Str) -> Bool {
+  match reader {
     :everyone => true
     :person(name) => name == person
     :project(project) => @rosters.role_of(project, person) is not none
-  })
+  }
 }
 
 // Nothing is known of who may read a file that the listing leaves out.
