@@ -242,6 +242,19 @@ test "a plan isn't saved over a record or a file in the tree" with scenarios {
   })
 }
 
+test "a plan isn't saved in the tree through a link, even one to a new name" with scenarios {
+  with_department(() => {
+    target = system.any_path(each("tree/lab/rota.txt", "tree/lab/plan.json"))
+    main_host().run_function(() => {
+      file_details.make_symlink(target, "plan.json") catch e { panic("{e}") }
+    })
+
+    before = contents_of("tree")
+    expect run_command("{plan_command} --out plan.json").exit_code == 2
+    expect contents_of("tree") == before
+  })
+}
+
 const apply_command = "apply tree plan.json {records}"
 const apply_all = "{apply_command} --accept cy --accept dee --accept mia --to out --seal vault"
 
