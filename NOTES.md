@@ -65,7 +65,8 @@
 - Sealed material lands in `personal-LEAVER/`, under its old path.
 - Moving more into a packet's folder makes it private again.
 - `--except` has to name a line of the preview, or a folder above some.
-- A saved plan is private to whoever made it, and can't be saved in the tree or over a record.
+- A saved plan is private to whoever made it, and can't be saved in the tree, over a record or
+  through a link that leads to nothing.
 - An `apply` that's refused still reports the moves that an earlier run made, and finishes their
   notes.
 - A second `apply` on the same tree waits 10 seconds for the first, and then gives up.

@@ -113,6 +113,11 @@ fn run_plan(tree_path: Path, options: PlanOptions) {
     fail BadInput { message: "--out can't be one of the records, or be in the tree" }
   }
 
+  // A save would follow such a link, but `is_within` can't tell where it leads.
+  if out is some(path) and io.exists(path) and io.stat(path) is none {
+    fail BadInput { message: "--out can't be a link that leads to nothing" }
+  }
+
   departure = Departure {
     records: sources.load(),
     leaver: sheets.normalized(options.leaver),
