@@ -30,6 +30,9 @@ claim never uses moving.Mover.move_one except [moving.Mover.carry_out]
 claim never uses moving.Mover.drop_old_name except [moving.Mover.carry_out]
 claim never uses moving.Mover.carry_out except [run_apply]
 
+// Nor is there a way to a note that goes around the syncs.
+claim never uses forwarding.leave_note except [moving.Mover.finish_batch]
+
 claim never uses files except [
   files.read,
   io.Folder.open_to_edit,
@@ -101,6 +104,20 @@ ApplyOptions is cli.Cli {
 
 fn run_plan(tree_path: Path, options: PlanOptions) {
   claim never uses files except [files.read, io.save_private]
+
+  // The plan is made from the whole survey, with the limit that was asked for.
+  claim before planner.make_plan(_, leaves, limit) {
+    limit == options.max_keepers and last tree.survey returned found and leaves == found.leaves
+  }
+
+  // That same plan is the one that's saved and shown.
+  claim before plan_file.encode(saved) {
+    last planner.make_plan returned made and identical(saved, made)
+  }
+
+  claim before preview.whole(shown) {
+    last planner.make_plan returned made and identical(shown, made)
+  }
 
   sources = Sources {
     listing: options.listing.path(),

@@ -150,6 +150,15 @@ test "the preview says what --max-keepers holds back" with scenarios {
   })
 }
 
+test "--max-keepers limits a branch's keepers too" with scenarios {
+  with_department(() => {
+    write_listing("reef,ann,*,,,,\nreef/1.txt,bob,,,,,\nreef/2.txt,cy,,,,,\nreef/3.txt,mia,,,,,")
+    for name in 1..=3 { write_file("tree/reef/{name}.txt", "") }
+    expect run_command("{plan_command} --max-keepers 2").stdout.lines()[1]
+      == "3 files: 2 in 2 packets, 0 to seal, 1 held"
+  })
+}
+
 test "--max-keepers counts each project apart" with scenarios {
   with_department(() => {
     expect run_command("{plan_command} --max-keepers 1") == CommandResult { stdout: full_preview }
@@ -180,6 +189,18 @@ test "plan points out a personal mark that matches nothing" with scenarios {
     write_listing("{listing_rows}ann/Budget,ann,,,personal,,")
     expect run_command(plan_command).stderr
       == "handover: marked personal, but not in the tree: ann/Budget\n"
+  })
+}
+
+test "plan stops if the listing has a folder of the leaver's below a link" with scenarios {
+  with_department(() => {
+    main_host().run_function(() => {
+      file_details.make_symlink("ann", "tree/old") catch e { panic("{e}") }
+    })
+
+    write_listing("{listing_rows}old/coral,ann,,,,,")
+    expect run_command(plan_command)
+      == stopped(2, "tree/old: it's a symbolic link, which isn't followed")
   })
 }
 

@@ -374,8 +374,11 @@ fn Mover.drop_old_name(self, move: Move) {
 
 // The note comes after the syncs, so that it never tells of a move that a power cut could undo.
 fn Mover.finish_batch(self, parent: [Text], destination: Destination, moved: [Step]) {
-  claim before forwarding.leave_note(_, _, _, _) {
-    new_folder_was_synced(self, destination, parent)
+  claim before forwarding.leave_note(top, leaver, folder, _) {
+    identical(top, @top)
+      and leaver == @departure.leaver
+      and folder == parent
+      and new_folder_was_synced(self, destination, parent)
       and any io.Folder.sync(source, path) returned _ {
         identical(source, @top) and path == parent.join("/")
       }
