@@ -2,11 +2,28 @@
 
 ## Open questions
 - **What if a name that `apply` needs is taken?** Rule 7 holds "whatever the shape of the tree", but
-  a folder or a link may have the note's name, or an earlier handover may have put something at a
-  move's new path. Going on would break rule 5 or rule 8, so `apply` says what's in the way, moves
-  nothing and exits with 1. Should it choose another name instead? It's the same if a crash cuts off
-  the sealing of a personal file of the note's name, and a different `apply` writes to that note
-  before the sealing is run again. Both copies are kept until someone clears the sealed one away.
+  a folder or a link may have the note's name, or a stranger's file in a sticky folder that's open
+  to all. Or an earlier handover may have put something at a move's new path, or a file on the way
+  to it. Going on would break rule 5 or rule 8, so `apply` says what's in the way, moves nothing and
+  exits with 1. Should it choose another name instead? It's the same if a crash cuts off the sealing
+  of a personal file of the note's name, and a different `apply` writes to that note before the
+  sealing is run again. Both copies are kept until someone clears the sealed one away.
+- **What if a successor leaves too, and `--to` is in the tree?** Their folder there is planned like
+  any other, but `apply` moves nothing that's in the `--to` folder, so it takes a different `--to`.
+  Should it refuse only what was moved for the same leaver?
+- **Should a colleague's things in the leaver's folders move?** They do, and a colleague who's
+  staying has their own `Private` folder sealed as the leaver's. They could be held instead.
+- **Is the word in a name enough to tell what's personal?** `personalstuff` is handed over, and
+  `src/private.h` is sealed out of its project. Only a mark in the listing corrects either. Should
+  doubtful names be held for someone to decide?
+- **Should a project's other members keep their access?** They lose it until the successor opens
+  the packet up, and links to or from what moved may break.
+- **Is something at the new path enough to call a move done?** If a parcel was renamed or deleted
+  after the plan, and something else has its new path, `apply` says "already moved" and writes the
+  note. Telling the two apart would take a record of each move.
+- **Should `plan` doubt records that look damaged?** A folder's row that's misspelled keeps nobody
+  out, with no warning, and a staff list that's cut off just before its last leaving date shows that
+  person as staying. It could refuse rows that match nothing, and a last line with no end.
 
 ## Rules that must always hold
 1. Nobody receives a file that they weren't already allowed to read.
@@ -36,7 +53,8 @@
 - The leaver has to have a leaving date. A plan can be made before it, but not applied. Dates are UTC.
 - A leaving date in the future rules out a successor, and so does being missing from the staff list.
 - A file with no row is held, unless it's personal. An empty folder needs no row.
-- A link is a file like any other, and is never followed.
+- A link is a file like any other, and is never followed. `plan` stops if the listing has one of the
+  leaver's outermost paths, or a personal mark in their folders, below a link.
 - Names of people and projects ignore case, and paths don't. A person or a path that's listed twice
   is refused.
 - A draw between candidates goes by points: 40 for a lead and 20 for a member, up to 60 for their
@@ -67,6 +85,8 @@
 - `--except` has to name a line of the preview, or a folder above some.
 - A saved plan is private to whoever made it, and can't be saved in the tree, over a record or
   through a link that leads to nothing.
+- A move is refused if the folder that it leaves is gone, even if an earlier run made it, since its
+  note has nowhere to go.
 - An `apply` that's refused still reports the moves that an earlier run made, and finishes their
   notes.
 - A second `apply` on the same tree waits 10 seconds for the first, and then gives up.

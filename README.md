@@ -38,8 +38,8 @@ Build it with `stet release -o out/handover`.
 records. `--except PATH` leaves part of a packet where it is. A packet lands in
 `packets/PERSON/from-LEAVER/`, which only the owner of `packets/PERSON` can open, so make that
 folder the successor's first. The moved files keep their own owners and modes. Everything has to be
-on one file system. Each folder that something leaves, the top of the tree included, gets a note
-named `FORWARDED-LEAVER.txt`.
+on one file system, including each folder that moves and each successor's folder. Each folder that
+something leaves, the top of the tree included, gets a note named `FORWARDED-LEAVER.txt`.
 
 It exits with 0 when it's done, 1 if a move was refused and none was made, 2 for a bad option or
 input, and 3 if it stopped partway. After a stop or a crash, run the same `apply` again.
@@ -91,7 +91,8 @@ at the tree found.
   was moved, it renamed and removed nothing.
 
 **Proved of `plan`**
-- A project or a branch is given at most `--max-keepers` keepers.
+- A project is given at most `--max-keepers` keepers. No more than that are chosen for a branch
+  either, but that the finished plan keeps to those is only tested.
 - If any of a project's people may read all of its listed work, one person is given all those files.
   Its people are those who are staying, and are on its roster, own one of those files or made the
   last edit to one within a year.
@@ -112,7 +113,9 @@ plan.
   on drawn trees, which also check where each file ends up.
 - Which of the possible successors is chosen, where a branch starts, and that no more is held than
   has to be when a project can't stay together.
-- The preview, and what a note says.
+- The preview, what a note says and who can read it.
+- That what's in the way of a move is found before anything moves, and that a refused `apply`
+  finishes an earlier run's notes.
 - That the `--to` and `--seal` folders are private and apart, and the permissions of what's made
   in them.
 - Recovery from kills, power cuts, disk errors and a second run at the same time.
