@@ -78,6 +78,8 @@ fn lots_of(departure: Departure, leaves: [Leaf]) -> List<Lot> {
   var lots = List<Lot>()
   for gates, group in groups {
     files = group.count(leaf => not leaf.is_folder)
+
+    // The first leaf may be an empty folder, but it's behind the same gates as the lot's files.
     prove every person: Text {
       if files > 0 and may_read_every_file(departure, person, leaves) {
         safety.could_already_read(departure.records, person, group[0])
@@ -272,11 +274,7 @@ fn tally_of(departure: Departure, lots: [Lot]) -> Tally {
   claim every person: Text { is_counted_in(result, departure, person, lots) }
 
   var tally = Tally.new()
-  for at, lot in lots {
-    invariant every person: Text { is_counted_in(tally, departure, person, lots[..at]) }
-
-    tally.add(departure.records, lot.leaves[0], lot.files)
-  }
+  for lot in lots { tally.add(departure.records, lot.leaves[0], lot.files) }
 
   tally
 }
