@@ -327,11 +327,15 @@ test "apply says when a successor won't be able to open their packet" with scena
   })
 }
 
-fn expect_refusal(reason: Str) {
-  expect run_command(apply_all) == stopped(
+fn refused(reason: Str) -> CommandResult {
+  stopped(
     1,
     "can't move {reason}\nhandover: nothing was moved; make a new plan, or leave those out with --except",
   )
+}
+
+fn expect_refusal(reason: Str) {
+  expect run_command(apply_all) == refused(reason)
   expect whereabouts() == unmoved
 }
 
@@ -1288,4 +1292,120 @@ test "the caller's umask has no say in who can open anything" (top: Top, things:
   set_time_limit(120s)
   expect modes_after_handover(top, things, each(0, 0o027, 0o077))
     == modes_after_handover(top, things, 0o022)
+}
+
+// A colleague's personal material in the leaver's folders.
+
+const coral_rosters = "project,person,role\ncoral,bob,lead\ncoral,cy,member\n"
+const cys_rows = "{coral_rows}coral/cy,cy,@coral,,,,\ncoral/cy/run.txt,cy,@coral,,,,\n"
+const cys_diary = "coral/cy/Private/diary.txt"
+
+const cys_packet = """
+  Packet for cy: 2 files
+    coral/a.txt
+    coral/cy/run.txt
+    Why, for project coral (2 of 2 files):
+      - is on the project's roster
+      - owns 1 file here
+      - reported to the leaver
+      - may already read all of it, so it stays together
+  """
+
+fn with_cys_diary(scene: fn()) {
+  rows = "{cys_rows}coral/cy/Private,cy,,,,,\n{cys_diary},cy,,,,cy,2026-01-04\n"
+  with_share(rows, ["coral/a.txt", "coral/cy/run.txt", cys_diary], () => {
+    write_file("rosters.csv", coral_rosters)
+    scene()
+  })
+}
+
+test "a colleague's private folder stays where it is" with scenarios {
+  with_cys_diary(() => {
+    held = CommandResult {
+      stdout: """
+        Handover of ann's folders, planned on 2026-01-05
+        3 files: 2 in 1 packet, 0 to seal, 1 held
+
+        {cys_packet}
+
+        Held in place, as it's a colleague's personal material: 1 file
+          coral/cy/Private/ (1 file)
+
+        """,
+    }
+
+    expect run_command(plan_share) == held
+    expect run_command("show plan.json") == held
+    expect run_command("{apply_command} --accept cy --to to --seal vault").exit_code == 0
+    expect read_file("tree/{cys_diary}") == cys_diary
+    expect contents_of("vault").is_empty()
+  })
+}
+
+test "personal material belongs to the owner of its outermost personal folder" with scenarios {
+  rows = """
+    coral/Personal,ann,bob,,,,
+    coral/Personal/letter.txt,bob,ann,,,,
+    coral/private.key,root,,,,,
+    coral/cy/Private/gift.txt,ann,cy,,,,
+    coral/diary.txt,dee,,,personal,,
+    private,mia,*,,,,
+    private/ann,ann,cy,,,,
+    private/ann/Personal,cy,ann,,,,
+    private/ann/Personal/p.txt,cy,ann,,,,
+    """
+  files: List<Text> = [
+    "coral/a.txt",
+    "coral/cy/run.txt",
+    "coral/Personal/letter.txt",
+    "coral/private.key",
+    "coral/cy/Private/gift.txt",
+    "coral/diary.txt",
+    "coral/unknown.txt",
+    "private/ann/Personal/p.txt",
+  ]
+
+  with_share("{cys_rows}{rows}", files, () => {
+    write_file("staff.csv", "{share_staff}dee,mia,2031-06-30\n")
+    write_file("rosters.csv", coral_rosters)
+    expect run_command(plan_share) == CommandResult {
+      stdout: """
+        Handover of ann's folders, planned on 2026-01-05
+        8 files: 2 in 1 packet, 3 to seal, 3 held
+
+        {cys_packet}
+
+        Personal, for the sealed holding area: 3 files
+          coral/Personal/ (1 file)
+          coral/private.key
+          private/ann/ (1 file)
+
+        Held in place, as the listing doesn't say who may read it: 1 file
+          coral/unknown.txt
+
+        Held in place, as it's a colleague's personal material: 2 files
+          coral/cy/Private/ (1 file)
+          coral/diary.txt
+
+        """,
+    }
+
+    expect_complete_handover()
+  })
+}
+
+test "an older plan can't seal a colleague's private folder" with scenarios {
+  with_cys_diary(() => {
+    write_file(
+      "plan.json",
+      `{"leaver": "ann", "date": "2026-01-05", "choices": [], "parcels": [`
+        + `{"path": "coral/a.txt", "is_folder": false, "files": 1, "fate": {"hand_over": "cy"}}, `
+        + `{"path": "coral/cy/Private", "is_folder": true, "files": 1, "fate": "seal"}]}`,
+    )
+
+    before = contents_of(".")
+    expect run_command("{apply_command} --accept cy --to to --seal vault")
+      == refused("{cys_diary}: it's a colleague's personal material")
+    expect contents_of(".") == before
+  })
 }
