@@ -1409,3 +1409,111 @@ test "an older plan can't seal a colleague's private folder" with scenarios {
     expect contents_of(".") == before
   })
 }
+
+// The drawn nests are folders inside one another, with a file in each. Anyone may own any of them.
+table Owner | name_in_row: Str | is_colleague: Bool {
+  unlisted  | ""               | false
+  leaver    | "ann"            | false
+  staying   | "bob"            | true
+  gone      | "dee"            | true
+  stranger  | "root"           | false
+}
+
+table Label  | word: Str | kind: Str {
+  plain      | "x"       | ""
+  named      | "Private" | ""
+  marked     | "x"       | "personal"
+  named_work | "Private" | "work"
+}
+
+data Nested { owner: Owner, label: Label }
+type Nest = List<(Nested, Nested)> where it.size <= 4
+
+fn Nested.row(self, path: Str) -> Text {
+  if @owner is :unlisted { "" } else { "{path},{@owner.name_in_row},*,,{@label.kind},,\n" }
+}
+
+fn Nested.is_personal(self) -> Bool {
+  if @owner is :unlisted or @label.kind == "" {
+    @label.word == "Private"
+  } else {
+    @label is :marked
+  }
+}
+
+// What's known on the way down a nest, from how it was drawn and without the rules' code.
+data Descent { owner: Owner = :unlisted, personal_to: Owner? = none, is_anns: Bool = false }
+
+fn Descent.enter(self, next: Nested, is_folder: Bool) -> Descent {
+  owner = if next.owner is :unlisted { @owner } else { next.owner }
+  var personal_to = @personal_to
+  if personal_to is none and next.is_personal() { personal_to = owner }
+  if personal_to is not none and is_folder and owner is :leaver and not @is_anns {
+    personal_to = :leaver
+  }
+
+  Descent { owner, personal_to, is_anns: @is_anns or owner is :leaver }
+}
+
+fn Descent.may_be_sealed(self) -> Bool {
+  @is_anns and @personal_to is some(owner) and not owner.is_colleague
+}
+
+data NestedFile { path: Text, descent: Descent, is_surveyed: Bool }
+
+fn with_nest(nest: Nest, scene: fn([NestedFile])) {
+  var rows = "spare,ann,*,,,,\n", prefix = "", above = Descent {}, files = List<NestedFile>()
+  for (folder, file) in nest {
+    rows.add(folder.row("{prefix}{folder.label.word}"))
+    prefix.add("{folder.label.word}/")
+    above = above.enter(folder, true)
+
+    path = "{prefix}{file.label.word}.txt"
+    rows.add(file.row(path))
+    files.push(NestedFile { path, descent: above.enter(file, false), is_surveyed: above.is_anns })
+  }
+
+  with_share(rows, files.map(file => file.path) + ["spare/unlisted.txt"], () => {
+    write_file("staff.csv", "{share_staff}dee,mia,2020-01-01\n")
+    scene(files)
+  })
+}
+
+test "whoever owns what, the leaver's personal material is sealed and nobody else's moves" (
+  nest: Nest,
+) with scenarios {
+  set_time_limit(120s)
+  with_nest(nest, files => {
+    (command, _) = plan_everything()
+    expect run_command(command).exit_code == 0
+    for NestedFile { path, descent, is_surveyed } in files {
+      is_sealed = read_file("vault/personal-ann/{path}") == path
+      expect is_sealed == (is_surveyed and descent.may_be_sealed())
+      if descent.personal_to is not none and not is_sealed {
+        expect read_file("tree/{path}") == path
+      }
+    }
+  })
+}
+
+test "whatever a plan says, only the leaver's personal material may be sealed" (nest: Nest)
+    with scenarios {
+  set_time_limit(120s)
+  with_nest(nest, files => {
+    // The spare folder is always refused, so apply says what it thinks of each file and moves none.
+    sealings = (files.map(file => file.path) + ["spare"]).map(
+      path => `{"path": "` + path + `", "is_folder": false, "files": 1, "fate": "seal"}`
+    )
+    write_file(
+      "plan.json",
+      `{"leaver": "ann", "date": "2026-01-05", "choices": [], "parcels": [`
+        + "{sealings.join(", ")}]\}",
+    )
+
+    run = run_command(seal_only)
+    expect run.exit_code == 1
+    for file in files {
+      expect run.stderr.contains("can't move {file.path}: ") != file.descent.may_be_sealed()
+    }
+  })
+}

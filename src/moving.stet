@@ -7,7 +7,7 @@ import ./areas { Areas }
 import ./forwarding
 import ./places { Place }
 import ./preview
-import ./safety { Destination, Leaf, Records }
+import ./safety { Destination, Leaf }
 import ./ties { Departure }
 import ./tree
 
@@ -48,7 +48,7 @@ spec fn was_just_checked(mover: Mover, move: Move) -> Bool {
     and identical(searched, mover.top)
     and place == move.place
     and every leaf in found {
-      safety.may_go(mover.departure.records, leaf, move.destination)
+      safety.may_go(mover.departure.records, mover.departure.leaver, leaf, move.destination)
     }
 }
 
@@ -274,7 +274,7 @@ fn Mover.inspect(self, move: Move) -> Step {
     fail refused(move.place, "it isn't {@departure.leaver}'s")
   }
 
-  enforce_rules(@departure.records, leaves, move.destination)
+  enforce_rules(@departure, leaves, move.destination)
   Step { move, progress: if has_both_names { :has_both_names } else { :not_begun } }
 }
 
@@ -299,11 +299,13 @@ fn Mover.has_both_names(self, move: Move) -> Bool {
     and source.is_same_file(target)
 }
 
-fn enforce_rules(records: Records, leaves: [Leaf], destination: Destination) {
-  claim succeeds == every leaf in leaves { safety.may_go(records, leaf, destination) }
+fn enforce_rules(departure: Departure, leaves: [Leaf], destination: Destination) {
+  claim succeeds == every leaf in leaves {
+    safety.may_go(departure.records, departure.leaver, leaf, destination)
+  }
 
   for leaf in leaves {
-    if records.refusal(leaf, destination) is some(refusal) {
+    if departure.records.refusal(departure.leaver, leaf, destination) is some(refusal) {
       fail refused(leaf.place, refusal.message)
     }
   }
@@ -418,7 +420,7 @@ fn Mover.move_one(self, move: Move) {
 
   leaves =
     tree.leaves_at(@top, move.place) else fail refused(move.place, "it's no longer in the tree")
-  enforce_rules(@departure.records, leaves, move.destination)
+  enforce_rules(@departure, leaves, move.destination)
   area = @areas.of(move.destination)
   @top.rename_new(places.path(move.place), @target_of(move), durable: false, into: area.folder)
 }

@@ -2,7 +2,7 @@
 // piece.
 import ./fates { Fate, Verdict }
 import ./places { Place }
-import ./safety { Leaf, Records }
+import ./safety { Leaf }
 import ./ties { Departure }
 
 pub data Parcel { is_folder: Bool, files: Int, fate: Fate }
@@ -38,45 +38,47 @@ fn parcel_of(verdicts: [Verdict], is_folder: Bool) -> Parcel {
 }
 
 // The leaf is in the parcel at this depth and in no other, and may go where that parcel goes.
-spec fn lands_at(records: Records, parcels: Parcels, leaf: Leaf, depth: Int) -> Bool {
+// It isn't held if it may be sealed.
+spec fn lands_at(departure: Departure, parcels: Parcels, leaf: Leaf, depth: Int) -> Bool {
   0 <= depth <= leaf.place.size
     and (every other in 0..leaf.place.size + 1 {
       parcels.has(leaf.place[..other]) == (other == depth)
     })
     and match parcels[leaf.place[..depth]].fate {
-      :hand_over(person) => safety.may_go(records, leaf, :successor(person))
-      :seal => safety.may_go(records, leaf, :sealed)
-      :hold(_) => not safety.is_personal_material(records.listing, leaf.place)
+      :hand_over(person) =>
+        safety.may_go(departure.records, departure.leaver, leaf, :successor(person))
+      :seal => safety.may_go(departure.records, departure.leaver, leaf, :sealed)
+      :hold(_) => not safety.may_go(departure.records, departure.leaver, leaf, :sealed)
     }
 }
 
-pub spec fn lands_once(records: Records, parcels: Parcels, leaf: Leaf) -> Bool {
-  any depth in 0..leaf.place.size + 1 { lands_at(records, parcels, leaf, depth) }
+pub spec fn lands_once(departure: Departure, parcels: Parcels, leaf: Leaf) -> Bool {
+  any depth in 0..leaf.place.size + 1 { lands_at(departure, parcels, leaf, depth) }
 }
 
 // Judges the finished boundaries by the leaves' own paths, and trusts nothing that chose them.
-pub fn is_sound(records: Records, parcels: Parcels, leaves: [Leaf]) -> Bool {
+pub fn is_sound(departure: Departure, parcels: Parcels, leaves: [Leaf]) -> Bool {
   claim if result {
-    every leaf in leaves { lands_once(records, parcels, leaf) }
+    every leaf in leaves { lands_once(departure, parcels, leaf) }
   }
 
   for leaf in leaves {
-    if not is_sound_for(records, parcels, leaf) { return false }
+    if not is_sound_for(departure, parcels, leaf) { return false }
   }
 
   true
 }
 
-fn is_sound_for(records: Records, parcels: Parcels, leaf: Leaf) -> Bool {
-  claim if result { lands_once(records, parcels, leaf) }
+fn is_sound_for(departure: Departure, parcels: Parcels, leaf: Leaf) -> Bool {
+  claim if result { lands_once(departure, parcels, leaf) }
 
   depth = only_depth(parcels, leaf.place) else return false
   is_allowed = match parcels[leaf.place[..depth]].fate.destination() {
-    some(destination) => records.refusal(leaf, destination) is none
-    none => not records.is_personal(leaf.place)
+    some(destination) => departure.records.refusal(departure.leaver, leaf, destination) is none
+    none => not departure.records.is_personal(leaf.place)
   }
 
-  prove if is_allowed { lands_at(records, parcels, leaf, depth) }
+  prove if is_allowed { lands_at(departure, parcels, leaf, depth) }
   is_allowed
 }
 

@@ -33,7 +33,7 @@ fn passes(boundaries: [(Str, Fate)]) -> Bool {
     (place_of(path), Parcel { is_folder: false, files: 1, fate })
   })
 
-  is_sound(departure.records, parcels, listed_files(departure))
+  is_sound(departure, parcels, listed_files(departure))
 }
 
 test "the check passes sound boundaries" {

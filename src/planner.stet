@@ -47,7 +47,7 @@ spec fn work_of(departure: Departure, project: Str, leaves: [Leaf]) -> List<Leaf
 
 // The leaves have to be a whole survey, in its order.
 pub fn make_plan(departure: Departure, leaves: [Leaf], limit: KeeperLimit) -> Plan {
-  claim every leaf in leaves { parcels.lands_once(departure.records, result.parcels, leaf) }
+  claim every leaf in leaves { parcels.lands_once(departure, result.parcels, leaf) }
   claim every project: Text {
     scattering.is_not_scattered(
       departure,
@@ -85,7 +85,7 @@ pub fn make_plan(departure: Departure, leaves: [Leaf], limit: KeeperLimit) -> Pl
 
   verdicts.sort_with((a, b) => places.is_before(a.leaf.place, b.leaf.place))
   boundaries = parcels.wrap(departure, verdicts)
-  if not (parcels.is_sound(departure.records, boundaries, leaves)
+  if not (parcels.is_sound(departure, boundaries, leaves)
       and parcels.is_faithful(boundaries, verdicts)) {
     panic("the plan would break a rule of the handover")
   }

@@ -56,16 +56,52 @@ pub spec fn is_personal_material(listing: Listing, place: [Text]) -> Bool {
   any depth in 0..place.size + 1 { starts_personal_material(listing, place[..depth]) }
 }
 
+// The owner on this place's row, or else on that of the nearest listed folder above it.
+spec fn is_owner_of(listing: Listing, place: [Text], person: Str) -> Bool {
+  any depth in 0..place.size + 1 {
+    is_listed_as(listing, place[..depth], person)
+      and every below in depth + 1..place.size + 1 { not listing.rows.has(place[..below]) }
+  }
+}
+
+spec fn is_listed_as(listing: Listing, place: [Text], owner: Str) -> Bool {
+  listing.rows.get(place) is some(row) and row.access.owner == owner
+}
+
+// The leaver's outermost folder around this leaf is personal, or lies in a personal folder.
+spec fn is_in_personal_home(listing: Listing, leaver: Str, leaf: Leaf) -> Bool {
+  any depth in 0..leaf.place.size + 1 {
+    (depth < leaf.place.size or leaf.is_folder)
+      and is_listed_as(listing, leaf.place[..depth], leaver)
+      and (every above in 0..depth { not is_listed_as(listing, leaf.place[..above], leaver) })
+      and is_personal_material(listing, leaf.place[..depth])
+  }
+}
+
+// Someone else on the staff list owns the outermost personal folder or file that the leaf is in.
+pub spec fn belongs_to_colleague(records: Records, leaver: Str, leaf: Leaf) -> Bool {
+  not is_in_personal_home(records.listing, leaver, leaf) and any depth in 0..leaf.place.size + 1 {
+    starts_personal_material(records.listing, leaf.place[..depth])
+      and (every above in 0..depth {
+        not starts_personal_material(records.listing, leaf.place[..above])
+      })
+      and any person, _ in records.staff.employees {
+        person != leaver and is_owner_of(records.listing, leaf.place[..depth], person)
+      }
+  }
+}
+
 pub spec fn is_still_here(staff: Staff, person: Str) -> Bool {
   staff.employees.has(person) and staff.employees[person].left is none
 }
 
-pub spec fn may_go(records: Records, leaf: Leaf, destination: Destination) -> Bool {
+pub spec fn may_go(records: Records, leaver: Str, leaf: Leaf, destination: Destination) -> Bool {
   match destination {
     :successor(person) => is_still_here(records.staff, person)
       and could_already_read(records, person, leaf)
       and not is_personal_material(records.listing, leaf.place)
     :sealed => is_personal_material(records.listing, leaf.place)
+      and not belongs_to_colleague(records, leaver, leaf)
   }
 }
 
@@ -133,8 +169,8 @@ fn Records.is_marked_personal(self, place: [Text]) -> Bool {
   place.last() is some(name) and personal_names.sounds_personal(name)
 }
 
-pub fn Records.refusal(self, leaf: Leaf, destination: Destination) -> Refusal? {
-  claim (result is none) == may_go(self, leaf, destination)
+pub fn Records.refusal(self, leaver: Str, leaf: Leaf, destination: Destination) -> Refusal? {
+  claim (result is none) == may_go(self, leaver, leaf, destination)
 
   // Whatever else the records say, a successor never gets what's inside a folder that's marked
   // personal, or a file that its owner has shared with nobody.
@@ -147,6 +183,21 @@ pub fn Records.refusal(self, leaf: Leaf, destination: Destination) -> Refusal? {
   claim if result is none and destination is :successor(person) {
     if @listing.rows.get(leaf.place) is some(row) and row.access.readers.is_empty() {
       row.access.owner == person
+    }
+  }
+
+  // Nothing in a colleague's own personal folder or file goes anywhere, if it's in a work folder
+  // of the leaver's. And what's in the leaver's own can always be sealed.
+  claim every depth in 1..leaf.place.size + 1 {
+    if @listing.rows.get(leaf.place[..depth]) is some(row)
+        and row.kind == :personal
+        and not is_personal_material(@listing, leaf.place[..depth - 1]) {
+      if row.access.owner == leaver {
+        if destination is :sealed { result is none }
+      } else if @staff.employees.has(row.access.owner)
+          and any above in 0..depth { is_listed_as(@listing, leaf.place[..above], leaver) } {
+        result is not none
+      }
     }
   }
 

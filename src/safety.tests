@@ -15,7 +15,7 @@ const rows = """
   """
 
 fn refusal_of(path: Str, destination: Destination) -> Refusal? {
-  records_of(rows).refusal(Leaf { place: place_of(path) }, destination)
+  records_of(rows).refusal("ann", Leaf { place: place_of(path) }, destination)
 }
 
 test "the owner, named readers and a project's people may read" {
@@ -33,7 +33,7 @@ test "an open file in a closed folder is closed" {
 test "a file needs a row of its own, and an empty folder doesn't" {
   expect refusal_of("lab/new", :successor("bob")) == :unlisted
   folder = Leaf { place: place_of("lab/new"), is_folder: true }
-  expect records_of(rows).refusal(folder, :successor("bob")) is none
+  expect records_of(rows).refusal("ann", folder, :successor("bob")) is none
 }
 
 test "someone who has left, or was never here, gets nothing" {
