@@ -11,8 +11,6 @@
 - **What if a successor leaves too, and `--to` is in the tree?** Their folder there is planned like
   any other, but `apply` moves nothing that's in the `--to` folder, so it takes a different `--to`.
   Should it refuse only what was moved for the same leaver?
-- **Should a colleague's things in the leaver's folders move?** They do, and a colleague who's
-  staying has their own `Private` folder sealed as the leaver's. They could be held instead.
 - **Is the word in a name enough to tell what's personal?** `personalstuff` is handed over, and
   `src/private.h` is sealed out of its project. Only a mark in the listing corrects either. Should
   doubtful names be held for someone to decide?
@@ -27,7 +25,8 @@
 
 ## Rules that must always hold
 1. Nobody receives a file that they weren't already allowed to read.
-2. Personal material goes only to the sealed holding area, and nothing else goes there.
+2. Personal material goes only to the sealed holding area, and nothing else goes there. The leaver's
+   own is always planned for sealing, and a colleague's never moves in someone else's handover.
 3. Every file lands in exactly one packet, or is sealed, or stays held.
 4. No successor is someone who has also left.
 5. Nothing moves unless it was accepted, and no file is lost or overwritten, even by a crash.
@@ -44,12 +43,14 @@
   "private" in its name and isn't marked as work. The word may be in any case. It ends at anything
   but a letter from A to Z, or where the case changes, as in `myPrivate`, `CVPersonal` and
   `HRprivate`.
-- Held work stays in place. Only personal material is sealed.
+- What's held stays in place. A colleague's personal material comes last in the preview.
+- Personal material in the leaver's folders is sealed unless it's a colleague's, so also if its owner
+  isn't on the staff list. A single file of the leaver's in a colleague's personal folder is the
+  colleague's.
 - Moved files keep their owners and modes, in a folder that's private to the successor. So a project's
   other members lose access until the successor opens it up, and the note tells them whom to ask.
-- Everything below a folder that the leaver owns is divided, even what a colleague owns there, and a
-  colleague's personal material there is sealed. The leaver's single files in other people's folders
-  stay, and are counted in a warning.
+- A colleague's work in the leaver's folders is divided with the rest. The leaver's single files in
+  other people's folders stay, even personal ones, and are counted in a warning.
 - The leaver has to have a leaving date. A plan can be made before it, but not applied. Dates are UTC.
 - A leaving date in the future rules out a successor, and so does being missing from the staff list.
 - A file with no row is held, unless it's personal. An empty folder needs no row.
@@ -72,10 +73,12 @@
 - Each folder that something moved out of gets `FORWARDED-LEAVER.txt`. Later runs add to it, later
   plans hold it, and it never names sealed material. It's private if the folder's names are, and
   otherwise anyone who can reach it may read it, whatever the umask.
-- A file of the note's name that's personal, as all in a personal top is, is sealed before anything
+- A file of the note's name that's to be sealed, as all in a personal top is, goes before anything
   else moves. The note that replaces it stays, and later runs report it as already moved. If
   it's only sealed by a later run, it gets the handovers' lines, keeps its mode, and takes those
   lines with it. Running the earlier `apply` again writes them back.
+- A file of the note's name that stays, even a colleague's personal one, keeps what it had and its
+  mode, and gets the note's lines below that.
 - Only its owner may be able to open the `--seal` folder, or write to the `--to` folder. They have to
   exist, and be apart from each other and from the leaver's folders. They may be elsewhere in the tree.
   If a later listing shows what's in them as the leaver's, `apply` refuses to move it again, and it

@@ -1,8 +1,9 @@
 # handover
 
 Divides a departed employee's shared folders among successors. It previews a packet for each one,
-with reasons, and then moves the accepted folders and leaves forwarding notes. Personal material
-goes only to a sealed holding area, and work that nobody suitable may read stays held where it is.
+with reasons, and then moves the accepted folders and leaves forwarding notes. The leaver's personal
+material goes only to a sealed holding area. A colleague's stays held where it is, and so does work
+that nobody suitable may read.
 
 Build it with `stet release -o out/handover`.
 
@@ -63,6 +64,11 @@ To be allowed to read a file, someone has to be let in by its row and by that of
 above it. Personal material is whatever is marked so or has the word "personal" or "private" in its
 name, with all that's below it.
 
+Personal material belongs to whoever owns the outermost personal folder or file that it's in, by
+that one's row or else the nearest listed folder above. What belongs to anyone else on the staff
+list, with or without a leaving date, is held, and the rest is sealed. But if the leaver's outermost
+folder is personal, or lies in a personal folder, everything in it is the leaver's.
+
 ## How successors are chosen
 
 A project is divided as a whole, whichever folders it's in. Its candidates are those on its roster
@@ -79,7 +85,7 @@ at the tree found.
 **Proved of `apply`**
 - It moves something only if all that it found there, at its last look before the move, may go there
   by the records. So a successor is on the staff with no leaving date, was already allowed to read
-  each file, and gets nothing personal, and only personal material is sealed.
+  each file, and gets nothing personal. Only personal material is sealed, and never a colleague's.
 - A move leaves the tree that was looked at, and lands under its old path. That's in
   `PERSON/from-LEAVER` in the `--to` folder for a successor, and in `personal-LEAVER` in the `--seal`
   folder for personal material.
@@ -103,9 +109,10 @@ as NOTES.md defines that. The word is never missed, in any mix of cases, if no o
 touches it.
 
 **Checked on every run** of `plan`, by checks that are proved: each file that was found is in
-exactly one packet, or is to be sealed, or is held, and may go there by the records. And gathering
-files into whole folders changed no file's fate, which is how the two rules about keepers reach the
-plan.
+exactly one packet, or is to be sealed, or is held, and may go there by the records. So a
+colleague's personal material is held, and all other personal material is to be sealed. And
+gathering files into whole folders changed no file's fate, which is how the two rules about keepers
+reach the plan.
 
 **Only tested**
 - Reading the records, the options and a saved plan, listing the tree, and the exit codes.

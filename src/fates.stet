@@ -8,6 +8,7 @@ pub table Hold | reason: Str {
   over_limit   | "as one more keeper would scatter the work"
   empty        | "as it's empty"
   note         | "as it's a forwarding note"
+  colleagues   | "as it's a colleague's personal material"
 }
 
 pub type Fate = hand_over(Person) | seal | hold(Hold)

@@ -96,6 +96,30 @@ pub fn Listing.project_of(self, place: [Text]) -> Text? {
   none
 }
 
+pub spec fn Listing.is_listed_as(self, place: [Text], owner: Str) -> Bool {
+  @rows.get(place) is some(row) and row.access.owner == owner
+}
+
+pub spec fn Listing.is_owned_by(self, place: [Text], person: Str) -> Bool {
+  any depth in 0..place.size + 1 {
+    @is_listed_as(place[..depth], person)
+      and every below in depth + 1..place.size + 1 { not @rows.has(place[..below]) }
+  }
+}
+
+// Returns the owner on this place's row, or else on that of the nearest listed folder above it.
+pub fn Listing.owner_of(self, place: [Text]) -> Person? {
+  claim every person: Text { (result == person) == @is_owned_by(place, person) }
+
+  for depth in reverse 0..place.size + 1 {
+    invariant every below in depth..place.size + 1 { not @rows.has(place[..below]) }
+
+    if @rows.get(place[..depth]) is some(row) { return row.access.owner }
+  }
+
+  none
+}
+
 // Returns the depth of the outermost place that the person owns, among this one and those above it.
 pub fn Listing.owned_depth(self, person: Str, place: [Text]) -> Size? {
   for depth in 0..place.size + 1 {

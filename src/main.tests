@@ -1155,7 +1155,7 @@ test "a note that's sealed isn't mistaken for the one that replaces it" with sce
 
 test "a stranger's file of the note's name in a drop folder makes way if it's sealed"
     with scenarios {
-  rows = "lab,ann,*,,,,\nlab/a.csv,ann,mia,,,,\nlab/FORWARDED-ann.txt,bob,,,personal,,\n"
+  rows = "lab,ann,*,,,,\nlab/a.csv,ann,mia,,,,\nlab/FORWARDED-ann.txt,guest,,,personal,,\n"
   with_share(rows, ["lab/a.csv", "lab/FORWARDED-ann.txt"], () => {
     put_obstacle("tree/lab/FORWARDED-ann.txt", :strangers_file)
     expect_complete_handover()
@@ -1391,6 +1391,23 @@ test "personal material belongs to the owner of its outermost personal folder" w
     }
 
     expect_complete_handover()
+  })
+}
+
+test "a colleague's personal file of the note's name stays, and is treated like any file there"
+    with scenarios {
+  rows = "lab,ann,*,,,,\nlab/a.csv,ann,mia,,,,\nlab/FORWARDED-ann.txt,bob,,,personal,,\n"
+  with_share(rows, ["lab/a.csv", "lab/FORWARDED-ann.txt"], () => {
+    if each(false, true) {
+      put_obstacle("tree/lab/FORWARDED-ann.txt", :strangers_file)
+      (command, _) = plan_everything()
+      expect run_command(command)
+        == refused("lab/a.csv: lab/FORWARDED-ann.txt is in the way of its forwarding note")
+    } else {
+      expect_complete_handover()
+    }
+
+    expect contents_of("vault").is_empty()
   })
 }
 

@@ -75,7 +75,7 @@ fn is_sound_for(departure: Departure, parcels: Parcels, leaf: Leaf) -> Bool {
   depth = only_depth(parcels, leaf.place) else return false
   is_allowed = match parcels[leaf.place[..depth]].fate.destination() {
     some(destination) => departure.records.refusal(departure.leaver, leaf, destination) is none
-    none => not departure.records.is_personal(leaf.place)
+    none => departure.records.refusal(departure.leaver, leaf, :sealed) is not none
   }
 
   prove if is_allowed { lands_at(departure, parcels, leaf, depth) }

@@ -116,7 +116,11 @@ pub fn make_plan(departure: Departure, leaves: [Leaf], limit: KeeperLimit) -> Pl
 fn fixed_fate(departure: Departure, leaf: Leaf) -> Fate? {
   claim (result is none) == is_listed_work(departure, leaf)
 
-  if departure.records.is_personal(leaf.place) { return :seal }
+  if departure.records.is_personal(leaf.place) {
+    is_colleagues = departure.records.is_colleagues(departure.leaver, leaf)
+    return if is_colleagues { :hold(:colleagues) } else { :seal }
+  }
+
   if leaf.place.last() == forwarding.note_name(departure.leaver) { return :hold(:note) }
   if departure.records.is_unlisted(leaf) { return :hold(:unlisted) }
   none

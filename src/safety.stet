@@ -17,6 +17,7 @@ pub table Refusal | message: Str {
   unlisted        | "the listing has no row for it"
   unreadable      | "its successor isn't allowed to read it"
   not_personal    | "it isn't personal"
+  colleagues      | "it's a colleague's personal material"
 }
 
 // The spec functions state the rules for the claims, apart from the code that applies them.
@@ -56,24 +57,12 @@ pub spec fn is_personal_material(listing: Listing, place: [Text]) -> Bool {
   any depth in 0..place.size + 1 { starts_personal_material(listing, place[..depth]) }
 }
 
-// The owner on this place's row, or else on that of the nearest listed folder above it.
-spec fn is_owner_of(listing: Listing, place: [Text], person: Str) -> Bool {
-  any depth in 0..place.size + 1 {
-    is_listed_as(listing, place[..depth], person)
-      and every below in depth + 1..place.size + 1 { not listing.rows.has(place[..below]) }
-  }
-}
-
-spec fn is_listed_as(listing: Listing, place: [Text], owner: Str) -> Bool {
-  listing.rows.get(place) is some(row) and row.access.owner == owner
-}
-
 // The leaver's outermost folder around this leaf is personal, or lies in a personal folder.
 spec fn is_in_personal_home(listing: Listing, leaver: Str, leaf: Leaf) -> Bool {
   any depth in 0..leaf.place.size + 1 {
     (depth < leaf.place.size or leaf.is_folder)
-      and is_listed_as(listing, leaf.place[..depth], leaver)
-      and (every above in 0..depth { not is_listed_as(listing, leaf.place[..above], leaver) })
+      and listing.is_listed_as(leaf.place[..depth], leaver)
+      and (every above in 0..depth { not listing.is_listed_as(leaf.place[..above], leaver) })
       and is_personal_material(listing, leaf.place[..depth])
   }
 }
@@ -86,7 +75,7 @@ pub spec fn belongs_to_colleague(records: Records, leaver: Str, leaf: Leaf) -> B
         not starts_personal_material(records.listing, leaf.place[..above])
       })
       and any person, _ in records.staff.employees {
-        person != leaver and is_owner_of(records.listing, leaf.place[..depth], person)
+        person != leaver and records.listing.is_owned_by(leaf.place[..depth], person)
       }
   }
 }
@@ -151,15 +140,34 @@ pub proof fn same_gates_admit_alike(
   }
 }
 
-// A row's kind overrules its own name, but nothing overrules a personal folder above it.
 pub fn Records.is_personal(self, place: [Text]) -> Bool {
   claim result == is_personal_material(@listing, place)
 
+  @personal_depth(place) is not none
+}
+
+// Returns the depth of the outermost personal folder or file that a place is in. A row's kind
+// overrules its own name, but nothing overrules a personal folder above it.
+fn Records.personal_depth(self, place: [Text]) -> Size? {
   for depth in 0..place.size + 1 {
-    if @is_marked_personal(place[..depth]) { return true }
+    if @is_marked_personal(place[..depth]) { return depth }
   }
 
-  false
+  none
+}
+
+// Says whether a leaf is the personal material of someone on the staff list other than the leaver.
+pub fn Records.is_colleagues(self, leaver: Str, leaf: Leaf) -> Bool {
+  claim result == belongs_to_colleague(self, leaver, leaf)
+
+  start = @personal_depth(leaf.place) else return false
+  is_all_the_leavers = @listing.owned_depth(leaver, leaf.place) is some(outermost)
+    and outermost >= start
+    and (outermost < leaf.place.size or leaf.is_folder)
+  if is_all_the_leavers { return false }
+
+  owner = @listing.owner_of(leaf.place[..start]) else return false
+  owner != leaver and @staff.employees.has(owner)
 }
 
 fn Records.is_marked_personal(self, place: [Text]) -> Bool {
@@ -195,14 +203,17 @@ pub fn Records.refusal(self, leaver: Str, leaf: Leaf, destination: Destination) 
       if row.access.owner == leaver {
         if destination is :sealed { result is none }
       } else if @staff.employees.has(row.access.owner)
-          and any above in 0..depth { is_listed_as(@listing, leaf.place[..above], leaver) } {
+          and any above in 0..depth { @listing.is_listed_as(leaf.place[..above], leaver) } {
         result is not none
       }
     }
   }
 
   is_personal = @is_personal(leaf.place)
-  :successor(person) = destination else return if is_personal { none } else { :not_personal }
+  :successor(person) = destination else {
+    if not is_personal { return :not_personal }
+    return if @is_colleagues(leaver, leaf) { :colleagues } else { none }
+  }
 
   if not @staff.is_staying(person) { return :has_left }
   if is_personal { return :personal }
