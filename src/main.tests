@@ -1534,3 +1534,67 @@ test "whatever a plan says, only the leaver's personal material may be sealed" (
     }
   })
 }
+
+// A successor who leaves too, where the areas are in the tree.
+
+const plan_for_bob = "plan tree --leaver bob {records} --as-of 2026-01-05 --out plan.json"
+const hand_over_to_cy = "{apply_command} --accept cy --to tree/handover"
+
+fn with_bob_gone(rows: Str, files: [Text], scene: fn()) {
+  with_share(rows, files, () => {
+    write_file(
+      "staff.csv",
+      "person,manager,left\nann,mia,2025-06-30\nbob,mia,2025-12-31\ncy,mia,\nmia,,\n",
+    )
+    write_file("rosters.csv", coral_rosters)
+    scene()
+  })
+}
+
+test "a successor's own folder in --to is handed over when they leave" with scenarios {
+  rows = """
+    handover/bob,bob,@coral,,,,
+    handover/bob/from-ann/coral,bob,@coral,coral,,,
+    handover/bob/from-ann/coral/a.txt,bob,@coral,,,,
+    handover/cy,cy,,,,,
+    handover/cy/keep,cy,,,,,
+    """
+  with_bob_gone(rows, ["handover/bob/from-ann/coral/a.txt", "handover/cy/keep"], () => {
+    expect run_command(plan_for_bob) == CommandResult {
+      stdout: """
+        Handover of bob's folders, planned on 2026-01-05
+        1 file: 1 in 1 packet, 0 to seal, 0 held
+
+        Packet for cy: 1 file
+          handover/bob/ (1 file)
+          Why, for project coral (1 of 1 file):
+            - is on the project's roster
+            - has the same manager as the leaver
+            - may already read all of it, so it stays together
+
+        """,
+    }
+
+    new_path = "tree/handover/cy/from-bob/handover/bob"
+    for verb in ["moved", "already moved"] {
+      expect run_command(hand_over_to_cy)
+        == CommandResult { stdout: "{verb} handover/bob to {new_path}\n" }
+      expect read_file("{new_path}/from-ann/coral/a.txt") == "handover/bob/from-ann/coral/a.txt"
+      expect read_file("tree/handover/FORWARDED-bob.txt")
+        == "{note_heading.replace("ann", "bob")}bob is now kept by cy, at /here/{new_path}\n"
+    }
+  })
+}
+
+test "what a successor was given by the same leaver stays with them" with scenarios {
+  rows = """
+    handover/cy,cy,*,,,,
+    handover/cy/from-bob/coral,bob,@coral,coral,,,
+    handover/cy/from-bob/coral/a.txt,bob,@coral,,,,
+    """
+  with_bob_gone(rows, ["handover/cy/from-bob/coral/a.txt"], () => {
+    expect run_command(plan_for_bob).exit_code == 0
+    expect run_command(hand_over_to_cy)
+      == refused("handover/cy/from-bob/coral: it has been moved once already")
+  })
+}
