@@ -30,6 +30,14 @@ pub spec fn is_target_for(leaver: Str, destination: Destination, place: [Text], 
   }
 }
 
+// The place is in the sealed area, or is in the area for packets and not under the leaver's name.
+pub spec fn is_settled(areas: Areas, leaver: Str, place: [Text]) -> Bool {
+  (areas.sealed?.place_in_tree is some(top) and place.starts_with(top))
+    or (areas.packets?.place_in_tree is some(top)
+      and place.starts_with(top)
+      and (place.size == top.size or place[top.size] != leaver))
+}
+
 pub spec fn was_opened_at(folder: io.Folder, path: Path) -> Bool {
   any io.Folder.open_to_edit(named) returned opened {
     identical(named, path) and identical(opened, folder)

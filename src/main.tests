@@ -1598,3 +1598,60 @@ test "what a successor was given by the same leaver stays with them" with scenar
       == refused("handover/cy/from-bob/coral: it has been moved once already")
   })
 }
+
+table AreaName | text: Str {
+  leaver       | "bob"
+  longer       | "bobby"
+  capital      | "Bob"
+  successor    | "cy"
+  his_packet   | "from-bob"
+  her_packet   | "from-ann"
+}
+
+type AreaNames = List<AreaName> where it.size <= 3
+
+// It's Bob's by the listing, and is somewhere in one of the areas.
+data InArea { is_in_vault: Bool, below: AreaNames, is_folder: Bool, is_personal: Bool }
+
+test "just the leaver's own folder in --to can leave an area, with anything in it" (thing: InArea)
+    with scenarios {
+  set_time_limit(120s)
+  (to, first) = (each("handover", "bob/out"), each(AreaName.all))
+  area = if thing.is_in_vault { "vault" } else { to }
+  path = ([Text(area)] + ([first] + thing.below).map(name => Text(name.text))).join("/")
+  file = if thing.is_folder { "{path}/a.txt" } else { path }
+  (kind, fate, home) = if thing.is_personal {
+    ("personal", `"seal"`, "vault/personal-bob")
+  } else {
+    ("", `{"hand_over": "cy"}`, "{to}/cy/from-bob")
+  }
+
+  var rows = "spare.txt,bob,*,,,,\n{path},bob,*,,{kind},,\n"
+  if thing.is_folder { rows.add("{file},ann,*,,,,\n") }
+  with_bob_gone(rows, [file, "spare.txt", "{to}/keep", "vault/keep"], () => {
+    main_host().run_function(() => file_details.chmod("tree/vault", 0o700) catch e { panic("{e}") })
+    write_file(
+      "plan.json",
+      `{"leaver": "bob", "date": "2026-01-05", "choices": [], "parcels": [`
+        + `{"path": "spare.txt", "is_folder": false, "files": 1, "fate": {"hand_over": "cy"}}, `
+        + `{"path": "`
+        + path
+        + `", "is_folder": true, "files": 1, "fate": `
+        + fate
+        + `}]}`,
+    )
+
+    before = contents_of(".")
+    run = run_command("{apply_command} --accept cy --to tree/{to} --seal tree/vault")
+    is_own_folder = first is :leaver and (thing.is_folder or not thing.below.is_empty())
+    if is_own_folder and not thing.is_in_vault {
+      expect run.exit_code == 0
+      expect read_file("tree/{home}/{file}") == file
+      expect read_file("tree/{path.cut_last('/').0}/FORWARDED-bob.txt") is not none
+    } else {
+      expect run.exit_code == 1
+      expect run.stderr.contains("can't move {path}: ")
+      expect contents_of(".") == before
+    }
+  })
+}

@@ -68,6 +68,12 @@ spec fn new_folder_was_synced(mover: Mover, destination: Destination, parent: [T
   }
 }
 
+// What has been sealed, or is in someone else's hands, stays there.
+spec fn takes_nothing_settled(mover: Mover, step: Step) -> Bool {
+  step.progress is :done
+    or not areas.is_settled(mover.areas, mover.departure.leaver, step.move.place)
+}
+
 spec fn folder_left_by(move: Move) -> List<Text> { move.place[..max(move.place.size - 1, 0)] }
 
 spec fn was_taken(step: Step) -> Bool {
@@ -88,12 +94,17 @@ spec fn was_made(move: Move) -> Bool {
 pub fn Mover.carry_out(self, moves: [Move]) {
   claim before io.Folder.rename_new(source, from, to, _, into) {
     into is some(area) and any move in moves {
-      is_about(self, move, source, from, area, to) and was_just_checked(self, move)
+      is_about(self, move, source, from, area, to)
+        and was_just_checked(self, move)
+        and not areas.is_settled(@areas, @departure.leaver, move.place)
     }
   }
 
   claim before io.Folder.remove(source, path, _) {
-    any move in moves { is_spare_name(self, move, source, path) }
+    any move in moves {
+      is_spare_name(self, move, source, path)
+        and not areas.is_settled(@areas, @departure.leaver, move.place)
+    }
   }
 
   claim if succeeds {
@@ -111,7 +122,7 @@ pub fn Mover.carry_out(self, moves: [Move]) {
   leaving_notes = Set.of(moves.filter(move => @has_note_name(move)).map(move => move.place))
   var steps = List<Step>(), refusals = List<Refused>()
   for at, move in moves {
-    invariant every step in steps { moves.has(step.move) }
+    invariant every step in steps { moves.has(step.move) and takes_nothing_settled(self, step) }
     invariant every step in steps { Mover.inspect returned step }
     invariant if refusals.is_empty() {
       every earlier in moves[..at] {
@@ -135,7 +146,7 @@ pub fn Mover.carry_out(self, moves: [Move]) {
   // A personal file that has a note's name goes first, or it would take the others' lines with it.
   steps.sort_by(step => not @has_note_name(step.move))
 
-  prove every step in steps { moves.has(step.move) }
+  prove every step in steps { moves.has(step.move) and takes_nothing_settled(self, step) }
   batches = batches_of(steps)
   prove every move in moves {
     any step in steps { step.move == move }
@@ -241,7 +252,7 @@ fn Mover.check_way(self, move: Move, leaving_notes: Set<Place>) {
 }
 
 fn Mover.inspect(self, move: Move) -> Step {
-  claim if succeeds { result.move == move }
+  claim if succeeds { result.move == move and takes_nothing_settled(self, result) }
 
   // A move only counts as done if something has its new name.
   claim if succeeds and result.progress is :done {
@@ -319,12 +330,16 @@ fn refused(place: [Text], reason: Str) -> Refused {
 fn Mover.move_batch(self, parent: [Text], destination: Destination, batch: [Step]) {
   claim before io.Folder.rename_new(source, from, to, _, into) {
     into is some(area) and any step in batch {
-      is_about(self, step.move, source, from, area, to) and was_just_checked(self, step.move)
+      step.progress is :not_begun
+        and is_about(self, step.move, source, from, area, to)
+        and was_just_checked(self, step.move)
     }
   }
 
   claim before io.Folder.remove(source, path, _) {
-    any step in batch { is_spare_name(self, step.move, source, path) }
+    any step in batch {
+      step.progress is :has_both_names and is_spare_name(self, step.move, source, path)
+    }
   }
 
   claim if succeeds {
