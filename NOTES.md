@@ -8,9 +8,11 @@
   exits with 1. Should it choose another name instead? It's the same if a crash cuts off the sealing
   of a personal file of the note's name, and a different `apply` writes to that note before the
   sealing is run again. Both copies are kept until someone clears the sealed one away.
-- **What if a successor leaves too, and `--to` is in the tree?** Their folder there is planned like
-  any other, but `apply` moves nothing that's in the `--to` folder, so it takes a different `--to`.
-  Should it refuse only what was moved for the same leaver?
+- **Should `apply` know an area that it isn't given?** Rule 9 goes by this run's `--to` and `--seal`,
+  since nothing records where earlier runs put things. So with a new plan, a run with another `--to`
+  can move a packet again, one with `--seal` alone can seal what has since been marked personal in
+  a packet, and one with another `--seal` can move sealed material there. A mark in each area would
+  stop that.
 - **Is the word in a name enough to tell what's personal?** `personalstuff` is handed over, and
   `src/private.h` is sealed out of its project. Only a mark in the listing corrects either. Should
   doubtful names be held for someone to decide?
@@ -35,6 +37,7 @@
    accepted and exits with 0, whatever the shape of the tree. The open question has the exception.
 8. Every folder that something left, the top included, has a forwarding note, and running again adds
    no line twice.
+9. Nothing is moved twice for the same leaver, and nothing leaves the sealed holding area.
 
 ## Other rules
 - The listing says who may read, and not the modes on the disk. A reader has to be allowed by the
@@ -80,9 +83,12 @@
 - A file of the note's name that stays, even a colleague's personal one, keeps what it had and its
   mode, and gets the note's lines below that.
 - Only its owner may be able to open the `--seal` folder, or write to the `--to` folder. They have to
-  exist, and be apart from each other and from the leaver's folders. They may be elsewhere in the tree.
-  If a later listing shows what's in them as the leaver's, `apply` refuses to move it again, and it
-  has to be left out with `--except`.
+  exist, be apart from each other, and not be in the leaver's folders. They may be elsewhere in the
+  tree. If a later listing shows what's in them as the leaver's, `apply` refuses to move it again,
+  and it has to be left out with `--except`.
+- The exception is the folder directly in `--to` that has the leaver's name, in lower case. It moves
+  like any other, with all that's in it, even what an earlier departure of theirs once passed on.
+  Earlier notes keep their old paths, and the note that this move leaves has the new one.
 - Sealed material lands in `personal-LEAVER/`, under its old path.
 - Moving more into a packet's folder makes it private again.
 - `--except` has to name a line of the preview, or a folder above some.

@@ -42,6 +42,11 @@ folder the successor's first. The moved files keep their own owners and modes. E
 on one file system, including each folder that moves and each successor's folder. Each folder that
 something leaves, the top of the tree included, gets a note named `FORWARDED-LEAVER.txt`.
 
+The `--to` and `--seal` folders may be in the tree. When a successor leaves too, their own folder in
+`--to` is handed over or sealed like any other, and gets its note. Anything else in `--to`, and
+everything in `--seal`, is refused. `apply` only knows the folders that it's given, so keep to the
+same two, and check the plan before you use `--seal` without `--to`.
+
 It exits with 0 when it's done, 1 if a move was refused and none was made, 2 for a bad option or
 input, and 3 if it stopped partway. After a stop or a crash, run the same `apply` again.
 
@@ -89,6 +94,8 @@ at the tree found.
 - A move leaves the tree that was looked at, and lands under its old path. That's in
   `PERSON/from-LEAVER` in the `--to` folder for a successor, and in `personal-LEAVER` in the `--seal`
   folder for personal material.
+- Nothing leaves this run's `--seal` folder, or any part of its `--to` folder that isn't under the
+  leaver's name. Finding where those two lie in the tree is only tested.
 - Its moves are just the plan's parcels that `--accept` or `--seal` covers and `--except` doesn't.
 - Files are moved only by one rename, which replaces nothing. It only removes the old name of a file
   that it has just seen under its new name too, and only after syncing the new folder.
@@ -120,6 +127,7 @@ reach the plan.
   on drawn trees, which also check where each file ends up.
 - Which of the possible successors is chosen, where a branch starts, and that no more is held than
   has to be when a project can't stay together.
+- That a successor's own folder in `--to` can be handed over when they leave.
 - The preview, what a note says and who can read it.
 - That what's in the way of a move is found before anything moves, and that a refused `apply`
   finishes an earlier run's notes.

@@ -116,13 +116,19 @@ pub fn Areas.has_folder_for(self, person: Str) -> Bool {
 }
 
 // What has been handed over or sealed is no longer the leaver's to divide, even if it's in the
-// tree.
-pub fn Areas.contains(self, place: [Text]) -> Bool {
-  is_in(@packets, place) or is_in(@sealed, place)
+// tree. But their own folder of packets, which has what others left to them, is.
+pub fn Areas.keeps(self, leaver: Str, place: [Text], is_folder: Bool) -> Bool {
+  if below(@sealed, place) is not none { return true }
+
+  inside = below(@packets, place) else return false
+  is_own_folder = inside.first() == leaver and (is_folder or inside.size > 1)
+  not is_own_folder
 }
 
-fn is_in(area: Area?, place: [Text]) -> Bool {
-  area is some(open) and open.place_in_tree is some(top) and place.starts_with(top)
+// Returns the rest of a place's names if it's in this area.
+fn below(area: Area?, place: [Text]) -> List<Text>? {
+  top = try area?.place_in_tree
+  if place.starts_with(top) { place[top.size..] } else { none }
 }
 
 // Returns the folder in an area that stands for the top of the tree.

@@ -30,8 +30,16 @@ test "the areas have to be apart from each other and from the leaver's folders" 
 
 test "an area may be elsewhere in the tree" {
   areas = open_areas("tree/out", "tree/vault")
-  expect areas.contains(["out", "bob"]) and areas.contains(["vault", "x"])
-  expect not areas.contains(["outer"])
+  expect areas.keeps("ann", ["out", "bob"], true) and areas.keeps("ann", ["vault", "x"], true)
+  expect not areas.keeps("ann", ["outer"], true)
+}
+
+test "only a folder of the leaver's name can leave the area for packets" {
+  areas = open_areas("tree/out", "tree/vault")
+  expect not areas.keeps("ann", ["out", "ann"], true)
+  expect not areas.keeps("ann", ["out", "ann", "x"], each(false, true))
+  expect areas.keeps("ann", ["out", "ann"], false)
+  expect areas.keeps("ann", ["out"], true) and areas.keeps("ann", ["vault", "ann"], true)
 }
 
 test "a sealed area that others can open is refused" {

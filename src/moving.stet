@@ -280,7 +280,11 @@ fn Mover.inspect(self, move: Move) -> Step {
     fail refused(move.place, "{area.folder.name_of(target)} already exists")
   }
 
-  if @areas.contains(move.place) { fail refused(move.place, "it has been moved once already") }
+  is_folder = leaves != [Leaf { place: move.place }]
+  if @areas.keeps(@departure.leaver, move.place, is_folder) {
+    fail refused(move.place, "it has been moved once already")
+  }
+
   if @departure.records.listing.owned_depth(@departure.leaver, move.place) is none {
     fail refused(move.place, "it isn't {@departure.leaver}'s")
   }
