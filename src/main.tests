@@ -1655,3 +1655,55 @@ test "just the leaver's own folder in --to can leave an area, with anything in i
     }
   })
 }
+
+// Rows that keep someone out, and match nothing in the tree.
+
+fn restricted(path: Str) -> Text { "handover: restricted, but not in the tree: {path}\n" }
+
+test "plan warns of a misspelled row, and doesn't guess what was meant" with scenarios {
+  rows = "{coral_rows}coral/reviews,ann,mia,,,,\ncoral/Reviews/bob.txt,ann,*,,,,\n"
+  with_share(rows, ["coral/a.txt", "coral/Reviews/bob.txt"], () => {
+    write_file("rosters.csv", coral_rosters)
+    expect run_command(plan_share) == CommandResult {
+      stdout: """
+        Handover of ann's folders, planned on 2026-01-05
+        2 files: 2 in 1 packet, 0 to seal, 0 held
+
+        Packet for bob: 2 files
+          coral/ (2 files)
+          Why, for project coral (2 of 2 files):
+            - leads the project
+            - has the same manager as the leaver
+            - may already read all of it, so it stays together
+
+        """,
+      stderr: restricted("coral/reviews"),
+    }
+  })
+}
+
+test "plan warns of a misspelled row outside the leaver's folders too" with scenarios {
+  rows = """
+    apraisals,mia,ann,,,,
+    appraisals/ann,ann,*,,,,
+    appraisals/ann/cy.txt,ann,*,,,bob,2025-12-01
+    """
+  with_share(rows, ["appraisals/ann/cy.txt"], () => {
+    write_file("rosters.csv", coral_rosters)
+    expect run_command(plan_share) == CommandResult {
+      stdout: """
+        Handover of ann's folders, planned on 2026-01-05
+        1 file: 1 in 1 packet, 0 to seal, 0 held
+
+        Packet for bob: 1 file
+          appraisals/ann/ (1 file)
+          Why, for branch appraisals/ann (1 of 1 file):
+            - edited 1 file here in the last 90 days
+            - has the same manager as the leaver
+            - may already read all of it, so it stays together
+
+        """,
+      stderr: restricted("apraisals"),
+    }
+  })
+}
