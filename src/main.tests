@@ -1707,3 +1707,66 @@ test "plan warns of a misspelled row outside the leaver's folders too" with scen
     }
   })
 }
+
+// The drawn rows name things around the leaver's folder, and things that aren't there.
+table RowName | text: Str {
+  folder      | "a"
+  capital     | "A"
+  longer      | "a b"
+  file        | "f"
+  link        | "link"
+  locked      | "locked"
+  unlistable  | "unlistable"
+}
+
+table RowReaders | cell: Str | has_star: Bool {
+  nobody         | ""        | false
+  some_people    | "bob;@x"  | false
+  everyone       | "*"       | true
+  bob_and_all    | "bob;*"   | true
+}
+
+type RowNames = List<RowName> where it.size <= 2
+type DrawnRows = List<(RowName, RowNames, RowReaders)> where it.size <= 12
+
+const files_around: List<Text> = ["f", "a/f", "a/a/f", "locked/f", "unlistable/f"]
+
+fn is_known_missing(path: Str) -> Bool {
+  is_there = path == "link" or files_around.any(file => "{file}/".starts_with("{path}/"))
+  not is_there and not path.starts_with("link/") and not path.starts_with("locked/")
+}
+
+test "plan names each outermost restricted row that isn't there, and changes nothing else" (
+  drawn: DrawnRows,
+  ignores_case: Bool,
+) with scenarios {
+  set_time_limit(120s)
+  rows = Map.of(drawn, ((first, rest, readers)) => {
+    (([first] + rest).map(name => Text(name.text)).join("/"), readers)
+  })
+
+  missing = rows.keys().filter(path => not rows[path].has_star and is_known_missing(path))
+  named = missing.filter(path => not missing.any(above => path.starts_with("{above}/")))
+
+  with_share(coral_rows, files_around + ["coral/a.txt"], () => {
+    main_host().edit_disk(disk => { disk.ignores_case = ignores_case })
+    main_host().run_function(() => {
+      {
+        file_details.make_symlink("a", "tree/link")
+        file_details.chmod("tree/locked", 0)
+        file_details.chmod("tree/unlistable", 0o111)
+      } catch e {
+        panic("{e}")
+      }
+    })
+
+    stdout = run_command(plan_share).stdout
+    plan = read_file("plan.json") else panic("it was saved")
+    write_listing(
+      coral_rows + rows.map((path, readers) => "{path},mia,{readers.cell},,,,\n").join("")
+    )
+    expect run_command(plan_share)
+      == CommandResult { stdout, stderr: named.sorted().map(path => restricted(path)).join("") }
+    expect read_file("plan.json") == plan
+  })
+}
