@@ -21,9 +21,8 @@
 - **Is something at the new path enough to call a move done?** If a parcel was renamed or deleted
   after the plan, and something else has its new path, `apply` says "already moved" and writes the
   note. Telling the two apart would take a record of each move.
-- **Should `plan` doubt records that look damaged?** A folder's row that's misspelled keeps nobody
-  out, with no warning, and a staff list that's cut off just before its last leaving date shows that
-  person as staying. It could refuse rows that match nothing, and a last line with no end.
+- **Should `plan` doubt records that look damaged?** A staff list that's cut off just before its last
+  leaving date shows that person as staying. It could refuse a last line with no end.
 
 ## Rules that must always hold
 1. Nobody receives a file that they weren't already allowed to read.
@@ -59,6 +58,9 @@
 - A file with no row is held, unless it's personal. An empty folder needs no row.
 - A link is a file like any other, and is never followed. `plan` stops if the listing has one of the
   leaver's outermost paths, or a personal mark in their folders, below a link.
+- The warnings of restricted rows come after the others, sorted as text, and leave out a row below
+  one that they name. A row that can't be looked up gets none, but one below a file does, and so
+  does one whose case is wrong, even on a disk that ignores case.
 - Names of people and projects ignore case, and paths don't. A person or a path that's listed twice
   is refused.
 - A draw between candidates goes by points: 40 for a lead and 20 for a member, up to 60 for their

@@ -66,11 +66,18 @@ They're CSV files with a header. Every column has to be there, and others are ig
 | | `edited_by`, `edited_on` | the last edit, or blank |
 
 To be allowed to read a file, someone has to be let in by its row and by that of each listed folder
-above it. Personal material is whatever is marked so or has the word "personal" or "private" in its
-name, with all that's below it.
+above it. `plan` warns of a row, anywhere in the listing, whose readers lack `*` and whose path
+isn't in the tree:
 
-Personal material belongs to whoever owns the outermost personal folder or file that it's in, by
-that one's row or else the nearest listed folder above. What belongs to anyone else on the staff
+    handover: restricted, but not in the tree: coral/reviews
+
+The file may just have been deleted, so the plan is made all the same. But **such a row protects
+nothing until it's corrected**, so if it's misspelled, mend it and plan again. A row that can't be
+looked up, such as one below a link, gets no warning.
+
+Personal material is whatever is marked so or has the word "personal" or "private" in its name, with
+all that's below it. It belongs to whoever owns the outermost personal folder or file that it's in,
+by that one's row or else the nearest listed folder above. What belongs to anyone else on the staff
 list, with or without a leaving date, is held, and the rest is sealed. But if the leaver's outermost
 folder is personal, or lies in a personal folder, everything in it is the leaver's.
 
@@ -128,7 +135,7 @@ reach the plan.
 - Which of the possible successors is chosen, where a branch starts, and that no more is held than
   has to be when a project can't stay together.
 - That a successor's own folder in `--to` can be handed over when they leave.
-- The preview, what a note says and who can read it.
+- The preview, the warnings, what a note says and who can read it.
 - That what's in the way of a move is found before anything moves, and that a refused `apply`
   finishes an earlier run's notes.
 - That the `--to` and `--seal` folders are private and apart, and the permissions of what's made

@@ -144,7 +144,8 @@ fn run_plan(tree_path: Path, options: PlanOptions) {
   leaver = departure.leaver
   _ = inputs.leaving_date(departure.records.staff, leaver)
 
-  survey = tree.survey(io.Folder.open_to_read(tree_path), departure.records.listing, leaver)
+  top = io.Folder.open_to_read(tree_path)
+  survey = tree.survey(top, departure.records.listing, leaver)
   if survey.missing > 0 {
     warn("listed as {leaver}'s, but not in the tree: {survey.missing.with_noun("path", "paths")}")
   }
@@ -155,6 +156,10 @@ fn run_plan(tree_path: Path, options: PlanOptions) {
 
   if survey.stray_files > 0 {
     warn("{leaver}'s, but left in other people's folders: {ties.files(survey.stray_files)}")
+  }
+
+  for path in tree.missing_restricted(top, departure.records.listing) {
+    warn("restricted, but not in the tree: {path}")
   }
 
   if survey.folders == 0 {

@@ -179,7 +179,8 @@ test "plan mentions the leaver's rows that it leaves out" with scenarios {
     expect run_command(plan_command) == CommandResult {
       stdout: full_preview,
       stderr: "handover: listed as ann's, but not in the tree: 1 path\n"
-        + "handover: ann's, but left in other people's folders: 1 file\n",
+        + "handover: ann's, but left in other people's folders: 1 file\n"
+        + restricted("gone"),
     }
   })
 }
@@ -188,7 +189,7 @@ test "plan points out a personal mark that matches nothing" with scenarios {
   with_department(() => {
     write_listing("{listing_rows}ann/Budget,ann,,,personal,,")
     expect run_command(plan_command).stderr
-      == "handover: marked personal, but not in the tree: ann/Budget\n"
+      == "handover: marked personal, but not in the tree: ann/Budget\n{restricted("ann/Budget")}"
   })
 }
 

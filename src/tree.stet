@@ -38,6 +38,51 @@ pub fn survey(top: io.Folder, listing: Listing, leaver: Str) -> Survey {
   found
 }
 
+// Returns the sorted paths of the rows that keep someone out and match nothing in the tree, apart
+// from those below another.
+pub fn missing_restricted(top: io.Folder, listing: Listing) -> List<Text> {
+  var missing = Set<Place>(), names = NamesByFolder()
+  for place, row in listing.rows {
+    if not row.access.readers.has(:everyone) and is_missing(top, place, edit names) {
+      missing.add(place)
+    }
+  }
+
+  outermost = missing.keys().filter(place => not is_below_any(place, missing))
+  outermost.map(place => places.path(place)).sorted()
+}
+
+fn is_below_any(place: [Text], folders: Set<Place>) -> Bool {
+  for depth in 0..place.size {
+    if folders.has(place[..depth]) { return true }
+  }
+
+  false
+}
+
+// The folders that have been listed so far.
+type NamesByFolder = Map<Place, Set<Text>>
+
+// What can't be looked up isn't known to be missing. The folders' own lists come first, because a
+// disk that ignores case finds a path that no row of that spelling applies to.
+fn is_missing(top: io.Folder, place: [Text], edit names: NamesByFolder) -> Bool {
+  is_spelled: Bool? = is_spelled_so(top, place, edit names) catch _ { none }
+  if is_spelled == true { return false }
+
+  exists = top.exists(places.path(place)) catch _ { return false }
+  not exists or is_spelled == false
+}
+
+fn is_spelled_so(top: io.Folder, place: [Text], edit names: NamesByFolder) -> Bool {
+  for depth, name in place {
+    folder = place[..depth]
+    if not names.has(folder) { names[folder] = Set.of(top.list_names(places.path(folder))) }
+    if not names[folder].has(name) { return false }
+  }
+
+  true
+}
+
 // Returns the leaves that would move along with this place, or none if nothing is there.
 pub fn leaves_at(top: io.Folder, place: [Text]) -> List<Leaf>? {
   stat = try top.stat(places.path(place))

@@ -67,3 +67,21 @@ test -f sealed/personal-ann/private.txt
 test "$(ls -A share)" = FORWARDED-ann.txt
 grep -qxF "coral is now kept by bob, at $(pwd -P)/$packet/coral" share/FORWARDED-ann.txt
 expect_mode 644 share/FORWARDED-ann.txt
+
+# Rows that match nothing, among rows that can't be looked up.
+mkdir -p other/ann other/lab
+ln -s lab other/link
+mkfifo other/pipe
+cat > listing.csv <<END
+path,owner,readers,project,kind,edited_by,edited_on
+.,bob,ann,,,,
+ann,ann,,,,,
+pipe/x,bob,,,,,
+link,bob,,,,,
+link/x,bob,,,,,
+lab/$(printf '%0300d' 0),bob,,,,,
+Lab/x,bob,,,,,
+Lab,bob,,,,,
+END
+"$PROGRAM" plan other --leaver ann $records > preview 2> warnings
+printf 'handover: restricted, but not in the tree: %s\n' Lab pipe/x | cmp - warnings
