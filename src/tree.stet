@@ -74,10 +74,14 @@ fn is_missing(top: io.Folder, place: [Text], edit names: NamesByFolder) -> Bool 
 }
 
 fn is_spelled_so(top: io.Folder, place: [Text], edit names: NamesByFolder) -> Bool {
-  for depth, name in place {
+  // A folder that has been listed was found by its spelling, so those above it needn't be asked.
+  var known = max(place.size - 1, 0)
+  while known > 0 and not names.has(place[..known]) { known -= 1 }
+
+  for depth in known..place.size {
     folder = place[..depth]
     if not names.has(folder) { names[folder] = Set.of(top.list_names(places.path(folder))) }
-    if not names[folder].has(name) { return false }
+    if not names[folder].has(place[depth]) { return false }
   }
 
   true
