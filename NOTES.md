@@ -1,28 +1,11 @@
 # Notes
 
 ## Open questions
-- **What if a name that `apply` needs is taken?** Rule 7 holds "whatever the shape of the tree", but
-  a folder or a link may have the note's name, or a stranger's file in a sticky folder that's open
-  to all. Or an earlier handover may have put something at a move's new path, or a file on the way
-  to it. Going on would break rule 5 or rule 8, so `apply` says what's in the way, moves nothing and
-  exits with 1. Should it choose another name instead? It's the same if a crash cuts off the sealing
-  of a personal file of the note's name, and a different `apply` writes to that note before the
-  sealing is run again. Both copies are kept until someone clears the sealed one away.
 - **Should `apply` know an area that it isn't given?** Rule 9 goes by this run's `--to` and `--seal`,
   since nothing records where earlier runs put things. So with a new plan, a run with another `--to`
   can move a packet again, one with `--seal` alone can seal what has since been marked personal in
   a packet, and one with another `--seal` can move sealed material there. A mark in each area would
   stop that.
-- **Is the word in a name enough to tell what's personal?** `personalstuff` is handed over, and
-  `src/private.h` is sealed out of its project. Only a mark in the listing corrects either. Should
-  doubtful names be held for someone to decide?
-- **Should a project's other members keep their access?** They lose it until the successor opens
-  the packet up, and links to or from what moved may break.
-- **Is something at the new path enough to call a move done?** If a parcel was renamed or deleted
-  after the plan, and something else has its new path, `apply` says "already moved" and writes the
-  note. Telling the two apart would take a record of each move.
-- **Should `plan` doubt records that look damaged?** A staff list that's cut off just before its last
-  leaving date shows that person as staying. It could refuse a last line with no end.
 
 ## Rules that must always hold
 1. Nobody receives a file that they weren't already allowed to read.
@@ -33,7 +16,7 @@
 5. Nothing moves unless it was accepted, and no file is lost or overwritten, even by a crash.
 6. A project stays with one person if any one of its people may read all of its listed work.
 7. When nothing has changed since the plan and the disk works, applying it moves all that was
-   accepted and exits with 0, whatever the shape of the tree. The open question has the exception.
+   accepted and exits with 0, whatever the shape of the tree, unless a name that it needs is taken.
 8. Every folder that something left, the top included, has a forwarding note, and running again adds
    no line twice.
 9. Nothing is moved twice for the same leaver, and nothing leaves the sealed holding area.
@@ -44,7 +27,7 @@
 - Personal material is whatever the listing marks so, and whatever has the word "personal" or
   "private" in its name and isn't marked as work. The word may be in any case. It ends at anything
   but a letter from A to Z, or where the case changes, as in `myPrivate`, `CVPersonal` and
-  `HRprivate`.
+  `HRprivate`. Only the whole word or a mark makes something personal, and doubtful names aren't held.
 - What's held stays in place. A colleague's personal material comes last in the preview.
 - Personal material in the leaver's folders is sealed unless it's a colleague's, so also if its owner
   isn't on the staff list. A single file of the leaver's in a colleague's personal folder is the
@@ -63,6 +46,7 @@
   does one whose case is wrong, even on a disk that ignores case.
 - Names of people and projects ignore case, and paths don't. A person or a path that's listed twice
   is refused.
+- A record's last line needs no line ending.
 - A draw between candidates goes by points: 40 for a lead and 20 for a member, up to 60 for their
   share of the activity, 10 for the leaver's manager or direct report, and 5 for having the same
   manager. Then it goes by activity, and then by name.
@@ -96,6 +80,13 @@
 - `--except` has to name a line of the preview, or a folder above some.
 - A saved plan is private to whoever made it, and can't be saved in the tree, over a record or
   through a link that leads to nothing.
+- When a name that `apply` needs is taken, it says so, moves nothing and exits with 1, and doesn't
+  choose another. That's anything at a move's new path, a file on the way to it, or a folder or a
+  link that has the note's name, or a stranger's file of that name in a sticky folder that's open to
+  all.
+- A sealing that was cut off may keep both copies, if the file has the note's name and a different
+  `apply` writes to that note first. It's then refused until someone clears the sealed copy away.
+- A parcel that's gone, with something at its new path, counts as moved, and gets its note.
 - A move is refused if the folder that it leaves is gone, even if an earlier run made it, since its
   note has nowhere to go.
 - An `apply` that's refused still reports the moves that an earlier run made, and finishes their

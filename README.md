@@ -89,6 +89,24 @@ a draw goes by role, recent activity and reporting lines. Others are added only 
 to `--max-keepers` (3), and the leaver's manager is the last resort. Folders with no project are
 divided in the same way, by branch. NOTES.md has the details.
 
+## What could catch you out
+
+- **A name that `apply` needs may be taken,** such as a new path or a note's. It says so, moves
+  nothing and exits with 1, so clear the name or use `--except`. A sealing that was cut off may keep
+  both copies, and is then refused until you clear the sealed one away.
+- **A colleague's work in the leaver's folders is divided with the rest,** and may go to someone
+  else who may read it.
+- **Only the whole word or a mark makes something personal.** `personalstuff` is handed over, and
+  `src/private.h` is taken for personal and kept out of its project. Set `kind` to correct either.
+- **A project's other members lose access** until the successor opens the packet up, and links to or
+  from what moved may break.
+- **A parcel that's gone, with something at its new path, counts as moved.** `apply` says "already
+  moved" and writes the note, even if that's something else.
+- **A record's last line needs no line ending,** so a file that was cut short can go unnoticed. A
+  staff list that ends just before its last leaving date shows that person as staying.
+- **The leaver's single files in other people's folders stay,** even personal ones. `plan` counts
+  them in a warning.
+
 ## What's proved, checked and tested
 
 The proofs start from the records, the options and the plan as they were read, and from what a look

@@ -366,6 +366,17 @@ test "nothing moves if a file has been added, or a new name is taken" with scena
   })
 }
 
+test "a parcel that's gone counts as moved, whatever has its new path" with scenarios {
+  with_plan(() => {
+    main_host().run_function(() => io.remove_tree("tree/lab/kelp") catch e { panic("{e}") })
+    write_file("out/dee/from-ann/lab/kelp", "something else")
+    expect run_command("{apply_command} --accept dee --to out")
+      == CommandResult { stdout: "already moved lab/kelp to out/dee/from-ann/lab/kelp\n" }
+    expect read_file("tree/lab/FORWARDED-ann.txt")
+      == "{note_heading}kelp is now kept by dee, at /here/out/dee/from-ann/lab/kelp\n"
+  })
+}
+
 test "a hidden file that's been added stops its folder too" with scenarios {
   with_plan(() => {
     path = each("lab/kelp/.netrc", "lab/kelp/.ssh/key")
@@ -1236,8 +1247,7 @@ test "whatever fails in the later sealing, running both again restores the note"
   })
 }
 
-// Saving the note parts the file's two names, and then neither is known to be spare. See the open
-// question in NOTES.md.
+// Saving the note parts the file's two names, and then neither is known to be spare.
 test "a handover that comes between a cut-off sealing and its rerun loses nothing" with scenarios {
   with_unsealed_personal_note(() => {
     main_host().run_function(() => {
