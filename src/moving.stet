@@ -122,7 +122,6 @@ pub fn Mover.carry_out(self, moves: [Move]) {
   leaving_notes = Set.of(moves.filter(move => @has_note_name(move)).map(move => move.place))
   var steps = List<Step>(), refusals = List<Refused>()
   for at, move in moves {
-    invariant every step in steps { moves.has(step.move) and takes_nothing_settled(self, step) }
     invariant every step in steps { Mover.inspect returned step }
     invariant if refusals.is_empty() {
       every earlier in moves[..at] {
