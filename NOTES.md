@@ -6,6 +6,9 @@
   can move a packet again, one with `--seal` alone can seal what has since been marked personal in
   a packet, and one with another `--seal` can move sealed material there. A mark in each area would
   stop that.
+- **Should the leaver's single personal files in other people's folders be sealed?** Rule 2 is taken
+  to cover the leaver's folders, which are all that a plan divides. So Ann's `private.txt` in Mia's
+  `lab` stays there, and is only counted in a warning.
 
 ## Rules that must always hold
 1. Nobody receives a file that they weren't already allowed to read.

@@ -119,8 +119,9 @@ at the tree found.
 - A move leaves the tree that was looked at, and lands under its old path. That's in
   `PERSON/from-LEAVER` in the `--to` folder for a successor, and in `personal-LEAVER` in the `--seal`
   folder for personal material.
-- Nothing leaves this run's `--seal` folder, or any part of its `--to` folder that isn't under the
-  leaver's name. Finding where those two lie in the tree is only tested.
+- It moves no path that's in this run's `--seal` folder, or in its `--to` folder and not under the
+  leaver's name. Finding where those two lie in the tree, and that no folder around them can move,
+  is only tested.
 - Its moves are just the plan's parcels that `--accept` or `--seal` covers and `--except` doesn't.
 - Files are moved only by one rename, which replaces nothing. It only removes the old name of a file
   that it has just seen under its new name too, and only after syncing the new folder.
