@@ -1,28 +1,29 @@
 # Notes
 
 ## Open questions
-- **Should `apply` know an area that it isn't given?** Rule 9 goes by this run's `--to` and `--seal`,
-  since nothing records where earlier runs put things. So with a new plan, a run with another `--to`
-  can move a packet again, one with `--seal` alone can seal what has since been marked personal in
-  a packet, and one with another `--seal` can move sealed material there. A mark in each area would
-  stop that.
-- **Should the leaver's single personal files in other people's folders be sealed?** Rule 2 is taken
-  to cover the leaver's folders, which are all that a plan divides. So Ann's `private.txt` in Mia's
-  `lab` stays there, and is only counted in a warning.
+- **Should a `hold` also keep a forwarding note from being written?** A hold is taken to stop moves,
+  and not to freeze contents, so rule 8 stands. If something that isn't held leaves a folder, a held
+  file there that's named `FORWARDED-LEAVER.txt` stays, but gets the note's lines added.
 
 ## Rules that must always hold
 1. Nobody receives a file that they weren't already allowed to read.
 2. Personal material goes only to the sealed holding area, and nothing else goes there. The leaver's
-   own is always planned for sealing, and a colleague's never moves in someone else's handover.
+   own is always planned for sealing unless a `hold` covers it, and a colleague's never moves in
+   someone else's handover.
 3. Every file lands in exactly one packet, or is sealed, or stays held.
 4. No successor is someone who has also left.
 5. Nothing moves unless it was accepted, and no file is lost or overwritten, even by a crash.
-6. A project stays with one person if any one of its people may read all of its listed work.
+6. A project's listed work, apart from what IT holds or gives, stays with one person if any one of
+   its people may read all of that and has declined none of it.
 7. When nothing has changed since the plan and the disk works, applying it moves all that was
    accepted and exits with 0, whatever the shape of the tree, unless a name that it needs is taken.
 8. Every folder that something left, the top included, has a forwarding note, and running again adds
    no line twice.
-9. Nothing is moved twice for the same leaver, and nothing leaves the sealed holding area.
+9. Nothing is moved twice for the same leaver, and nothing leaves the sealed holding area. This goes
+   by the `--to` and `--seal` that `apply` is given, as it knows no other areas.
+10. Nothing that a `hold` covers moves, and nobody receives what they declined.
+11. No decision gives anyone personal material or a file that they weren't already allowed to read,
+    or gives anything to someone who's leaving.
 
 ## Other rules
 - The listing says who may read, and not the modes on the disk. A reader has to be allowed by the
@@ -31,10 +32,11 @@
   "private" in its name and isn't marked as work. The word may be in any case. It ends at anything
   but a letter from A to Z, or where the case changes, as in `myPrivate`, `CVPersonal` and
   `HRprivate`. Only the whole word or a mark makes something personal, and doubtful names aren't held.
-- What's held stays in place. A colleague's personal material comes last in the preview.
-- Personal material in the leaver's folders is sealed unless it's a colleague's, so also if its owner
-  isn't on the staff list. A single file of the leaver's in a colleague's personal folder is the
-  colleague's.
+- What's held stays in place. The preview has what IT holds first, whatever else it is, then what was
+  declined, and a colleague's personal material last.
+- Personal material in the leaver's folders is sealed unless it's a colleague's or IT holds it, so
+  also if its owner isn't on the staff list. A single file of the leaver's in a colleague's personal
+  folder is the colleague's.
 - Moved files keep their owners and modes, in a folder that's private to the successor. So a project's
   other members lose access until the successor opens it up, and the note tells them whom to ask.
 - A colleague's work in the leaver's folders is divided with the rest. The leaver's single files in
@@ -44,11 +46,11 @@
 - A file with no row is held, unless it's personal. An empty folder needs no row.
 - A link is a file like any other, and is never followed. `plan` stops if the listing has one of the
   leaver's outermost paths, or a personal mark in their folders, below a link.
-- The warnings of restricted rows come after the others, sorted as text, and leave out a row below
-  one that they name. A row that can't be looked up gets none, but one below a file does, and so
-  does one whose case is wrong, even on a disk that ignores case.
+- The warnings of restricted rows come after all others but those about decisions, sorted as text,
+  and leave out a row below one that they name. A row that can't be looked up gets none, but one
+  below a file does, and so does one whose case is wrong, even on a disk that ignores case.
 - Names of people and projects ignore case, and paths don't. A person or a path that's listed twice
-  is refused.
+  is refused, except in the decisions.
 - A record's last line needs no line ending.
 - A draw between candidates goes by points: 40 for a lead and 20 for a member, up to 60 for their
   share of the activity, 10 for the leaver's manager or direct report, and 5 for having the same
@@ -56,7 +58,8 @@
 - A file's last edit counts 4 within 90 days and 2 within 365, and owning it counts 1. An edit dated
   in the future doesn't count.
 - The manager is the nearest one above the leaver who is staying. As the last resort they get only
-  what the other keepers can't read, and they count toward `--max-keepers`.
+  what the other keepers can't read or declined, and they count toward `--max-keepers`. If they
+  decline, nobody above steps in.
 - With several keepers, a folder goes whole to one who may read all of it: the first chosen who works
   there, or else the first chosen.
 - Outside a project, each of the leaver's outermost folders is a branch. A subfolder starts another
@@ -81,8 +84,8 @@
 - Sealed material lands in `personal-LEAVER/`, under its old path.
 - Moving more into a packet's folder makes it private again.
 - `--except` has to name a line of the preview, or a folder above some.
-- A saved plan is private to whoever made it, and can't be saved in the tree, over a record or
-  through a link that leads to nothing.
+- A saved plan is private to whoever made it, and can't be saved in the tree, over a record or the
+  decisions, or through a link that leads to nothing.
 - When a name that `apply` needs is taken, it says so, moves nothing and exits with 1, and doesn't
   choose another. That's anything at a move's new path, a file on the way to it, or a folder or a
   link that has the note's name, or a stranger's file of that name in a sticky folder that's open to
@@ -95,3 +98,23 @@
 - An `apply` that's refused still reports the moves that an earlier run made, and finishes their
   notes.
 - A second `apply` on the same tree waits 10 seconds for the first, and then gives up.
+
+### IT's decisions
+- A decision's word ignores case, and a cell of only spaces is blank. A path that starts at the root
+  or climbs is a bad row, as in the listing. Of several bad rows, the first is named.
+- A `hold`'s path has to be found as it's spelled, so one that's below a link, can't be looked up or
+  has the wrong case is a bad row. One that's in the tree but has none of the leaver's folders in or
+  around it only covers nothing.
+- A file that some candidates may read is held as declined only if all of those declined it. Someone
+  who declined still counts as working there, and a `decline` has no effect on sealing.
+- A later keeper `takes parts that bob declined` if Bob was chosen first and a `decline` of his covers
+  any of their files, even one that he couldn't read.
+- A `give` can't give what its person declined or may not read, so that falls to the last earlier
+  row that can, or else is divided with the rest. Only what they may not read is warned of.
+- A `give` hands over empty folders too, but a row that gives no file isn't explained. A declined
+  empty folder that nobody else takes is held as empty.
+- A `give` is explained under its path's plain spelling, and the top is `path .`.
+- Only a project is called `the rest of`, and only if it lost a file of work. A branch keeps its name.
+- A row covers nothing only if there's no file or empty folder for it in the leaver's folders. One
+  that's overruled, or that covers no work, gets no such warning.
+- A move that an earlier run finished is reported as already moved, even if it has been declined since.
