@@ -29,6 +29,7 @@ pub const rosters_csv = """
   """
 
 pub const listing_header = "path,owner,readers,project,kind,edited_by,edited_on\n"
+pub const decisions_header = "decision,path,project,person\n"
 
 pub fn records_of(listing_rows: Str) -> Records {
   Records {

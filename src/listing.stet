@@ -74,6 +74,8 @@ fn parse_edit(cells: Cells) -> Edit? {
   Edit { person: try people.parse_optional_person(cells.edited_by), date: try cells.edited_on }
 }
 
+pub fn Listing.projects(self) -> Set<Text> { Set.of(@rows.filter_map((_, row) => row.project)) }
+
 pub spec fn is_in_project(listing: Listing, place: [Text], project: Str) -> Bool {
   any depth in 0..place.size + 1 {
     listing.rows.get(place[..depth]) is some(row)

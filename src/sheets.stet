@@ -7,9 +7,13 @@ pub data BadLine { line: Int, problem: Text }
 // The failure of a row's handler, which `each_row` adds the line to.
 pub data BadRow { problem: Text }
 
+pub fn each_row<T: csv.Csv + Owned>(text: Str, handle: fn(T) fails BadRow) {
+  each_numbered_row<T>(text, (_, row) => handle(row))
+}
+
 // Every column has to be there, even if its cells may be blank. Otherwise a misspelled heading
 // could mean that nobody has left, or that nothing is personal.
-pub fn each_row<T: csv.Csv + Owned>(text: Str, handle: fn(T) fails BadRow) {
+pub fn each_numbered_row<T: csv.Csv + Owned>(text: Str, handle: fn(Int, T) fails BadRow) {
   var reader = csv.named_reader(text, ',') catch e { fail unparsed(e) }
   for column in csv.column_names<T>() {
     if not reader.names.has(column) {
@@ -22,7 +26,7 @@ pub fn each_row<T: csv.Csv + Owned>(text: Str, handle: fn(T) fails BadRow) {
       fail BadLine { line: reader.line, problem: "{e.column} {e.message}" }
     }
 
-    handle(row) catch e { fail BadLine { line: reader.line, problem: e.problem } }
+    handle(reader.line, row) catch e { fail BadLine { line: reader.line, problem: e.problem } }
   }
 }
 
