@@ -3,6 +3,7 @@ import ./people { Person }
 import ./safety { Destination, Leaf }
 
 pub table Hold | reason: Str {
+  decided      | "as IT decided"
   unlisted     | "as the listing doesn't say who may read it"
   no_reader    | "as no suitable colleague may read it"
   over_limit   | "as one more keeper would scatter the work"

@@ -1,5 +1,6 @@
 // A small department for the tests. Ann is the one who has left.
 import time
+import ./decisions { Decisions }
 import ./listing { Listing }
 import ./people { Rosters, Staff }
 import ./places { Place }
@@ -31,19 +32,21 @@ pub const rosters_csv = """
 pub const listing_header = "path,owner,readers,project,kind,edited_by,edited_on\n"
 pub const decisions_header = "decision,path,project,person\n"
 
-pub fn records_of(listing_rows: Str) -> Records {
+pub fn records_of(listing_rows: Str, decision_rows: Str = "") -> Records {
+  listing = Listing.parse("{listing_header}{listing_rows}")
   Records {
     staff: Staff.parse(staff_csv),
     rosters: Rosters.parse(rosters_csv),
-    listing: Listing.parse("{listing_header}{listing_rows}"),
+    listing,
+    decisions: Decisions.parse("{decisions_header}{decision_rows}", listing, _ => true),
   }
 }
 
 pub fn place_of(path: Str) -> Place { places.parse(path) else panic("a test's path is valid") }
 
-pub fn departure_of(listing_rows: Str) -> Departure {
+pub fn departure_of(listing_rows: Str, decision_rows: Str = "") -> Departure {
   today = time.Date.of(2027, 1, 7) else panic("that's a date")
-  Departure { records: records_of(listing_rows), leaver: "ann", today }
+  Departure { records: records_of(listing_rows, decision_rows), leaver: "ann", today }
 }
 
 // Takes each row whose name has a dot for a file, and lists them as a survey would.

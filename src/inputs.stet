@@ -1,29 +1,42 @@
-// Reads the three files of records that the command line names.
+// Reads the files of records that the command line names.
 import io
 import time
+import ./decisions { Decisions }
 import ./listing { Listing }
 import ./planner { Plan }
 import ./people { Person, Rosters, Staff }
 import ./safety { Records }
 import ./sheets { BadLine }
+import ./tree
 
 // Something that the command was given can't be used, and nothing has been changed.
 pub data BadInput { message: Text }
 
-pub data Sources { listing: Path, rosters: Path, staff: Path }
+pub data Sources { listing: Path, rosters: Path, staff: Path, decisions: Path? }
 
+// This leaves out the decisions, which are checked against these records and the tree.
 pub fn Sources.load(self) -> Records {
   Records {
     staff: parse_file(@staff, text => Staff.parse(text)),
     rosters: parse_file(@rosters, text => Rosters.parse(text)),
     listing: parse_file(@listing, text => Listing.parse(text)),
+    decisions: Decisions.new(),
   }
+}
+
+pub fn Sources.load_decisions(self, records: Records, top: io.Folder) -> Decisions {
+  path = @decisions else return Decisions.new()
+  var names = tree.NamesByFolder()
+  parse_file(path, text => {
+    Decisions.parse(text, records.listing, place => tree.is_there(top, place, edit names) == true)
+  })
 }
 
 pub fn Sources.includes(self, path: Path) -> Bool {
   io.is_same_file(path, @staff)
     or io.is_same_file(path, @rosters)
     or io.is_same_file(path, @listing)
+    or (@decisions is some(decisions) and io.is_same_file(path, decisions))
 }
 
 fn parse_file<T: Owned>(path: Path, parse: fn(Str) -> T fails BadLine) -> T {

@@ -57,6 +57,7 @@ data PlanOptions {
   listing: cli.File,             // the ownership listing
   rosters: cli.File,             // the project rosters
   staff: cli.File,               // the reporting lines and leaving dates
+  decisions: cli.File?,          // what IT holds or gives, and what people decline
   max_keepers: KeeperLimit = 3,  // the most people that one project or branch is split among
   as_of: time.Date?,             // the day that recent activity is counted from, if not today
   out: cli.File?,                // where to save the plan
@@ -70,6 +71,7 @@ data ApplyOptions {
   listing: cli.File,       // the ownership listing, as it is now
   rosters: cli.File,       // the project rosters, as they are now
   staff: cli.File,         // the reporting lines and leaving dates, as they are now
+  decisions: cli.File?,    // what IT holds and what people decline, as they are now
   accept: List<Text>,      // move this successor's packet
   to: cli.File?,           // where packets go, each in PERSON/from-LEAVER
   seal: cli.File?,         // move personal material to this sealed holding area
@@ -85,6 +87,7 @@ PlanOptions is cli.Cli {
   listing as "--listing CSV",
   rosters as "--rosters CSV",
   staff as "--staff CSV",
+  decisions as "--decisions CSV",
   max_keepers as "--max-keepers N",
   as_of as "--as-of DATE",
   out as "--out PLAN"
@@ -96,6 +99,7 @@ ApplyOptions is cli.Cli {
   listing as "--listing CSV",
   rosters as "--rosters CSV",
   staff as "--staff CSV",
+  decisions as "--decisions CSV",
   accept as "--accept PERSON",
   to as "--to FOLDER",
   seal as "--seal FOLDER",
@@ -123,6 +127,7 @@ fn run_plan(tree_path: Path, options: PlanOptions) {
     listing: options.listing.path(),
     rosters: options.rosters.path(),
     staff: options.staff.path(),
+    decisions: options.decisions?.path(),
   }
 
   out = options.out?.path()
@@ -135,16 +140,18 @@ fn run_plan(tree_path: Path, options: PlanOptions) {
     fail BadInput { message: "--out can't be a link that leads to nothing" }
   }
 
-  departure = Departure {
+  var departure = Departure {
     records: sources.load(),
     leaver: sheets.normalized(options.leaver),
     today: options.as_of else time.date(Clock.now()),
   }
 
-  leaver = departure.leaver
-  _ = inputs.leaving_date(departure.records.staff, leaver)
+  _ = inputs.leaving_date(departure.records.staff, departure.leaver)
 
   top = io.Folder.open_to_read(tree_path)
+  departure.records.decisions = sources.load_decisions(departure.records, top)
+
+  leaver = departure.leaver
   survey = tree.survey(top, departure.records.listing, leaver)
   if survey.missing > 0 {
     warn("listed as {leaver}'s, but not in the tree: {survey.missing.with_noun("path", "paths")}")
@@ -227,9 +234,10 @@ fn run_apply(tree_path: Path, plan_path: Path, options: ApplyOptions) {
     listing: options.listing.path(),
     rosters: options.rosters.path(),
     staff: options.staff.path(),
+    decisions: options.decisions?.path(),
   }
 
-  departure = Departure {
+  var departure = Departure {
     records: sources.load(),
     leaver: plan.leaver,
     today: time.date(Clock.now()),
@@ -244,6 +252,8 @@ fn run_apply(tree_path: Path, plan_path: Path, options: ApplyOptions) {
   _ = ProcessControl.umask(0o022)
 
   top = io.Folder.open_to_edit(tree_path)
+  departure.records.decisions = sources.load_decisions(departure.records, top)
+
   areas = Areas.open(departure, tree_path, options.to?.path(), options.seal?.path())
   for person in successors {
     if not areas.has_folder_for(person) {

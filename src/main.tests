@@ -1781,3 +1781,142 @@ test "plan names each outermost restricted row that isn't there, and changes not
     expect read_file("plan.json") == plan
   })
 }
+
+// IT's decisions.
+
+const decided = "--decisions decisions.csv"
+
+fn write_decisions(rows: Str) {
+  write_file("decisions.csv", "{fixtures.decisions_header}{rows}")
+}
+
+// The files are in the folder coral. Eli has a leaving date, and Dee has no tie to anything.
+fn with_decisions(decisions: Str, rows: Str, files: [Text], scene: fn()) {
+  with_share(rows, files.map(file => "coral/{file}"), () => {
+    write_file("staff.csv", "{share_staff}dee,mia,\neli,mia,2031-06-30\n")
+    write_file("rosters.csv", coral_rosters)
+    write_decisions(decisions)
+    scene()
+  })
+}
+
+test "all that a hold covers stays, even the leaver's personal material" with scenarios {
+  rows = "coral,ann,@coral,coral,,,\ncoral/a.txt,ann,*,,,,\ncoral/contracts/c.txt,ann,*,,,,\n"
+  files: List<Text> = [
+    "a.txt",
+    "contracts/c.txt",
+    "contracts/Personal/p.txt",
+    "contracts/new.txt",
+    "Private/d.txt",
+    "unknown.txt",
+  ]
+
+  with_decisions("hold,coral/contracts,,\n", rows, files, () => {
+    held = CommandResult {
+      stdout: """
+        Handover of ann's folders, planned on 2026-01-05
+        6 files: 1 in 1 packet, 1 to seal, 4 held
+
+        Packet for bob: 1 file
+          coral/a.txt
+          Why, for the rest of project coral (1 of 1 file):
+            - leads the project
+            - has the same manager as the leaver
+            - may already read all of it, so it stays together
+
+        Personal, for the sealed holding area: 1 file
+          coral/Private/ (1 file)
+
+        Held in place, as IT decided: 3 files
+          coral/contracts/ (3 files)
+
+        Held in place, as the listing doesn't say who may read it: 1 file
+          coral/unknown.txt
+
+        """,
+    }
+
+    expect run_command("{plan_share} {decided}") == held
+    expect run_command("show plan.json") == held
+    expect run_command("{apply_command} --accept bob --to to {decided}")
+      == CommandResult { stdout: "moved coral/a.txt to to/bob/from-ann/coral/a.txt\n" }
+  })
+}
+
+test "an older plan can't move or seal what has been held since" with scenarios {
+  (row, path) = each(
+    ("hold,ann/coral/dives/2.csv,,", "ann/coral/dives/2.csv"),
+    ("hold,ann/coral/Personal,,", "ann/coral/Personal/cv.txt"),
+    ("hold,,kelp,", "lab/kelp/map.txt"),
+    ("hold,lab,,", "lab/kelp/map.txt"),
+  )
+
+  with_plan(() => {
+    write_decisions(row)
+    expect run_command("{apply_all} {decided}") == refused("{path}: IT has put a hold on it")
+    expect whereabouts() == unmoved
+  })
+}
+
+test "a held file keeps its old name, even if a move that was cut off gave it a new one"
+    with scenarios {
+  with_plan(() => {
+    main_host().run_function(() => {
+      {
+        io.make_folders("out/cy/from-ann/ann/coral")
+        file_details.make_hard_link("tree/ann/coral/plan.txt", "out/cy/from-ann/ann/coral/plan.txt")
+      } catch e {
+        panic("{e}")
+      }
+    })
+
+    write_decisions("hold,ann/coral/plan.txt,,")
+    before = contents_of(".")
+    expect run_command("{apply_all} {decided}")
+      == refused("ann/coral/plan.txt: IT has put a hold on it")
+    expect contents_of(".") == before
+  })
+}
+
+test "a held file of the note's name stays, and gets the note's lines" with scenarios {
+  with_decisions(
+    "hold,coral/FORWARDED-ann.txt,,",
+    coral_rows,
+    ["a.txt", "FORWARDED-ann.txt"],
+    () => {
+      expect run_command("{plan_share} {decided}").exit_code == 0
+      expect run_command("{apply_command} --accept bob --to to {decided}").exit_code == 0
+      expect read_file("tree/coral/FORWARDED-ann.txt")
+        == "coral/FORWARDED-ann.txt\n{note_heading}"
+          + "a.txt is now kept by bob, at /here/to/bob/from-ann/coral/a.txt\n"
+    },
+  )
+}
+
+test "a hold that isn't found as it's spelled stops either command" with scenarios {
+  with_plan(() => {
+    main_host().edit_disk(disk => { disk.ignores_case = true })
+    main_host().run_function(() => {
+      file_details.make_symlink("ann", "tree/old") catch e { panic("{e}") }
+    })
+
+    path = each("ann/gone", "ann/Coral", "ann/new.txt/x", "old/coral")
+    write_decisions("hold,old,,\nhold,{path},,")
+    before = contents_of(".")
+    expect run_command("{each("{plan_command} --out plan.json", apply_all)} {decided}")
+      == stopped(2, "decisions.csv, line 3: {path} wasn't found in the tree")
+    expect contents_of(".") == before
+  })
+}
+
+test "the decisions have to be there, and a plan isn't saved over them" with scenarios {
+  with_plan(() => {
+    expect run_command("{apply_all} {decided}")
+      == stopped(2, "decisions.csv: no such file or folder")
+
+    write_decisions("")
+    expect run_command("{plan_command} {decided}") == CommandResult { stdout: full_preview }
+    expect run_command("{plan_command} {decided} --out decisions.csv")
+      == stopped(2, "--out can't be one of the records, or be in the tree")
+  })
+}

@@ -8,7 +8,7 @@ import ./people { Person }
 import ./places
 import ./safety { Leaf }
 import ./scattering
-import ./subjects { Subject }
+import ./subjects
 import ./ties { Departure }
 
 // Why a successor gets some or all of a subject's files.
@@ -37,11 +37,17 @@ spec fn is_listed_work(departure: Departure, leaf: Leaf) -> Bool {
     and (leaf.is_folder or departure.records.listing.rows.has(leaf.place))
 }
 
+// The leaf is work that IT has left to be divided.
+spec fn is_left_to_divide(departure: Departure, leaf: Leaf) -> Bool {
+  is_listed_work(departure, leaf)
+    and not departure.records.decisions.has_hold_on(departure.records.listing, leaf.place)
+}
+
 spec fn work_of(departure: Departure, project: Str, leaves: [Leaf]) -> List<Leaf> {
   subjects.of_project(
     departure.records.listing,
     project,
-    leaves.filter(leaf => is_listed_work(departure, leaf)),
+    leaves.filter(leaf => is_left_to_divide(departure, leaf)),
   )
 }
 
@@ -60,7 +66,7 @@ pub fn make_plan(departure: Departure, leaves: [Leaf], limit: KeeperLimit) -> Pl
 
   var verdicts = List<Verdict>(), work = List<Leaf>(), choices = List<Choice>()
   for at, leaf in leaves {
-    invariant work == leaves[..at].filter(earlier => is_listed_work(departure, earlier))
+    invariant work == leaves[..at].filter(earlier => is_left_to_divide(departure, earlier))
 
     if fixed_fate(departure, leaf) is some(fate) {
       verdicts.push(Verdict { leaf, fate })
@@ -69,6 +75,7 @@ pub fn make_plan(departure: Departure, leaves: [Leaf], limit: KeeperLimit) -> Pl
     }
   }
 
+  reduced = projects_reduced_by(departure, verdicts)
   groups = subjects.group(departure, work)
   for subject, group in groups {
     invariant every done, members in groups {
@@ -77,7 +84,9 @@ pub fn make_plan(departure: Departure, leaves: [Leaf], limit: KeeperLimit) -> Pl
     }
 
     division = keepers.divide(departure, subject.project_name(), group, limit)
-    choices.append(explain(subject, division))
+    is_rest = subject is :project(name) and reduced.has(name)
+    title = if is_rest { "the rest of {subject.title()}" } else { subject.title() }
+    choices.append(explain(title, division))
     verdicts.append(take division.verdicts)
   }
 
@@ -112,8 +121,16 @@ pub fn make_plan(departure: Departure, leaves: [Leaf], limit: KeeperLimit) -> Pl
   Plan { leaver: departure.leaver, date: departure.today, parcels: boundaries, choices }
 }
 
-// Returns the fate of a leaf that's kept out of the handover, whoever works on it.
+// Returns the fate of a leaf that's settled, whoever works on it.
 fn fixed_fate(departure: Departure, leaf: Leaf) -> Fate? {
+  claim (result is none) == is_left_to_divide(departure, leaf)
+
+  if departure.records.is_held(leaf.place) { return :hold(:decided) }
+  fate_unless_work(departure, leaf)
+}
+
+// Returns the fate of a leaf that's kept out of the handover, and none for work.
+fn fate_unless_work(departure: Departure, leaf: Leaf) -> Fate? {
   claim (result is none) == is_listed_work(departure, leaf)
 
   if departure.records.is_personal(leaf.place) {
@@ -126,7 +143,23 @@ fn fixed_fate(departure: Departure, leaf: Leaf) -> Fate? {
   none
 }
 
-fn explain(subject: Subject, division: keepers.Division) -> List<Choice> {
+fn is_work_file(departure: Departure, leaf: Leaf) -> Bool {
+  not leaf.is_folder and fate_unless_work(departure, leaf) is none
+}
+
+// Returns the projects that lose a file of work to these fixed fates.
+fn projects_reduced_by(departure: Departure, fixed: [Verdict]) -> Set<Text> {
+  var projects = Set<Text>()
+  for Verdict { leaf, fate } in fixed {
+    if fate is :hold(:decided) and is_work_file(departure, leaf) {
+      projects.add(departure.records.listing.project_of(leaf.place) else continue)
+    }
+  }
+
+  projects
+}
+
+fn explain(subject: Str, division: keepers.Division) -> List<Choice> {
   files = division.verdicts.filter(verdict => not verdict.leaf.is_folder)
   var choices = List<Choice>()
   for turn, tie in division.team {
@@ -144,7 +177,7 @@ fn explain(subject: Subject, division: keepers.Division) -> List<Choice> {
 
     choices.push(Choice {
       successor: tie.person,
-      subject: subject.title(),
+      subject,
       files: share,
       all_files: files.size,
       reasons,

@@ -122,3 +122,27 @@ test "a project is never scattered more than it has to be" (samples: List<Sample
     expect keepers_of_coral.size <= 1 and held == 0
   }
 }
+
+test "a project is only called the rest if it lost a file of work" {
+  rows = """
+    a,ann,*,coral,,,
+    a/1.x,ann,*,,,,
+    a/2.x,ann,*,,,,
+    a/private.x,ann,*,,,,
+    a/FORWARDED-ann.txt,ann,*,,,,
+    b,ann,*,,,,
+    b/1.x,ann,*,,,,
+    b/2.x,ann,*,,,,
+    """
+  (held, title) = each(
+    ("a/2.x", "the rest of project coral"),
+    (each("a/private.x", "a/FORWARDED-ann.txt", "a/empty", "a/new.x", "b/2.x"), "project coral"),
+  )
+
+  departure = departure_of(rows, "hold,{held},,")
+  unlisted = [Leaf { place: ["a", "empty"], is_folder: true }, Leaf { place: ["a", "new.x"] }]
+  var leaves = listed_files(departure) + unlisted
+  leaves.sort_with((a, b) => places.is_before(a.place, b.place))
+  expect make_plan(departure, leaves, 3).choices.map(choice => choice.subject)
+    == [title, "branch b"]
+}

@@ -1,10 +1,11 @@
 // The rules about where a file may go. Planning and moving both ask this module.
+import ./decisions { Decisions }
 import ./listing { Access, Listing, Reader }
 import ./people { Person, Rosters, Staff }
 import ./personal_names
 import ./places { Place }
 
-pub data Records { staff: Staff, rosters: Rosters, listing: Listing }
+pub data Records { staff: Staff, rosters: Rosters, listing: Listing, decisions: Decisions }
 
 // A file, a link or an empty folder. Any other folder is judged by the leaves below it.
 pub data Leaf { place: Place, is_folder: Bool = false }
@@ -12,6 +13,7 @@ pub data Leaf { place: Place, is_folder: Bool = false }
 pub type Destination = successor(Person) | sealed
 
 pub table Refusal | message: Str {
+  held            | "IT has put a hold on it"
   has_left        | "its successor isn't on the staff, or has a leaving date"
   personal        | "it's personal"
   unlisted        | "the listing has no row for it"
@@ -85,7 +87,7 @@ pub spec fn is_still_here(staff: Staff, person: Str) -> Bool {
 }
 
 pub spec fn may_go(records: Records, leaver: Str, leaf: Leaf, destination: Destination) -> Bool {
-  match destination {
+  not records.decisions.has_hold_on(records.listing, leaf.place) and match destination {
     :successor(person) => is_still_here(records.staff, person)
       and could_already_read(records, person, leaf)
       and not is_personal_material(records.listing, leaf.place)
@@ -177,6 +179,8 @@ fn Records.is_marked_personal(self, place: [Text]) -> Bool {
   place.last() is some(name) and personal_names.sounds_personal(name)
 }
 
+pub fn Records.is_held(self, place: [Text]) -> Bool { @decisions.holds(@listing, place) }
+
 pub fn Records.refusal(self, leaver: Str, leaf: Leaf, destination: Destination) -> Refusal? {
   claim (result is none) == may_go(self, leaver, leaf, destination)
 
@@ -195,19 +199,30 @@ pub fn Records.refusal(self, leaver: Str, leaf: Leaf, destination: Destination) 
   }
 
   // Nothing in a colleague's own personal folder or file goes anywhere, if it's in a work folder
-  // of the leaver's. And what's in the leaver's own can always be sealed.
+  // of the leaver's. And what's in the leaver's own can always be sealed, unless IT holds it.
   claim every depth in 1..leaf.place.size + 1 {
     if @listing.rows.get(leaf.place[..depth]) is some(row)
         and row.kind == :personal
         and not is_personal_material(@listing, leaf.place[..depth - 1]) {
       if row.access.owner == leaver {
-        if destination is :sealed { result is none }
+        if destination is :sealed {
+          (result is none) != @decisions.has_hold_on(@listing, leaf.place)
+        }
       } else if @staff.employees.has(row.access.owner)
           and any above in 0..depth { @listing.is_listed_as(leaf.place[..above], leaver) } {
         result is not none
       }
     }
   }
+
+  // What a hold names goes nowhere, by itself or with a folder around it.
+  claim every row in @decisions.rows {
+    if row.ruling is :hold and row.scope is :path(top) and leaf.place.starts_with(top) {
+      result == :held
+    }
+  }
+
+  if @is_held(leaf.place) { return :held }
 
   is_personal = @is_personal(leaf.place)
   :successor(person) = destination else {

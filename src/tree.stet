@@ -43,7 +43,7 @@ pub fn survey(top: io.Folder, listing: Listing, leaver: Str) -> Survey {
 pub fn missing_restricted(top: io.Folder, listing: Listing) -> List<Text> {
   var missing = Set<Place>(), names = NamesByFolder()
   for place, row in listing.rows {
-    if not row.access.readers.has(:everyone) and is_missing(top, place, edit names) {
+    if not row.access.readers.has(:everyone) and is_there(top, place, edit names) == false {
       missing.add(place)
     }
   }
@@ -61,16 +61,16 @@ fn is_below_any(place: [Text], folders: Set<Place>) -> Bool {
 }
 
 // The folders that have been listed so far.
-type NamesByFolder = Map<Place, Set<Text>>
+pub type NamesByFolder = Map<Place, Set<Text>>
 
-// What can't be looked up isn't known to be missing. The folders' own lists come first, because a
-// disk that ignores case finds a path that no row of that spelling applies to.
-fn is_missing(top: io.Folder, place: [Text], edit names: NamesByFolder) -> Bool {
+// Returns none for what can't be looked up. The folders' own lists come first, because a disk that
+// ignores case finds a path that no row of that spelling applies to.
+pub fn is_there(top: io.Folder, place: [Text], edit names: NamesByFolder) -> Bool? {
   is_spelled: Bool? = is_spelled_so(top, place, edit names) catch _ { none }
-  if is_spelled == true { return false }
+  if is_spelled == true { return true }
 
-  exists = top.exists(places.path(place)) catch _ { return false }
-  not exists or is_spelled == false
+  exists = top.exists(places.path(place)) catch _ { return none }
+  exists and is_spelled != false
 }
 
 fn is_spelled_so(top: io.Folder, place: [Text], edit names: NamesByFolder) -> Bool {
