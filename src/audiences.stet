@@ -63,7 +63,7 @@ fn split(gate: Access, edit named: Set<Person>) -> List<Reader> {
   groups
 }
 
-// Counts the files that each person may read.
+// Counts the files that each person may read and hasn't declined.
 pub type Tally { by_person: Map<Person, Int>, by_groups: Map<Groups, Int> }
 
 pub fn Tally.new() -> Tally { Tally { by_person: Map(), by_groups: Map() } }
@@ -78,8 +78,22 @@ pub spec fn Tally.count_for(self, records: Records, person: Str) -> Int {
   (@by_person.get(person) else 0) + @through_groups(records, person)
 }
 
-// Adds some files that the same people may read as this leaf.
+// Adds some files that the same people may take as this leaf.
 pub fn Tally.add(edit self, records: Records, leaf: Leaf, files: Size) {
+  claim every person: Text {
+    @count_for(records, person)
+      == (old self).count_for(records, person)
+        + if safety.could_take(records, person, leaf) { files } else { 0 }
+  }
+
+  @add_for_readers(records, leaf, files)
+
+  var decliners = records.decisions.decliners_of(records.listing, leaf.place)
+  decliners.retain(person => records.may_read(person, leaf))
+  @add_for_each(decliners, -files)
+}
+
+fn Tally.add_for_readers(edit self, records: Records, leaf: Leaf, files: Size) {
   claim every person: Text {
     @count_for(records, person)
       == (old self).count_for(records, person)
@@ -94,11 +108,15 @@ pub fn Tally.add(edit self, records: Records, leaf: Leaf, files: Size) {
         + if is_in_groups(records, groups, person) { files } else { 0 }
   }
 
-  for other in others {
+  @add_for_each(others, files)
+}
+
+fn Tally.add_for_each(edit self, people: Set<Person>, files: Int) {
+  for other in people {
     invariant every person: Text {
       (@by_person.get(person) else 0)
         == ((old @by_person).get(person) else 0)
-          + if others.has(person) and not _rest.has(person) { files } else { 0 }
+          + if people.has(person) and not _rest.has(person) { files } else { 0 }
     }
 
     @by_person.get_or_insert(other, 0) += files

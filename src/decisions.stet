@@ -1,26 +1,39 @@
 // The decisions by which IT overrules a plan.
 import csv
 import ./listing { Listing }
+import ./people { Person, Staff }
 import ./places { Place }
 import ./sheets { BadRow }
 
 // What a row is about.
 pub type Scope = path(Place) | project(Text)
 
-pub type Ruling = hold
+pub type Ruling = hold | decline(Person)
 pub data Decision { line: Int, scope: Scope, ruling: Ruling }
 
 // The rows are also kept by their scopes, so that a file isn't compared with every one.
-pub type Decisions { pub readonly rows: List<Decision>, held: Set<Scope> }
+pub type Decisions {
+  pub readonly rows: List<Decision>,
+  held: Set<Scope>,
+  decliners: Map<Scope, Set<Person>>,
+}
   claim every scope: Scope {
     @held.has(scope) == any row in @rows { row.scope == scope and row.ruling is :hold }
   }
 
-pub fn Decisions.new() -> Decisions { Decisions { rows: [], held: Set() } }
+  claim every scope: Scope {
+    every person: Text {
+      (@decliners.get(scope) is some(people) and people.has(person))
+        == any row in @rows { row.scope == scope and row.ruling == :decline(person) }
+    }
+  }
+
+pub fn Decisions.new() -> Decisions { Decisions { rows: [], held: Set(), decliners: Map() } }
 
 fn Decisions.add(edit self, row: Decision) {
   match row.ruling {
     :hold => @held.add(row.scope)
+    :decline(person) => @decliners.get_or_insert(row.scope, Set()).add(person)
   }
 
   @rows.push(row)
@@ -29,11 +42,16 @@ fn Decisions.add(edit self, row: Decision) {
 data Cells { decision: Text, path: Text, project: Text, person: Text }
 Cells is csv.Csv
 
-pub fn Decisions.parse(text: Str, listing: Listing, is_in_tree: fn([Text]) -> Bool) -> Decisions {
+pub fn Decisions.parse(
+  text: Str,
+  staff: Staff,
+  listing: Listing,
+  is_in_tree: fn([Text]) -> Bool,
+) -> Decisions {
   projects = listing.projects()
   var decisions = Decisions.new()
   sheets.each_numbered_row<Cells>(text, (line, cells) => {
-    row = Decision { line, ruling: parse_ruling(cells), scope: parse_scope(cells) }
+    row = Decision { line, ruling: parse_ruling(cells, staff), scope: parse_scope(cells) }
 
     // A misspelled hold would let what it meant move.
     if row.ruling is :hold {
@@ -53,14 +71,21 @@ pub fn Decisions.parse(text: Str, listing: Listing, is_in_tree: fn([Text]) -> Bo
   decisions
 }
 
-fn parse_ruling(cells: Cells) -> Ruling {
+fn parse_ruling(cells: Cells, staff: Staff) -> Ruling {
   match sheets.normalized(cells.decision) {
     "hold" => {
       if not cells.person.is_blank() { fail BadRow { problem: "a hold can't have a person" } }
       :hold
     }
-    else => fail BadRow { problem: "the decision has to be hold" }
+    "decline" => :decline(parse_employee(cells.person, staff))
+    else => fail BadRow { problem: "the decision has to be hold or decline" }
   }
+}
+
+fn parse_employee(cell: Str, staff: Staff) -> Person {
+  person = people.parse_person(cell)
+  if not staff.employees.has(person) { fail BadRow { problem: "{person} isn't in the staff list" } }
+  person
 }
 
 fn parse_scope(cells: Cells) -> Scope {
@@ -88,6 +113,12 @@ pub spec fn Decisions.has_hold_on(self, listing: Listing, place: [Text]) -> Bool
   any row in @rows { row.ruling is :hold and covers(listing, row.scope, place) }
 }
 
+pub spec fn Decisions.has_decline_by(self, listing: Listing, person: Str, place: [Text]) -> Bool {
+  any row in @rows {
+    row.ruling == :decline(person) and covers(listing, row.scope, place)
+  }
+}
+
 // Returns every scope that a row could name to cover this place.
 pub fn scopes_of(listing: Listing, place: [Text]) -> List<Scope> {
   claim every scope: Scope { result.has(scope) == covers(listing, scope, place) }
@@ -102,4 +133,38 @@ pub fn Decisions.holds(self, listing: Listing, place: [Text]) -> Bool {
   claim result == @has_hold_on(listing, place)
 
   not @held.is_empty() and scopes_of(listing, place).any(scope => @held.has(scope))
+}
+
+// Returns the scopes around this place that anyone declined. They stand for the people who did,
+// as there may be many of those.
+pub fn Decisions.declined_scopes(self, listing: Listing, place: [Text]) -> List<Scope> {
+  claim @are_declines_of(listing, place, result)
+
+  if @decliners.is_empty() { return [] }
+  scopes_of(listing, place).filter(scope => @decliners.has(scope))
+}
+
+pub spec fn Decisions.are_declines_of(
+  self,
+  listing: Listing,
+  place: [Text],
+  scopes: [Scope],
+) -> Bool {
+  every person: Text {
+    @has_decline_by(listing, person, place) == @is_decliner(person, scopes)
+  }
+}
+
+pub fn Decisions.is_decliner(self, person: Str, scopes: [Scope]) -> Bool {
+  scopes.any(scope => @decliners.get(scope) is some(people) and people.has(person))
+}
+
+pub fn Decisions.decliners_of(self, listing: Listing, place: [Text]) -> Set<Person> {
+  claim every person: Text {
+    result.has(person) == @has_decline_by(listing, person, place)
+  }
+
+  var found = Set<Person>()
+  for scope in @declined_scopes(listing, place) { found.add_all(@decliners[scope]) }
+  found
 }

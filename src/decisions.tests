@@ -5,7 +5,12 @@ const listing_rows = "a,ann,*,coral,,,\na/kelp,ann,*,kelp,,,\nb/1.x,ann,*,coral,
 
 fn parsed(rows: Str) -> Decisions {
   records = records_of(listing_rows)
-  Decisions.parse("{decisions_header}{rows}", records.listing, place => place != ["gone"])
+  Decisions.parse(
+    "{decisions_header}{rows}",
+    records.staff,
+    records.listing,
+    place => place != ["gone"],
+  )
 }
 
 test "a row is read with its line, whatever the case of its names" {
@@ -15,13 +20,23 @@ test "a row is read with its line, whatever the case of its names" {
   ]
 }
 
+test "a decline may be of something that's gone, or by someone who has left" {
+  expect parsed("decline,gone,,Bob\ndecline,,reef,gus").rows == [
+    Decision { line: 2, scope: :path(["gone"]), ruling: :decline("bob") },
+    Decision { line: 3, scope: :project("reef"), ruling: :decline("gus") },
+  ]
+}
+
 test "a bad row is refused, with its line" {
   (row, problem) = each(
-    ("keep,a,,", "the decision has to be hold"),
-    (",a,,", "the decision has to be hold"),
+    ("keep,a,,", "the decision has to be hold or decline"),
+    (",a,,", "the decision has to be hold or decline"),
     ("hold,,,", "a row has to have a path or a project, and not both"),
     ("hold,a,coral,", "a row has to have a path or a project, and not both"),
     ("hold,a,,bob", "a hold can't have a person"),
+    ("decline,a,,", "an account name is blank"),
+    ("decline,a,,zed", "zed isn't in the staff list"),
+    ("decline,/a,,bob", "\"/a\" isn't a path inside the tree"),
     ("hold,../a,,", "\"../a\" isn't a path inside the tree"),
     ("hold,gone,,", "gone wasn't found in the tree"),
     ("hold,,reef,", "project reef isn't in the listing"),

@@ -4,6 +4,7 @@ import ./safety { Destination, Leaf }
 
 pub table Hold | reason: Str {
   decided      | "as IT decided"
+  declined     | "as those who may read it declined"
   unlisted     | "as the listing doesn't say who may read it"
   no_reader    | "as no suitable colleague may read it"
   over_limit   | "as one more keeper would scatter the work"

@@ -33,12 +33,13 @@ pub const listing_header = "path,owner,readers,project,kind,edited_by,edited_on\
 pub const decisions_header = "decision,path,project,person\n"
 
 pub fn records_of(listing_rows: Str, decision_rows: Str = "") -> Records {
+  staff = Staff.parse(staff_csv)
   listing = Listing.parse("{listing_header}{listing_rows}")
   Records {
-    staff: Staff.parse(staff_csv),
+    staff,
     rosters: Rosters.parse(rosters_csv),
     listing,
-    decisions: Decisions.parse("{decisions_header}{decision_rows}", listing, _ => true),
+    decisions: Decisions.parse("{decisions_header}{decision_rows}", staff, listing, _ => true),
   }
 }
 

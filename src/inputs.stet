@@ -28,7 +28,12 @@ pub fn Sources.load_decisions(self, records: Records, top: io.Folder) -> Decisio
   path = @decisions else return Decisions.new()
   var names = tree.NamesByFolder()
   parse_file(path, text => {
-    Decisions.parse(text, records.listing, place => tree.is_there(top, place, edit names) == true)
+    Decisions.parse(
+      text,
+      records.staff,
+      records.listing,
+      place => tree.is_there(top, place, edit names) == true,
+    )
   })
 }
 

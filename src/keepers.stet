@@ -1,11 +1,13 @@
-// Chooses a few keepers for one subject, and then divides its folders among them.
+// Chooses a few keepers for one subject, and then divides its folders among them. To take a
+// file, someone has to be allowed to read it, and not have declined it.
 import ./audiences { Audience, Groups, Tally }
+import ./decisions { Scope }
 import ./fates { Hold, Verdict }
-import ./listing { Access, Listing }
+import ./listing { Access }
 import ./people { Person }
 import ./places
-import ./safety { Leaf }
-import ./scattering { is_decided, is_on_team, may_read_every_file }
+import ./safety { Leaf, Records }
+import ./scattering { is_decided, is_on_team, may_take_every_file }
 import ./ties { Activities, Departure, Tie }
 
 pub type KeeperLimit = Int where it >= 1
@@ -13,11 +15,11 @@ pub type KeeperLimit = Int where it >= 1
 // The team is in the order that it was chosen, and there's a verdict for each leaf.
 pub data Division { team: List<Tie>, verdicts: List<Verdict> }
 
-// Leaves behind the same gates. The same people may read them all, so it's enough to ask of one.
+// Leaves behind the same barriers. The same people may take them all, so it's enough to ask of one.
 data Lot { leaves: List<Leaf>, files: Size }
 
 fn Lot.is_open_to(self, departure: Departure, person: Str) -> Bool {
-  departure.records.may_read(person, @leaves[0])
+  departure.records.may_take(person, @leaves[0])
 }
 
 spec fn are_counted(lots: [Lot]) -> Bool {
@@ -32,12 +34,11 @@ spec fn has_files(lots: [Lot]) -> Bool {
   any lot in lots { lot.files > 0 }
 }
 
-// The person may read each lot that has a file in it.
+// The person may take each lot that has a file in it.
 spec fn covers(departure: Departure, person: Str, lots: [Lot]) -> Bool {
   every lot in lots {
     lot.files == 0
-      or (lot.leaves.size > 0
-        and safety.could_already_read(departure.records, person, lot.leaves[0]))
+      or (lot.leaves.size > 0 and safety.could_take(departure.records, person, lot.leaves[0]))
   }
 }
 
@@ -69,25 +70,25 @@ pub fn divide(
 fn lots_of(departure: Departure, leaves: [Leaf]) -> List<Lot> {
   claim are_counted(result)
   claim every person: Text {
-    if may_read_every_file(departure, person, leaves) { covers(departure, person, result) }
+    if may_take_every_file(departure, person, leaves) { covers(departure, person, result) }
   }
 
   claim every leaf in leaves { is_in_a_lot(result, leaf) }
 
-  groups = group_by_gates(departure.records.listing, leaves)
+  groups = group_by_barriers(departure.records, leaves)
   var lots = List<Lot>()
-  for gates, group in groups {
+  for barriers, group in groups {
     files = group.count(leaf => not leaf.is_folder)
 
-    // The first leaf may be an empty folder, but it's behind the same gates as the lot's files.
+    // The first leaf may be an empty folder, but it's behind the same barriers as the lot's files.
     prove every person: Text {
-      if files > 0 and may_read_every_file(departure, person, leaves) {
-        safety.could_already_read(departure.records, person, group[0])
+      if files > 0 and may_take_every_file(departure, person, leaves) {
+        safety.could_take(departure.records, person, group[0])
       }
     } by {
       if group.first_where(leaf => not leaf.is_folder) is some(file) {
         prove leaves.has(file) and leaves.has(group[0])
-        safety.same_gates_admit_alike(departure.records, person, gates, file, group[0])
+        safety.same_gates_admit_alike(departure.records, person, barriers.gates, file, group[0])
       }
     }
 
@@ -97,30 +98,43 @@ fn lots_of(departure: Departure, leaves: [Leaf]) -> List<Lot> {
   lots
 }
 
-fn group_by_gates(rows: Listing, leaves: [Leaf]) -> Map<List<Access>, List<Leaf>> {
+// All that can stand between a person and a leaf.
+data Barriers { gates: List<Access>, declines: List<Scope> }
+
+spec fn are_barriers_to(records: Records, leaf: Leaf, barriers: Barriers) -> Bool {
+  listing.are_gates_to(records.listing, leaf.place, barriers.gates)
+    and records.decisions.are_declines_of(records.listing, leaf.place, barriers.declines)
+}
+
+fn group_by_barriers(records: Records, leaves: [Leaf]) -> Map<Barriers, List<Leaf>> {
   claim every leaf in leaves {
     any _, group in result { group.has(leaf) }
   }
 
-  claim every gates, group in result {
+  claim every barriers, group in result {
     every leaf in group {
-      leaves.has(leaf) and listing.are_gates_to(rows, leaf.place, gates)
+      leaves.has(leaf) and are_barriers_to(records, leaf, barriers)
     }
   }
 
-  var groups = Map<List<Access>, List<Leaf>>()
+  var groups = Map<Barriers, List<Leaf>>()
   for at, leaf in leaves {
     invariant every earlier in leaves[..at] {
       any _, group in groups { group.has(earlier) }
     }
 
-    invariant every gates, group in groups {
+    invariant every barriers, group in groups {
       every earlier in group {
-        leaves.has(earlier) and listing.are_gates_to(rows, earlier.place, gates)
+        leaves.has(earlier) and are_barriers_to(records, earlier, barriers)
       }
     }
 
-    groups.get_or_insert(rows.gates_to(leaf.place), []).push(leaf)
+    barriers = Barriers {
+      gates: records.listing.gates_to(leaf.place),
+      declines: records.decisions.declined_scopes(records.listing, leaf.place),
+    }
+
+    groups.get_or_insert(barriers, []).push(leaf)
   }
 
   groups
@@ -132,7 +146,7 @@ spec fn gives_all_to_team(division: Division) -> Bool {
   }
 }
 
-// Adds candidates to the team while they may read more, and shares out the lots that they may read.
+// Adds candidates to the team while they may take more, and shares out the lots that they may take.
 fn Division.take_turn(
   edit self,
   departure: Departure,
@@ -213,27 +227,33 @@ fn Division.hold(edit self, departure: Departure, candidates: [Person], lots: [L
   }
 
   people = Set.of(candidates)
-  var open_groups = Map<Groups, Bool>()
+  records = departure.records
+  var members_of = Map<Groups, List<Person>>()
   for lot in lots {
-    Audience { groups, others } = Audience.of(departure.records, lot.leaves[0])
-    has_reader = others.any(person => people.has(person))
-      or open_groups.get_or_insert_by(groups, () => {
-        candidates.any(person => audiences.is_in_groups(departure.records, groups, person))
-      })
+    Audience { groups, others } = Audience.of(records, lot.leaves[0])
+    named = others.filter(person => people.has(person))
+    members = members_of.get_or_insert_by(groups, () => {
+      candidates.filter(person => audiences.is_in_groups(records, groups, person))
+    })
 
+    declines = records.decisions.declined_scopes(records.listing, lot.leaves[0].place)
+    has_reader = not (named.is_empty() and members.is_empty())
+    has_taker = named.any(person => not records.decisions.is_decliner(person, declines))
+      or members.any(person => not records.decisions.is_decliner(person, declines))
     for leaf in lot.leaves {
-      @verdicts.push(Verdict { leaf, fate: :hold(why_held(leaf.is_folder, has_reader)) })
+      @verdicts.push(Verdict { leaf, fate: :hold(why_held(leaf.is_folder, has_reader, has_taker)) })
     }
   }
 }
 
-table why_held(is_folder: Bool, has_reader: Bool) -> Hold {
-  true  | _     => :empty
-  false | true  => :over_limit
-  false | false => :no_reader
+table why_held(is_folder: Bool, has_reader: Bool, has_taker: Bool) -> Hold {
+  true  | _     | _     => :empty
+  false | true  | true  => :over_limit
+  false | true  | false => :declined
+  false | false | _     => :no_reader
 }
 
-// Returns whoever may read the most of these files, and of those the most closely tied. Putting the
+// Returns whoever may take the most of these files, and of those the most closely tied. Putting the
 // count first is what keeps a project together.
 fn widest_reader(departure: Departure, project: Text?, lots: [Lot], people: [Person]) -> Tie? {
   claim if result is not none { has_files(lots) }
@@ -286,7 +306,7 @@ spec fn adds_only_for(team: [Person], before: [Verdict], after: [Verdict]) -> Bo
   }
 }
 
-// Gives the leaves of one folder, at this depth, to one of the team if any may read them all.
+// Gives the leaves of one folder, at this depth, to one of the team if any may take them all.
 // Otherwise it tries each subfolder and the folder's own files, and only then single files.
 fn share_out(
   departure: Departure,
@@ -325,7 +345,7 @@ fn share_out(
   }
 }
 
-// Of those who may read all the leaves, picks the first chosen who works in them, or else the first
+// Of those who may take all the leaves, picks the first chosen who works in them, or else the first
 // chosen. Picking the most active would deal a busy project's folders out evenly.
 fn give_whole(
   departure: Departure,
@@ -338,7 +358,7 @@ fn give_whole(
     every leaf in leaves { is_decided(verdicts, leaf) }
   }
 
-  able = team.filter(person => leaves.all(leaf => departure.records.may_read(person, leaf)))
+  able = team.filter(person => leaves.all(leaf => departure.records.may_take(person, leaf)))
   first = able.first() else return false
 
   activities = Activities.of(departure, leaves)

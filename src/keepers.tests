@@ -1,7 +1,7 @@
 import ./fixtures { departure_of, listed_files }
 
-fn divided(project: Text?, rows: Str, limit: KeeperLimit = 3) -> Text {
-  departure = departure_of(rows)
+fn divided(project: Text?, rows: Str, limit: KeeperLimit = 3, decisions: Str = "") -> Text {
+  departure = departure_of(rows, decisions)
   lines = divide(departure, project, listed_files(departure), limit).verdicts.map(verdict => {
     outcome = match verdict.fate {
       :hand_over(person) => person
@@ -69,6 +69,21 @@ test "being allowed to read a file isn't a tie to it" {
 test "what would take one keeper too many is held" {
   rows = "a/1.x,ann,bob,,,,\nb/1.x,ann,cy,,,,\nb/2.x,ann,cy,,,,\nc/1.x,ann,,,,,"
   expect divided("coral", rows, 1) == "a/1.x=over_limit b/1.x=cy b/2.x=cy c/1.x=no_reader"
+}
+
+test "one keeper for the whole project beats a closer one who declined part of it" {
+  rows = "a/1.x,ann,*,,,,\nb/1.x,ann,*,,,,"
+  expect divided("coral", rows, decisions: "decline,b,,bob") == "a/1.x=cy b/1.x=cy"
+}
+
+test "nobody above steps in for a manager who declines" {
+  expect divided(none, "a/1.x,ann,*,,,,", decisions: "decline,.,,mia") == "a/1.x=declined"
+}
+
+test "a file is only held as declined if each candidate who may read it declined" {
+  rows = "a/1.x,ann,bob,,,,\na/2.x,ann,bob,,,,\nb/1.x,ann,@coral,,,,\nb/2.x,ann,bob;eve,,,,\nb/3.x,ann,,,,,"
+  expect divided("coral", rows, 1, "decline,b,,bob")
+    == "a/1.x=bob a/2.x=bob b/1.x=over_limit b/2.x=declined b/3.x=no_reader"
 }
 
 test "an empty folder alone doesn't make anyone a keeper" {

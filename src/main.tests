@@ -1920,3 +1920,91 @@ test "the decisions have to be there, and a plan isn't saved over them" with sce
       == stopped(2, "--out can't be one of the records, or be in the tree")
   })
 }
+
+test "what's declined goes to someone else, or is held if nobody else may read it" with scenarios {
+  rows = """
+    coral,ann,@coral,coral,,,
+    coral/a.txt,ann,*,,,,
+    coral/data/d1.txt,ann,*,,,,
+    coral/reviews/r.txt,ann,bob,,,,
+    coral/keys.txt,ann,,,,,
+    """
+  files: List<Text> = ["a.txt", "data/d1.txt", "reviews/r.txt", "keys.txt"]
+  with_decisions("decline,.,,bob\n", rows, files, () => {
+    expect run_command("{plan_share} {decided}") == CommandResult {
+      stdout: """
+        Handover of ann's folders, planned on 2026-01-05
+        4 files: 2 in 1 packet, 0 to seal, 2 held
+
+        Packet for cy: 2 files
+          coral/a.txt
+          coral/data/ (1 file)
+          Why, for project coral (2 of 4 files):
+            - is on the project's roster
+            - reported to the leaver
+            - may already read the most of it
+
+        Held in place, as those who may read it declined: 1 file
+          coral/reviews/ (1 file)
+
+        Held in place, as no suitable colleague may read it: 1 file
+          coral/keys.txt
+
+        """,
+    }
+  })
+}
+
+test "a later keeper is said to take what the first declined" with scenarios {
+  rows = """
+    coral,ann,@coral,coral,,,
+    coral/a.txt,ann,*,,,,
+    coral/admin/b.txt,ann,*,,,,
+    coral/data/d1.txt,ann,bob,,,,
+    coral/data/d2.txt,ann,bob,,,,
+    """
+  files: List<Text> = ["a.txt", "admin/b.txt", "data/d1.txt", "data/d2.txt"]
+  with_decisions("decline,coral/admin,,bob\n", rows, files, () => {
+    expect run_command("{plan_share} {decided}") == CommandResult {
+      stdout: """
+        Handover of ann's folders, planned on 2026-01-05
+        4 files: 4 in 2 packets, 0 to seal, 0 held
+
+        Packet for bob: 3 files
+          coral/a.txt
+          coral/data/ (2 files)
+          Why, for project coral (3 of 4 files):
+            - leads the project
+            - has the same manager as the leaver
+            - may already read the most of it
+
+        Packet for cy: 1 file
+          coral/admin/ (1 file)
+          Why, for project coral (1 of 4 files):
+            - is on the project's roster
+            - reported to the leaver
+            - takes parts that bob declined
+
+        """,
+    }
+  })
+}
+
+test "an older plan can't give anyone what they have declined since" with scenarios {
+  with_plan(() => {
+    write_decisions(each("decline,,kelp,dee", "decline,lab/kelp/map.txt,,dee", "decline,.,,dee"))
+    expect run_command("{apply_all} {decided}")
+      == refused("lab/kelp/map.txt: its successor declined it")
+    expect whereabouts() == unmoved
+
+    // Nobody declines for someone else, or stops the sealing.
+    write_decisions("decline,lab,,cy\ndecline,ann,,dee\ndecline,.,,ann\ndecline,gone,,mia")
+    run = run_command("{apply_all} {decided}")
+    expect (run.exit_code, run.stderr) == (0, "")
+    expect whereabouts() == all_moved
+
+    write_decisions("decline,.,,dee")
+    expect run_command("{apply_command} --accept dee --to out {decided}")
+      == CommandResult { stdout: "already moved lab/kelp to out/dee/from-ann/lab/kelp\n" }
+  })
+}

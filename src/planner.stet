@@ -86,7 +86,7 @@ pub fn make_plan(departure: Departure, leaves: [Leaf], limit: KeeperLimit) -> Pl
     division = keepers.divide(departure, subject.project_name(), group, limit)
     is_rest = subject is :project(name) and reduced.has(name)
     title = if is_rest { "the rest of {subject.title()}" } else { subject.title() }
-    choices.append(explain(title, division))
+    choices.append(explain(departure, title, division))
     verdicts.append(take division.verdicts)
   }
 
@@ -159,26 +159,29 @@ fn projects_reduced_by(departure: Departure, fixed: [Verdict]) -> Set<Text> {
   projects
 }
 
-fn explain(subject: Str, division: keepers.Division) -> List<Choice> {
+fn explain(departure: Departure, subject: Str, division: keepers.Division) -> List<Choice> {
   files = division.verdicts.filter(verdict => not verdict.leaf.is_folder)
   var choices = List<Choice>()
   for turn, tie in division.team {
-    share = files.count(verdict => verdict.fate == :hand_over(tie.person))
-    if share == 0 { continue }
+    share = files.filter(verdict => verdict.fate == :hand_over(tie.person))
+    if share.is_empty() { continue }
 
+    first = division.team[0].person
     var reasons = tie.reasons()
-    if share == files.size {
+    if share.size == files.size {
       reasons.push("may already read all of it, so it stays together")
     } else if turn == 0 {
       reasons.push("may already read the most of it")
+    } else if share.any(verdict => departure.records.has_declined(first, verdict.leaf.place)) {
+      reasons.push("takes parts that {first} declined")
     } else {
-      reasons.push("may already read parts that {division.team[0].person} may not")
+      reasons.push("may already read parts that {first} may not")
     }
 
     choices.push(Choice {
       successor: tie.person,
       subject,
-      files: share,
+      files: share.size,
       all_files: files.size,
       reasons,
     })

@@ -18,6 +18,7 @@ pub table Refusal | message: Str {
   personal        | "it's personal"
   unlisted        | "the listing has no row for it"
   unreadable      | "its successor isn't allowed to read it"
+  declined        | "its successor declined it"
   not_personal    | "it isn't personal"
   colleagues      | "it's a colleague's personal material"
 }
@@ -45,6 +46,12 @@ pub spec fn could_already_read(records: Records, person: Str, leaf: Leaf) -> Boo
         lets_in(row.access, records.rosters, person)
       }
     }
+}
+
+// The person could already read the leaf, and hasn't declined it.
+pub spec fn could_take(records: Records, person: Str, leaf: Leaf) -> Bool {
+  could_already_read(records, person, leaf)
+    and not records.decisions.has_decline_by(records.listing, person, leaf.place)
 }
 
 spec fn starts_personal_material(listing: Listing, place: [Text]) -> Bool {
@@ -89,7 +96,7 @@ pub spec fn is_still_here(staff: Staff, person: Str) -> Bool {
 pub spec fn may_go(records: Records, leaver: Str, leaf: Leaf, destination: Destination) -> Bool {
   not records.decisions.has_hold_on(records.listing, leaf.place) and match destination {
     :successor(person) => is_still_here(records.staff, person)
-      and could_already_read(records, person, leaf)
+      and could_take(records, person, leaf)
       and not is_personal_material(records.listing, leaf.place)
     :sealed => is_personal_material(records.listing, leaf.place)
       and not belongs_to_colleague(records, leaver, leaf)
@@ -125,6 +132,18 @@ pub fn Records.may_read(self, person: Str, leaf: Leaf) -> Bool {
   }
 
   true
+}
+
+pub fn Records.has_declined(self, person: Str, place: [Text]) -> Bool {
+  claim result == @decisions.has_decline_by(@listing, person, place)
+
+  @decisions.is_decliner(person, @decisions.declined_scopes(@listing, place))
+}
+
+pub fn Records.may_take(self, person: Str, leaf: Leaf) -> Bool {
+  claim result == could_take(self, person, leaf)
+
+  @may_read(person, leaf) and not @has_declined(person, leaf.place)
 }
 
 pub proof fn same_gates_admit_alike(
@@ -215,10 +234,12 @@ pub fn Records.refusal(self, leaver: Str, leaf: Leaf, destination: Destination) 
     }
   }
 
-  // What a hold names goes nowhere, by itself or with a folder around it.
+  // Whatever the other rows say, nothing at or below a held path goes anywhere, and nothing at or
+  // below a declined one goes to whoever declined it.
   claim every row in @decisions.rows {
-    if row.ruling is :hold and row.scope is :path(top) and leaf.place.starts_with(top) {
-      result == :held
+    if row.scope is :path(top) and leaf.place.starts_with(top) and result is none {
+      row.ruling is not :hold
+        and if destination is :successor(person) { row.ruling != :decline(person) }
     }
   }
 
@@ -234,5 +255,6 @@ pub fn Records.refusal(self, leaver: Str, leaf: Leaf, destination: Destination) 
   if is_personal { return :personal }
   if @is_unlisted(leaf) { return :unlisted }
   if not @may_read(person, leaf) { return :unreadable }
+  if @has_declined(person, leaf.place) { return :declined }
   none
 }

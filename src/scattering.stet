@@ -1,5 +1,5 @@
 // States, for the claims, that a project isn't scattered: it has few keepers, and just one if any
-// of its people may read all of it. None of this runs.
+// of its people may read all of it and has declined none. None of this runs.
 import ./fates { Verdict }
 import ./keepers { Division, KeeperLimit }
 import ./parcels { Parcels }
@@ -14,16 +14,16 @@ pub spec fn is_on_team(team: [Tie], person: Str) -> Bool {
   any tie in team { tie.person == person }
 }
 
-pub spec fn may_read_every_file(departure: Departure, person: Str, leaves: [Leaf]) -> Bool {
+pub spec fn may_take_every_file(departure: Departure, person: Str, leaves: [Leaf]) -> Bool {
   every leaf in leaves {
-    leaf.is_folder or safety.could_already_read(departure.records, person, leaf)
+    leaf.is_folder or safety.could_take(departure.records, person, leaf)
   }
 }
 
 spec fn can_stay_together(departure: Departure, project: Text?, work: [Leaf]) -> Bool {
   any person: Text {
     ties.is_insider(departure, project, work, person)
-      and may_read_every_file(departure, person, work)
+      and may_take_every_file(departure, person, work)
   }
 }
 
