@@ -8,17 +8,40 @@ import ./sheets { BadRow }
 // What a row is about.
 pub type Scope = path(Place) | project(Text)
 
-pub type Ruling = hold | decline(Person)
+pub fn Scope.title(self) -> Text {
+  match self {
+    :path([]) => "path ."
+    :path(place) => "path {places.path(place)}"
+    :project(name) => "project {name}"
+  }
+}
+
+pub type Ruling = hold | give(Person) | decline(Person)
 pub data Decision { line: Int, scope: Scope, ruling: Ruling }
+
+// A `give` row, apart from its scope.
+pub data Gift { line: Int, person: Person }
+
+pub fn Decision.gift(self) -> Gift? {
+  if @ruling is :give(person) { Gift { line: @line, person } } else { none }
+}
 
 // The rows are also kept by their scopes, so that a file isn't compared with every one.
 pub type Decisions {
   pub readonly rows: List<Decision>,
   held: Set<Scope>,
+  gifts: Map<Scope, List<Gift>>,
   decliners: Map<Scope, Set<Person>>,
 }
   claim every scope: Scope {
     @held.has(scope) == any row in @rows { row.scope == scope and row.ruling is :hold }
+  }
+
+  claim every scope: Scope {
+    every gift: Gift {
+      (@gifts.get(scope) is some(gifts) and gifts.has(gift))
+        == any row in @rows { row.scope == scope and row.gift() == gift }
+    }
   }
 
   claim every scope: Scope {
@@ -28,11 +51,14 @@ pub type Decisions {
     }
   }
 
-pub fn Decisions.new() -> Decisions { Decisions { rows: [], held: Set(), decliners: Map() } }
+pub fn Decisions.new() -> Decisions {
+  Decisions { rows: [], held: Set(), gifts: Map(), decliners: Map() }
+}
 
 fn Decisions.add(edit self, row: Decision) {
   match row.ruling {
     :hold => @held.add(row.scope)
+    :give(person) => @gifts.get_or_insert(row.scope, []).push(Gift { line: row.line, person })
     :decline(person) => @decliners.get_or_insert(row.scope, Set()).add(person)
   }
 
@@ -77,8 +103,13 @@ fn parse_ruling(cells: Cells, staff: Staff) -> Ruling {
       if not cells.person.is_blank() { fail BadRow { problem: "a hold can't have a person" } }
       :hold
     }
+    "give" => {
+      person = parse_employee(cells.person, staff)
+      if not staff.is_staying(person) { fail BadRow { problem: "{person} has a leaving date" } }
+      :give(person)
+    }
     "decline" => :decline(parse_employee(cells.person, staff))
-    else => fail BadRow { problem: "the decision has to be hold or decline" }
+    else => fail BadRow { problem: "the decision has to be hold, give or decline" }
   }
 }
 
@@ -113,6 +144,10 @@ pub spec fn Decisions.has_hold_on(self, listing: Listing, place: [Text]) -> Bool
   any row in @rows { row.ruling is :hold and covers(listing, row.scope, place) }
 }
 
+pub spec fn Decisions.has_gift_of(self, listing: Listing, gift: Gift, place: [Text]) -> Bool {
+  any row in @rows { row.gift() == gift and covers(listing, row.scope, place) }
+}
+
 pub spec fn Decisions.has_decline_by(self, listing: Listing, person: Str, place: [Text]) -> Bool {
   any row in @rows {
     row.ruling == :decline(person) and covers(listing, row.scope, place)
@@ -133,6 +168,15 @@ pub fn Decisions.holds(self, listing: Listing, place: [Text]) -> Bool {
   claim result == @has_hold_on(listing, place)
 
   not @held.is_empty() and scopes_of(listing, place).any(scope => @held.has(scope))
+}
+
+pub fn Decisions.gifts_of(self, listing: Listing, place: [Text]) -> List<Gift> {
+  claim every gift: Gift { result.has(gift) == @has_gift_of(listing, gift, place) }
+
+  var found = List<Gift>()
+  if @gifts.is_empty() { return found }
+  for scope in scopes_of(listing, place) { found.extend(@gifts.get(scope) else continue) }
+  found
 }
 
 // Returns the scopes around this place that anyone declined. They stand for the people who did,

@@ -20,20 +20,25 @@ test "a row is read with its line, whatever the case of its names" {
   ]
 }
 
-test "a decline may be of something that's gone, or by someone who has left" {
-  expect parsed("decline,gone,,Bob\ndecline,,reef,gus").rows == [
+test "another row may name something that's gone, and someone who has left may decline" {
+  expect parsed("decline,gone,,Bob\ndecline,,reef,gus\nGIVE,gone,,Cy").rows == [
     Decision { line: 2, scope: :path(["gone"]), ruling: :decline("bob") },
     Decision { line: 3, scope: :project("reef"), ruling: :decline("gus") },
+    Decision { line: 4, scope: :path(["gone"]), ruling: :give("cy") },
   ]
 }
 
 test "a bad row is refused, with its line" {
   (row, problem) = each(
-    ("keep,a,,", "the decision has to be hold or decline"),
-    (",a,,", "the decision has to be hold or decline"),
+    ("keep,a,,", "the decision has to be hold, give or decline"),
+    (",a,,", "the decision has to be hold, give or decline"),
     ("hold,,,", "a row has to have a path or a project, and not both"),
     ("hold,a,coral,", "a row has to have a path or a project, and not both"),
     ("hold,a,,bob", "a hold can't have a person"),
+    ("give,a,,", "an account name is blank"),
+    ("give,a,,zed", "zed isn't in the staff list"),
+    ("give,a,,gus", "gus has a leaving date"),
+    ("give,a,coral,bob", "a row has to have a path or a project, and not both"),
     ("decline,a,,", "an account name is blank"),
     ("decline,a,,zed", "zed isn't in the staff list"),
     ("decline,/a,,bob", "\"/a\" isn't a path inside the tree"),

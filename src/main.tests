@@ -1811,7 +1811,7 @@ test "all that a hold covers stays, even the leaver's personal material" with sc
     "unknown.txt",
   ]
 
-  with_decisions("hold,coral/contracts,,\n", rows, files, () => {
+  with_decisions("hold,coral/contracts,,\ngive,coral/contracts/c.txt,,cy\n", rows, files, () => {
     held = CommandResult {
       stdout: """
         Handover of ann's folders, planned on 2026-01-05
@@ -1930,7 +1930,7 @@ test "what's declined goes to someone else, or is held if nobody else may read i
     coral/keys.txt,ann,,,,,
     """
   files: List<Text> = ["a.txt", "data/d1.txt", "reviews/r.txt", "keys.txt"]
-  with_decisions("decline,.,,bob\n", rows, files, () => {
+  with_decisions("decline,.,,bob\ngive,,coral,bob\n", rows, files, () => {
     expect run_command("{plan_share} {decided}") == CommandResult {
       stdout: """
         Handover of ann's folders, planned on 2026-01-05
@@ -2006,5 +2006,115 @@ test "an older plan can't give anyone what they have declined since" with scenar
     write_decisions("decline,.,,dee")
     expect run_command("{apply_command} --accept dee --to out {decided}")
       == CommandResult { stdout: "already moved lab/kelp to out/dee/from-ann/lab/kelp\n" }
+  })
+}
+
+const given_preview = """
+  Handover of ann's folders, planned on 2026-01-05
+  6 files: 5 in 3 packets, 1 to seal, 0 held
+
+  Packet for bob: 1 file
+    coral/reviews/ (1 file)
+    Why, for the rest of project coral (1 of 1 file):
+      - leads the project
+      - has the same manager as the leaver
+      - may already read all of it, so it stays together
+
+  Packet for cy: 2 files
+    coral/data/ (2 files)
+    Why, for path coral/data (2 of 2 files):
+      - was chosen by IT
+
+  Packet for dee: 2 files
+    coral/a.txt
+    coral/paper/ (1 file)
+    Why, for project coral (2 of 5 files):
+      - was chosen by IT
+
+  Personal, for the sealed holding area: 1 file
+    coral/Private/ (1 file)
+
+  """
+
+fn with_gifts(scene: fn()) {
+  rows = """
+    coral,ann,@coral;dee,coral,,,
+    coral/a.txt,ann,*,,,,
+    coral/paper/p.txt,ann,*,,,,
+    coral/data/d1.txt,ann,*,,,,
+    coral/data/d2.txt,ann,*,,,,
+    coral/reviews/r.txt,ann,bob,,,,
+    coral/Private/d.txt,ann,*,,,,
+    """
+  files: List<Text> = [
+    "a.txt",
+    "paper/p.txt",
+    "data/d1.txt",
+    "data/d2.txt",
+    "reviews/r.txt",
+    "Private/d.txt",
+  ]
+
+  with_decisions("give,,Coral,Dee\ngive,coral/data,,cy\n", rows, files, scene)
+}
+
+test "a give hands over what its person may read, and the last row wins" with scenarios {
+  with_gifts(() => {
+    expect run_command("{plan_share} {decided} {each("", "--max-keepers 1")}")
+      == CommandResult { stdout: given_preview }
+
+    accept_cy = "{apply_command} --accept cy --to to {decided}"
+    write_decisions("hold,coral/data/d2.txt,,\n")
+    expect run_command(accept_cy) == refused("coral/data/d2.txt: IT has put a hold on it")
+    write_decisions("give,coral/data,,cy\nhold,coral/data/d3.txt,,\n")
+    expect run_command(accept_cy)
+      == stopped(2, "decisions.csv, line 3: coral/data/d3.txt wasn't found in the tree")
+
+    // A give only takes effect through a new plan.
+    write_decisions("give,coral/data,,dee\n")
+    expect run_command(accept_cy)
+      == CommandResult { stdout: "moved coral/data to to/cy/from-ann/coral/data\n" }
+  })
+}
+
+test "gifts are explained in the rows' order, and before other reasons" with scenarios {
+  with_gifts(() => {
+    write_decisions("""
+      give,.,,bob
+      give,coral/a.txt,,bob
+      give,./coral//paper/,,bob
+      give,coral/a.txt,,bob
+      decline,coral/data,,bob
+      """)
+    expect run_command("{plan_share} {decided}").stdout.contains("""
+      Packet for bob: 3 files
+        coral/a.txt
+        coral/paper/ (1 file)
+        coral/reviews/ (1 file)
+        Why, for path . (1 of 5 files):
+          - was chosen by IT
+        Why, for path coral/paper (1 of 1 file):
+          - was chosen by IT
+        Why, for path coral/a.txt (1 of 1 file):
+          - was chosen by IT
+
+      Packet for cy: 2 files
+      """)
+
+    write_decisions("give,coral/reviews,,bob")
+    expect run_command("{plan_share} {decided}").stdout.contains("""
+        Why, for path coral/reviews (1 of 1 file):
+          - was chosen by IT
+        Why, for the rest of project coral (4 of 4 files):
+      """)
+  })
+}
+
+test "a give to someone with a leaving date stops either command" with scenarios {
+  with_gifts(() => {
+    expect run_command("{plan_share} {decided}").exit_code == 0
+    write_decisions("give,,coral,eli\n")
+    expect run_command("{each(Text(plan_share), "{apply_command} --accept cy --to to")} {decided}")
+      == stopped(2, "decisions.csv, line 2: eli has a leaving date")
   })
 }

@@ -2,6 +2,7 @@
 import time
 import ./fates { Fate, Verdict }
 import ./forwarding
+import ./gifts
 import ./keepers { KeeperLimit }
 import ./parcels { Parcels }
 import ./people { Person }
@@ -41,6 +42,7 @@ spec fn is_listed_work(departure: Departure, leaf: Leaf) -> Bool {
 spec fn is_left_to_divide(departure: Departure, leaf: Leaf) -> Bool {
   is_listed_work(departure, leaf)
     and not departure.records.decisions.has_hold_on(departure.records.listing, leaf.place)
+    and not gifts.is_given(departure, leaf)
 }
 
 spec fn work_of(departure: Departure, project: Str, leaves: [Leaf]) -> List<Leaf> {
@@ -64,7 +66,7 @@ pub fn make_plan(departure: Departure, leaves: [Leaf], limit: KeeperLimit) -> Pl
     )
   }
 
-  var verdicts = List<Verdict>(), work = List<Leaf>(), choices = List<Choice>()
+  var verdicts = List<Verdict>(), work = List<Leaf>(), choices = gifts.explain(departure, leaves)
   for at, leaf in leaves {
     invariant work == leaves[..at].filter(earlier => is_left_to_divide(departure, earlier))
 
@@ -126,7 +128,8 @@ fn fixed_fate(departure: Departure, leaf: Leaf) -> Fate? {
   claim (result is none) == is_left_to_divide(departure, leaf)
 
   if departure.records.is_held(leaf.place) { return :hold(:decided) }
-  fate_unless_work(departure, leaf)
+  if fate_unless_work(departure, leaf) is some(fate) { return fate }
+  :hand_over((try gifts.winner(departure, leaf)).person)
 }
 
 // Returns the fate of a leaf that's kept out of the handover, and none for work.
@@ -143,7 +146,7 @@ fn fate_unless_work(departure: Departure, leaf: Leaf) -> Fate? {
   none
 }
 
-fn is_work_file(departure: Departure, leaf: Leaf) -> Bool {
+pub fn is_work_file(departure: Departure, leaf: Leaf) -> Bool {
   not leaf.is_folder and fate_unless_work(departure, leaf) is none
 }
 
@@ -151,7 +154,7 @@ fn is_work_file(departure: Departure, leaf: Leaf) -> Bool {
 fn projects_reduced_by(departure: Departure, fixed: [Verdict]) -> Set<Text> {
   var projects = Set<Text>()
   for Verdict { leaf, fate } in fixed {
-    if fate is :hold(:decided) and is_work_file(departure, leaf) {
+    if fate is :hold(:decided) | :hand_over(_) and is_work_file(departure, leaf) {
       projects.add(departure.records.listing.project_of(leaf.place) else continue)
     }
   }

@@ -134,15 +134,15 @@ test "a project is only called the rest if it lost a file of work" {
     b/1.x,ann,*,,,,
     b/2.x,ann,*,,,,
     """
-  (held, title) = each(
+  (path, title) = each(
     ("a/2.x", "the rest of project coral"),
     (each("a/private.x", "a/FORWARDED-ann.txt", "a/empty", "a/new.x", "b/2.x"), "project coral"),
   )
 
-  departure = departure_of(rows, "hold,{held},,")
+  departure = departure_of(rows, each("hold,{path},,", "give,{path},,eve"))
   unlisted = [Leaf { place: ["a", "empty"], is_folder: true }, Leaf { place: ["a", "new.x"] }]
   var leaves = listed_files(departure) + unlisted
   leaves.sort_with((a, b) => places.is_before(a.place, b.place))
-  expect make_plan(departure, leaves, 3).choices.map(choice => choice.subject)
-    == [title, "branch b"]
+  choices = make_plan(departure, leaves, 3).choices.filter(choice => choice.successor != "eve")
+  expect choices.map(choice => choice.subject) == [title, "branch b"]
 }

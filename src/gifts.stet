@@ -1,0 +1,71 @@
+// Works out what IT's `give` rows hand to whom.
+import ./decisions { Gift }
+import ./planner { Choice }
+import ./safety { Leaf }
+import ./ties { Departure }
+
+// The row at this line covers the leaf, and the rules let its person have it.
+pub spec fn could_give(departure: Departure, gift: Gift, leaf: Leaf) -> Bool {
+  departure.records.decisions.has_gift_of(departure.records.listing, gift, leaf.place)
+    and safety.may_go(departure.records, departure.leaver, leaf, :successor(gift.person))
+}
+
+pub spec fn is_given(departure: Departure, leaf: Leaf) -> Bool {
+  any gift: Gift { could_give(departure, gift, leaf) }
+}
+
+// Returns the last of the rows that could give this leaf.
+pub fn winner(departure: Departure, leaf: Leaf) -> Gift? {
+  claim (result is not none) == is_given(departure, leaf)
+  claim if result is some(chosen) {
+    could_give(departure, chosen, leaf) and every gift: Gift {
+      if could_give(departure, gift, leaf) { gift.line <= chosen.line }
+    }
+  }
+
+  records = departure.records
+  records.decisions.gifts_of(records.listing, leaf.place)
+    .filter(gift => records.refusal(departure.leaver, leaf, :successor(gift.person)) is none)
+    .max_by(gift => gift.line)
+}
+
+// Of the work files that a row covers and no hold does, it gives some.
+pub data Count { offered: Int = 0, given: Int = 0 }
+
+// Has each row that offers a file.
+pub fn count(departure: Departure, leaves: [Leaf]) -> Map<Gift, Count> {
+  records = departure.records
+  var counts = Map<Gift, Count>()
+  for leaf in leaves {
+    offers = records.decisions.gifts_of(records.listing, leaf.place)
+    if offers.is_empty() or records.is_held(leaf.place) { continue }
+    if not planner.is_work_file(departure, leaf) { continue }
+
+    chosen = winner(departure, leaf)
+    for gift in offers {
+      edit so_far = counts.get_or_insert(gift, Count {})
+      so_far.offered += 1
+      if chosen == gift { so_far.given += 1 }
+    }
+  }
+
+  counts
+}
+
+// Explains each row that gives a file, in the rows' order.
+pub fn explain(departure: Departure, leaves: [Leaf]) -> List<Choice> {
+  counts = count(departure, leaves)
+  departure.records.decisions.rows.filter_map(row => {
+    gift = try row.gift()
+    Count { offered, given } = try counts.get(gift)
+    if given == 0 { return none }
+
+    Choice {
+      successor: gift.person,
+      subject: row.scope.title(),
+      files: given,
+      all_files: offered,
+      reasons: ["was chosen by IT"],
+    }
+  })
+}
