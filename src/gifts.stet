@@ -29,8 +29,9 @@ pub fn winner(departure: Departure, leaf: Leaf) -> Gift? {
     .max_by(gift => gift.line)
 }
 
-// Of the work files that a row covers and no hold does, it gives some.
-pub data Count { offered: Int = 0, given: Int = 0 }
+// Of the work files that a row covers and no hold does, some are given by it, and some are ones
+// that its person may not read.
+pub data Count { offered: Int = 0, given: Int = 0, unreadable: Int = 0 }
 
 // Has each row that offers a file.
 pub fn count(departure: Departure, leaves: [Leaf]) -> Map<Gift, Count> {
@@ -45,7 +46,11 @@ pub fn count(departure: Departure, leaves: [Leaf]) -> Map<Gift, Count> {
     for gift in offers {
       edit so_far = counts.get_or_insert(gift, Count {})
       so_far.offered += 1
-      if chosen == gift { so_far.given += 1 }
+      if chosen == gift {
+        so_far.given += 1
+      } else if not records.may_read(gift.person, leaf) {
+        so_far.unreadable += 1
+      }
     }
   }
 
@@ -57,7 +62,7 @@ pub fn explain(departure: Departure, leaves: [Leaf]) -> List<Choice> {
   counts = count(departure, leaves)
   departure.records.decisions.rows.filter_map(row => {
     gift = try row.gift()
-    Count { offered, given } = try counts.get(gift)
+    Count { offered, given, .. } = try counts.get(gift)
     if given == 0 { return none }
 
     Choice {

@@ -16,6 +16,7 @@ import ./plan_file
 import ./planner
 import ./preview
 import ./sheets
+import ./shortfalls
 import ./ties { Departure }
 import ./tree
 
@@ -171,6 +172,12 @@ fn run_plan(tree_path: Path, options: PlanOptions) {
 
   if survey.folders == 0 {
     fail BadInput { message: "the tree has no folder of {leaver}'s" }
+  }
+
+  if sources.decisions is some(path) {
+    for shortfall in shortfalls.find(departure, survey.leaves) {
+      warn("{path.text()}, line {shortfall.line}: {shortfall.problem}")
+    }
   }
 
   plan = planner.make_plan(departure, survey.leaves, options.max_keepers)

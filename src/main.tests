@@ -1790,6 +1790,10 @@ fn write_decisions(rows: Str) {
   write_file("decisions.csv", "{fixtures.decisions_header}{rows}")
 }
 
+fn about_row(line: Int, problem: Str) -> Text {
+  "handover: decisions.csv, line {line}: {problem}\n"
+}
+
 // The files are in the folder coral. Eli has a leaving date, and Dee has no tie to anything.
 fn with_decisions(decisions: Str, rows: Str, files: [Text], scene: fn()) {
   with_share(rows, files.map(file => "coral/{file}"), () => {
@@ -1951,6 +1955,7 @@ test "what's declined goes to someone else, or is held if nobody else may read i
           coral/keys.txt
 
         """,
+      stderr: about_row(3, "bob may not read 1 file"),
     }
   })
 }
@@ -1964,7 +1969,7 @@ test "a later keeper is said to take what the first declined" with scenarios {
     coral/data/d2.txt,ann,bob,,,,
     """
   files: List<Text> = ["a.txt", "admin/b.txt", "data/d1.txt", "data/d2.txt"]
-  with_decisions("decline,coral/admin,,bob\n", rows, files, () => {
+  with_decisions("decline,coral/admin,,bob\ngive,coral/ad,,cy\n", rows, files, () => {
     expect run_command("{plan_share} {decided}") == CommandResult {
       stdout: """
         Handover of ann's folders, planned on 2026-01-05
@@ -1986,6 +1991,7 @@ test "a later keeper is said to take what the first declined" with scenarios {
             - takes parts that bob declined
 
         """,
+      stderr: about_row(3, "covers nothing"),
     }
   })
 }
@@ -2061,7 +2067,7 @@ fn with_gifts(scene: fn()) {
 test "a give hands over what its person may read, and the last row wins" with scenarios {
   with_gifts(() => {
     expect run_command("{plan_share} {decided} {each("", "--max-keepers 1")}")
-      == CommandResult { stdout: given_preview }
+      == CommandResult { stdout: given_preview, stderr: about_row(2, "dee may not read 1 file") }
 
     accept_cy = "{apply_command} --accept cy --to to {decided}"
     write_decisions("hold,coral/data/d2.txt,,\n")
@@ -2116,5 +2122,31 @@ test "a give to someone with a leaving date stops either command" with scenarios
     write_decisions("give,,coral,eli\n")
     expect run_command("{each(Text(plan_share), "{apply_command} --accept cy --to to")} {decided}")
       == stopped(2, "decisions.csv, line 2: eli has a leaving date")
+  })
+}
+
+test "the warnings about decisions come last, in the rows' order" with scenarios {
+  with_department(() => {
+    write_listing("{listing_rows}zone,mia,,reef,,,")
+    write_decisions("""
+      decline,,nowhere,bob
+      give,ann,,eve
+      hold,lab/rota.txt,,
+      hold,ann/reviews,,
+      give,ann/coral/Personal,,eve
+      give,ann/reviews,,eve
+      hold,,reef,
+      give,,coral,dee
+      """)
+
+    run = run_command("{plan_command} {decided}")
+    expect run.exit_code == 0
+    expect run.stderr
+      == restricted("zone")
+        + about_row(2, "covers nothing")
+        + about_row(3, "eve may not read 4 files")
+        + about_row(4, "covers nothing")
+        + about_row(8, "covers nothing")
+        + about_row(9, "dee may not read 3 files")
   })
 }
