@@ -1,4 +1,5 @@
 import ./fixtures { departure_of, listed_files }
+import ./shortfalls { Shortfall }
 
 fn plan_of(rows: Str) -> Plan {
   departure = departure_of(rows)
@@ -145,4 +146,235 @@ test "a project is only called the rest if it lost a file of work" {
   leaves.sort_with((a, b) => places.is_before(a.place, b.place))
   choices = make_plan(departure, leaves, 3).choices.filter(choice => choice.successor != "eve")
   expect choices.map(choice => choice.subject) == [title, "branch b"]
+}
+
+// A plain model of the decisions, from how the files and the rows were drawn. It gets the division
+// of the rest from a plan with no decisions, in which what's declined can't be read.
+
+type Form = file | empty_folder | note
+data Item { sample: Sample, form: Form }
+
+table Target | path: Str       | project: Str {
+  tree       | "."             | ""
+  own        | "a"             | ""
+  prefix     | "a/co"          | ""
+  notes      | "a/notes"       | ""
+  in_coral   | "a/coral"       | ""
+  dives      | "a/coral/dives" | ""
+  tax        | "a/coral/tax"   | ""
+  lab        | "lab"           | ""
+  one_item   | "a/coral/0"     | ""
+  coral      | ""              | "coral"
+  kelp       | ""              | "kelp"
+}
+
+type Colleague = bob | cy | dee | eve | mia
+type Verb = give(Colleague) | decline(Colleague) | hold
+data Order { verb: Verb, target: Target }
+type Items = List<Item> where it.size <= 16
+type Orders = List<Order> where it.size <= 6
+
+fn Order.row(self) -> Text {
+  cells = "{@target.path},{@target.project}"
+  match @verb {
+    :give(person) => "give,{cells},{person.name}\n"
+    :decline(person) => "decline,{cells},{person.name}\n"
+    :hold => "hold,{cells},\n"
+  }
+}
+
+data Model { items: Items, orders: Orders }
+
+fn Model.path(self, at: Size) -> Text {
+  Item { sample, form } = @items[at]
+  "{sample.folder.path}/{at}{if form is :note { "/FORWARDED-ann.txt" } else { "" }}"
+}
+
+fn Model.leaf(self, at: Size) -> Leaf {
+  Leaf { place: fixtures.place_of(@path(at)), is_folder: @items[at].form is :empty_folder }
+}
+
+fn Model.those(self, is_wanted: fn(Size) -> Bool) -> List<Size> {
+  List.filled_by(@items.size, at => Size(at)).filter(at => is_wanted(at))
+}
+
+fn Model.covers(self, order: Order, at: Size) -> Bool {
+  if order.target.project != "" {
+    return @items[at].sample.folder.project == order.target.project
+  }
+
+  order.target is :tree or "{@path(at)}/".starts_with("{order.target.path}/")
+}
+
+fn Model.is_held(self, at: Size) -> Bool {
+  @orders.any(order => order.verb is :hold and @covers(order, at))
+}
+
+fn Model.has_declined(self, person: Str, at: Size) -> Bool {
+  @orders.any(order => order.verb is :decline(who) and who.name == person and @covers(order, at))
+}
+
+fn Model.has_row(self, at: Size) -> Bool {
+  @items[at].sample.is_listed or @items[at].form is :empty_folder
+}
+
+fn Model.may_read(self, person: Str, at: Size) -> Bool {
+  Sample { ..@items[at].sample, is_listed: @has_row(at) }.is_open_to(person)
+}
+
+fn Model.is_work(self, at: Size) -> Bool {
+  @has_row(at) and not @items[at].sample.folder.is_personal and @items[at].form is not :note
+}
+
+fn Model.is_work_file(self, at: Size) -> Bool { @is_work(at) and @items[at].form is :file }
+
+// Returns the position of the row that gives this item.
+fn Model.giver(self, at: Size) -> Size? {
+  if @is_held(at) or not @is_work(at) { return none }
+  @orders.find_last_where(order => {
+    order.verb is :give(who)
+      and @covers(order, at)
+      and @may_read(who.name, at)
+      and not @has_declined(who.name, at)
+  })
+}
+
+fn Model.is_in_rest(self, at: Size) -> Bool { not @is_held(at) and @giver(at) is none }
+
+fn Model.listing(self, hides_declined: Bool) -> Text {
+  var rows = "{folder_rows}"
+  for at in @those(at => @has_row(at)) {
+    sample = @items[at].sample
+    readers = if hides_declined {
+      sample.sharing.readers.words().filter(person => not @has_declined(person, at)).join(";")
+    } else {
+      Text(sample.sharing.cell)
+    }
+
+    rows.add("{@path(at)},ann,{readers},,,{sample.editor.name},2027-01-01\n")
+  }
+
+  rows
+}
+
+fn Model.survey(self, positions: [Size]) -> List<Leaf> {
+  var leaves = positions.map(at => @leaf(at))
+  leaves.sort_with((a, b) => places.is_before(a.place, b.place))
+  leaves
+}
+
+fn Model.plan_of_rest(self, limit: KeeperLimit, hides_declined: Bool) -> Plan {
+  rest = @survey(@those(at => @is_in_rest(at)))
+  make_plan(departure_of(@listing(hides_declined)), rest, limit)
+}
+
+fn Model.departure(self) -> Departure {
+  departure_of(@listing(false), @orders.map(order => order.row()).join(""))
+}
+
+fn Model.fate_in(self, plan: Plan, at: Size) -> Fate {
+  covering = plan.parcels.filter((place, _) => "{@path(at)}/".starts_with("{places.path(place)}/"))
+  expect covering.size == 1
+  covering.values()[0].fate
+}
+
+fn Model.offered_by(self, order: Order) -> List<Size> {
+  @those(at => @covers(order, at) and @is_work_file(at) and not @is_held(at))
+}
+
+fn Model.gift_choices(self) -> List<Choice> {
+  var choices = List<Choice>()
+  for position, order in @orders {
+    :give(who) = order.verb else continue
+    offered = @offered_by(order)
+    files = offered.count(at => @giver(at) == position)
+    if files == 0 { continue }
+
+    (path, project) = (order.target.path, order.target.project)
+    choices.push(Choice {
+      successor: who.name,
+      subject: if path == "" { "project {project}" } else { "path {path}" },
+      files,
+      all_files: offered.size,
+      reasons: ["was chosen by IT"],
+    })
+  }
+
+  choices
+}
+
+// Words a choice from the plan of the rest as it has to be in the whole plan.
+fn Model.reworded(self, choice: Choice, rest: Plan) -> Choice {
+  project = choice.subject.strip_prefix("project ") else ""
+  members = @those(at => @is_work_file(at) and @items[at].sample.folder.project == project)
+  var expected = copy choice
+  if project != "" and members.any(at => not @is_in_rest(at)) {
+    expected.subject = "the rest of {choice.subject}"
+  }
+
+  last = choice.reasons.size - 1
+  first = choice.reasons[last].strip_prefix("may already read parts that ")?.cut(' ').0
+    else return expected
+
+  // The drawn files outside the projects are in the branch a, unless a/notes starts its own.
+  has_notes_branch = rest.choices.any(other => other.subject == "branch a/notes")
+  share = members.filter(at => {
+    is_in_notes = has_notes_branch and @items[at].sample.folder is :notes
+    is_in_notes == (choice.subject == "branch a/notes")
+      and @is_in_rest(at)
+      and @fate_in(rest, at) == :hand_over(choice.successor)
+  })
+
+  if share.any(at => @has_declined(first, at)) {
+    expected.reasons[last] = "takes parts that {first} declined"
+  }
+
+  expected
+}
+
+test "each file's fate and each reason follow from the decisions" (model: Model) {
+  limit = each(1, 3)
+  plan = make_plan(model.departure(), model.survey(model.those(_ => true)), limit)
+  rest = model.plan_of_rest(limit, hides_declined: true)
+  undeclined = model.plan_of_rest(limit, hides_declined: false)
+
+  for at in 0..model.items.size {
+    expected: Fate = if model.is_held(at) {
+      :hold(:decided)
+    } else if model.giver(at) is some(position) and model.orders[position].verb is :give(who) {
+      :hand_over(who.name)
+    } else if model.fate_in(rest, at) is :hold(:no_reader)
+        and model.fate_in(undeclined, at) is not :hold(:no_reader) {
+      :hold(:declined)
+    } else {
+      model.fate_in(rest, at)
+    }
+
+    expect model.fate_in(plan, at) == expected
+    if expected is :hand_over(person) {
+      expect model.is_work(at) and model.may_read(person, at) and not model.has_declined(person, at)
+    }
+  }
+
+  expect plan.choices
+    == model.gift_choices() + rest.choices.map(choice => model.reworded(choice, rest))
+}
+
+test "just the rows that do less than they say are warned of" (model: Model) {
+  var expected = List<Shortfall>()
+  for position, order in model.orders {
+    line = position + 2
+    if model.those(at => model.covers(order, at)).is_empty() {
+      expected.push(Shortfall { line, problem: "covers nothing" })
+    }
+
+    :give(who) = order.verb else continue
+    unreadable = model.offered_by(order).count(at => not model.may_read(who.name, at))
+    if unreadable > 0 {
+      problem = "{who.name} may not read {unreadable.with_noun("file", "files")}"
+      expected.push(Shortfall { line, problem })
+    }
+  }
+
+  expect shortfalls.find(model.departure(), model.survey(model.those(_ => true))) == expected
 }
