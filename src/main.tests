@@ -950,8 +950,8 @@ fn contents_of(folder: Path) -> Map<Text, Text?> {
 }
 
 // Plans the share. Returns the command that accepts all of the plan, and the moves in it.
-fn plan_everything() -> (Text, List<Move>) {
-  expect run_command(plan_share).exit_code == 0
+fn plan_everything(options: Str = "") -> (Text, List<Move>) {
+  expect run_command("{plan_share} {options}").exit_code == 0
   plan = plan_file.decode(read_file("plan.json") else panic("it was saved"))
 
   var command = "{apply_command} --seal vault"
@@ -2148,5 +2148,87 @@ test "the warnings about decisions come last, in the rows' order" with scenarios
         + about_row(4, "covers nothing")
         + about_row(8, "covers nothing")
         + about_row(9, "dee may not read 3 files")
+  })
+}
+
+// Each drawn row is about one drawn thing, by its own path, its folder's or its project.
+table Verdict  | word: Str | person: Str {
+  hold         | "hold"    | ""
+  bob_declines | "decline" | "bob"
+  mia_declines | "decline" | "mia"
+  give_to_bob  | "give"    | "bob"
+  give_to_cy   | "give"    | "cy"
+}
+
+type Reach = thing | folder | project
+type Rulings = List<(Verdict, u8, Reach)> where it.size <= 4
+
+table project_at(spot: Spot) -> Str {
+  :coral => "coral"
+  :kelp  => "kelp"
+  else   => ""
+}
+
+// Writes the decisions, and returns each folder that they bar a thing from, with the thing's path.
+fn write_rulings(things: Things, rulings: Rulings) -> List<(Text, Text)> {
+  var rows = "", barred = List<(Text, Text)>()
+  for (verdict, pick, reach) in rulings {
+    if things.is_empty() { break }
+    about = Int(pick) % things.size
+    spot = things[about].0
+    project = if reach is :project { project_at(spot) } else { "" }
+    path = if reach is :thing { "{spot.prefix}{about}" } else { "{spot.prefix}" }
+    cells = if project == "" { "./{path}," } else { ",{project}" }
+    rows.add("{verdict.word},{cells},{verdict.person}\n")
+
+    for at, (other, _) in things {
+      is_covered = if project != "" {
+        other == spot
+      } else if reach is :thing {
+        at == about
+      } else {
+        other.prefix.starts_with(path)
+      }
+
+      if not is_covered or verdict.word == "give" { continue }
+      homes: List<Text> = if verdict is :hold {
+        ["to/", "vault/"]
+      } else {
+        ["to/{verdict.person}/"]
+      }
+
+      for home in homes { barred.push((home, "/{other.prefix}{at}")) }
+    }
+  }
+
+  write_decisions(rows)
+  barred
+}
+
+test "nothing held moves and nobody gets what they declined, whether or not the plan knew" (
+  top: Top,
+  things: Things,
+  rulings: Rulings,
+  is_older_plan: Bool,
+) with scenarios {
+  set_time_limit(120s)
+  with_drawn_share(top, things, () => {
+    barred = write_rulings(things, rulings)
+    (command, moves) = plan_everything(if is_older_plan { "" } else { decided })
+    is_overruled = barred.any(((home, path)) => {
+      moves.any(move => {
+        move.new_path().starts_with(home) and "tree{path}/".starts_with("{move.old_path()}/")
+      })
+    })
+
+    before = contents_of(".")
+    run = run_command("{command} {decided}")
+    if is_overruled {
+      expect is_older_plan and run.exit_code == 1
+      expect contents_of(".") == before
+    } else {
+      expect_report(run, "moved", moves)
+      expect_carried_out(moves, before, contents_of("."))
+    }
   })
 }
