@@ -1,3 +1,4 @@
+import random
 import ./fixtures { departure_of, listed_files }
 import ./shortfalls { Shortfall }
 
@@ -171,8 +172,6 @@ table Target | path: Str       | project: Str {
 type Colleague = bob | cy | dee | eve | mia
 type Verb = give(Colleague) | decline(Colleague) | hold
 data Order { verb: Verb, target: Target }
-type Items = List<Item> where it.size <= 16
-type Orders = List<Order> where it.size <= 6
 
 fn Order.row(self) -> Text {
   cells = "{@target.path},{@target.project}"
@@ -183,7 +182,37 @@ fn Order.row(self) -> Text {
   }
 }
 
-data Model { items: Items, orders: Orders }
+data Model { items: List<Item>, orders: List<Order> }
+
+// Rows only meet in a tree that has plenty of work, which generated lists seldom have.
+fn draw_model(seed: u64) -> Model {
+  var rng = random.new(seed)
+  items = List.filled_by(rng.below(24), _ => {
+    sample = Sample {
+      folder: pick(edit rng, Folder.all),
+      sharing: pick(edit rng, Sharing.all),
+      editor: pick(edit rng, Editor.all),
+      is_listed: rng.below(8) > 0,
+    }
+
+    Item { sample, form: if rng.below(4) > 0 { :file } else { pick(edit rng, Form.all) } }
+  })
+
+  orders = List.filled_by(rng.below(8), _ => {
+    who = pick(edit rng, Colleague.all)
+    verb: Verb = match rng.below(8) {
+      0 => :hold
+      1..=3 => :give(who)
+      else => :decline(who)
+    }
+
+    Order { verb, target: pick(edit rng, Target.all) }
+  })
+
+  Model { items, orders }
+}
+
+fn pick<T: Copy>(edit rng: random.Rng, choices: [T]) -> T { choices[rng.below(choices.size)] }
 
 fn Model.path(self, at: Size) -> Text {
   Item { sample, form } = @items[at]
@@ -332,8 +361,8 @@ fn Model.reworded(self, choice: Choice, rest: Plan) -> Choice {
   expected
 }
 
-test "each file's fate and each reason follow from the decisions" (model: Model) {
-  limit = each(1, 3)
+test "each file's fate and each reason follow from the decisions" {
+  (model, limit) = (draw_model(u64(each(0..1500))), each(1, 3))
   plan = make_plan(model.departure(), model.survey(model.those(_ => true)), limit)
   rest = model.plan_of_rest(limit, hides_declined: true)
   undeclined = model.plan_of_rest(limit, hides_declined: false)
@@ -360,7 +389,8 @@ test "each file's fate and each reason follow from the decisions" (model: Model)
     == model.gift_choices() + rest.choices.map(choice => model.reworded(choice, rest))
 }
 
-test "just the rows that do less than they say are warned of" (model: Model) {
+test "just the rows that do less than they say are warned of" {
+  model = draw_model(u64(each(0..1500)))
   var expected = List<Shortfall>()
   for position, order in model.orders {
     line = position + 2
