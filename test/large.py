@@ -1,6 +1,6 @@
 #!/usr/bin/env python3
 # Hands over a large tree with the built program, $PROGRAM, and then checks where every file is.
-# It starts in an empty folder. FILES sets the size.
+# It starts in an empty folder. FILES sets the size, and DECISIONS=0 leaves out IT's decisions.
 import os
 import random
 import subprocess
@@ -39,9 +39,31 @@ with open("listing.csv", "w") as out:
             out.write(f"{path},ann,{cell},,,{rng.choice(members)},2019-{1 + k % 12:02}-01\n")
             readers_of[path] = None if is_personal else readers
 
+records = ["--listing", "listing.csv", "--rosters", "rosters.csv", "--staff", "staff.csv"]
+
+# One folder in five has a decision, and fifty people decline everything.
+frozen, declined, given, decliners = set(), {}, {}, set()
+if os.environ.get("DECISIONS") != "0":
+    records += ["--decisions", "decisions.csv"]
+    decliners = set(rosters["project0"][:50])
+    with open("decisions.csv", "w") as out:
+        out.write("decision,path,project,person\n")
+        out.writelines(f"decline,.,,{p}\n" for p in sorted(decliners))
+        for path in list(readers_of)[:: 5 * FILES_PER_FOLDER]:
+            folder = os.path.dirname(path)
+            person = rng.choice(readers_of[path] or people)
+            if rng.random() < 0.3:
+                frozen.add(folder)
+                out.write(f"hold,{folder},,\n")
+            elif person in gone or person in decliners or rng.random() < 0.5:
+                declined[folder] = person
+                out.write(f"decline,{folder},,{person}\n")
+            else:
+                given[folder] = person
+                out.write(f"give,{folder},,{person}\n")
+
 
 def run(*arguments):
-    records = ["--listing", "listing.csv", "--rosters", "rosters.csv", "--staff", "staff.csv"]
     start = time.time()
     command = [os.environ["PROGRAM"], *arguments, *records]
     output = subprocess.run(command, check=True, stdout=subprocess.PIPE, text=True).stdout
@@ -73,11 +95,16 @@ for person in successors:
     assert person not in gone
     for path in files_below(f"packets/{person}/from-ann"):
         assert person in (readers_of[path] or []), (person, path)
+        folder = os.path.dirname(path)
+        assert person not in decliners and person != declined.get(folder), (person, path)
+        assert given.get(folder, person) == person or given[folder] not in readers_of[path]
         handed_over.append(path)
 
 assert sorted(sealed + held + handed_over) == sorted(readers_of)
-assert set(sealed) == {path for path, readers in readers_of.items() if readers is None}
-assert all(len(readers_of[path]) == 2 for path in held)
+on_hold = {path for path in readers_of if os.path.dirname(path) in frozen}
+assert on_hold <= set(held)
+assert set(sealed) == {path for path, readers in readers_of.items() if readers is None} - on_hold
+assert all(len(readers_of[path]) == 2 for path in set(held) - on_hold)
 assert lines[1] == (
     f"{len(readers_of):,} files: {len(handed_over):,} in {len(successors):,} packets, "
     f"{len(sealed):,} to seal, {len(held):,} held"
