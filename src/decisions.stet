@@ -159,7 +159,14 @@ pub fn scopes_of(listing: Listing, place: [Text]) -> List<Scope> {
   claim every scope: Scope { result.has(scope) == covers(listing, scope, place) }
 
   var scopes = List<Scope>()
-  for depth in 0..place.size + 1 { scopes.push(:path(place[..depth])) }
+  for depth in 0..place.size + 1 {
+    invariant every scope: Scope {
+      scopes.has(scope) == (scope is :path(top) and top.size < depth and place.starts_with(top))
+    }
+
+    scopes.push(:path(place[..depth]))
+  }
+
   if listing.project_of(place) is some(name) { scopes.push(:project(name)) }
   scopes
 }
@@ -173,9 +180,18 @@ pub fn Decisions.holds(self, listing: Listing, place: [Text]) -> Bool {
 pub fn Decisions.gifts_of(self, listing: Listing, place: [Text]) -> List<Gift> {
   claim every gift: Gift { result.has(gift) == @has_gift_of(listing, gift, place) }
 
+  if @gifts.is_empty() { return [] }
+
+  scopes = scopes_of(listing, place)
   var found = List<Gift>()
-  if @gifts.is_empty() { return found }
-  for scope in scopes_of(listing, place) { found.extend(@gifts.get(scope) else continue) }
+  for at, scope in scopes {
+    invariant every gift: Gift {
+      found.has(gift) == any row in @rows { row.gift() == gift and scopes[..at].has(row.scope) }
+    }
+
+    if @gifts.get(scope) is some(gifts) { found.extend(gifts) }
+  }
+
   found
 }
 
@@ -208,7 +224,13 @@ pub fn Decisions.decliners_of(self, listing: Listing, place: [Text]) -> Set<Pers
     result.has(person) == @has_decline_by(listing, person, place)
   }
 
+  scopes = @declined_scopes(listing, place)
   var found = Set<Person>()
-  for scope in @declined_scopes(listing, place) { found.add_all(@decliners[scope]) }
+  for at, scope in scopes {
+    invariant every person: Text { found.has(person) == @is_decliner(person, scopes[..at]) }
+
+    found.add_all(@decliners[scope])
+  }
+
   found
 }

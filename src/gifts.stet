@@ -14,14 +14,16 @@ pub spec fn is_given(departure: Departure, leaf: Leaf) -> Bool {
   any gift: Gift { could_give(departure, gift, leaf) }
 }
 
+pub spec fn is_last_to_give(departure: Departure, gift: Gift, leaf: Leaf) -> Bool {
+  could_give(departure, gift, leaf) and every other: Gift {
+    if could_give(departure, other, leaf) { other.line <= gift.line }
+  }
+}
+
 // Returns the last of the rows that could give this leaf.
 pub fn winner(departure: Departure, leaf: Leaf) -> Gift? {
   claim (result is not none) == is_given(departure, leaf)
-  claim if result is some(chosen) {
-    could_give(departure, chosen, leaf) and every gift: Gift {
-      if could_give(departure, gift, leaf) { gift.line <= chosen.line }
-    }
-  }
+  claim if result is some(gift) { is_last_to_give(departure, gift, leaf) }
 
   records = departure.records
   records.decisions.gifts_of(records.listing, leaf.place)

@@ -107,6 +107,10 @@ ApplyOptions is cli.Cli {
   exceptions as "--except PATH"
 }
 
+spec fn has_decisions_as_read(departure: Departure) -> Bool {
+  last Sources.load_decisions returned loaded and identical(departure.records.decisions, loaded)
+}
+
 fn run_plan(tree_path: Path, options: PlanOptions) {
   claim never uses files except [files.read, io.save_private]
 
@@ -114,6 +118,8 @@ fn run_plan(tree_path: Path, options: PlanOptions) {
   claim before planner.make_plan(_, leaves, limit) {
     limit == options.max_keepers and last tree.survey returned found and leaves == found.leaves
   }
+
+  claim before planner.make_plan(departure, _, _) { has_decisions_as_read(departure) }
 
   // That same plan is the one that's saved and shown.
   claim before plan_file.encode(saved) {
@@ -225,6 +231,7 @@ fn run_apply(tree_path: Path, plan_path: Path, options: ApplyOptions) {
       and every at, path in options.exceptions { places.parse(path) == accepted.exceptions[at] }
   }
 
+  claim before Mover.carry_out(mover, _) { has_decisions_as_read(mover.departure) }
   claim if succeeds { Mover.carry_out returned _ }
 
   plan = plan_file.decode(io.read(plan_path))

@@ -1,5 +1,6 @@
 // Makes the plan for a departure from a survey of the leaver's folders.
 import time
+import ./decisions { Gift }
 import ./fates { Fate, Verdict }
 import ./forwarding
 import ./gifts
@@ -53,9 +54,36 @@ spec fn work_of(departure: Departure, project: Str, leaves: [Leaf]) -> List<Leaf
   )
 }
 
+// What a hold covers is held for that reason, and other work goes by the last row that can give it.
+spec fn is_as_decided(departure: Departure, leaf: Leaf, fate: Fate) -> Bool {
+  if departure.records.decisions.has_hold_on(departure.records.listing, leaf.place) {
+    fate == :hold(:decided)
+  } else if is_listed_work(departure, leaf) {
+    any gift: Gift {
+      gifts.is_last_to_give(departure, gift, leaf) and fate == :hand_over(gift.person)
+    }
+  } else {
+    fate is not :hand_over(_)
+  }
+}
+
+spec fn has_fixed_fates(departure: Departure, leaves: [Leaf], verdicts: [Verdict]) -> Bool {
+  every leaf in leaves {
+    is_left_to_divide(departure, leaf) or any verdict in verdicts {
+      verdict.leaf == leaf and is_as_decided(departure, leaf, verdict.fate)
+    }
+  }
+}
+
 // The leaves have to be a whole survey, in its order.
 pub fn make_plan(departure: Departure, leaves: [Leaf], limit: KeeperLimit) -> Plan {
   claim every leaf in leaves { parcels.lands_once(departure, result.parcels, leaf) }
+  claim every leaf in leaves {
+    is_left_to_divide(departure, leaf) or any fate: Fate {
+      is_as_decided(departure, leaf, fate) and parcels.has_fate(result.parcels, leaf, fate)
+    }
+  }
+
   claim every project: Text {
     scattering.is_not_scattered(
       departure,
@@ -69,6 +97,7 @@ pub fn make_plan(departure: Departure, leaves: [Leaf], limit: KeeperLimit) -> Pl
   var verdicts = List<Verdict>(), work = List<Leaf>(), choices = gifts.explain(departure, leaves)
   for at, leaf in leaves {
     invariant work == leaves[..at].filter(earlier => is_left_to_divide(departure, earlier))
+    invariant has_fixed_fates(departure, leaves[..at], verdicts)
 
     if fixed_fate(departure, leaf) is some(fate) {
       verdicts.push(Verdict { leaf, fate })
@@ -80,6 +109,7 @@ pub fn make_plan(departure: Departure, leaves: [Leaf], limit: KeeperLimit) -> Pl
   reduced = projects_reduced_by(departure, verdicts)
   groups = subjects.group(departure, work)
   for subject, group in groups {
+    invariant has_fixed_fates(departure, leaves, verdicts)
     invariant every done, members in groups {
       _rest.has(done)
         or scattering.has_sound_division(departure, done.project_name(), members, limit, verdicts)
@@ -126,6 +156,7 @@ pub fn make_plan(departure: Departure, leaves: [Leaf], limit: KeeperLimit) -> Pl
 // Returns the fate of a leaf that's settled, whoever works on it.
 fn fixed_fate(departure: Departure, leaf: Leaf) -> Fate? {
   claim (result is none) == is_left_to_divide(departure, leaf)
+  claim if result is some(fate) { is_as_decided(departure, leaf, fate) }
 
   if departure.records.is_held(leaf.place) { return :hold(:decided) }
   if fate_unless_work(departure, leaf) is some(fate) { return fate }
