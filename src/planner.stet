@@ -197,16 +197,21 @@ fn explain(departure: Departure, subject: Str, division: keepers.Division) -> Li
   files = division.verdicts.filter(verdict => not verdict.leaf.is_folder)
   var choices = List<Choice>()
   for turn, tie in division.team {
-    share = files.filter(verdict => verdict.fate == :hand_over(tie.person))
-    if share.is_empty() { continue }
+    share = files.count(verdict => verdict.fate == :hand_over(tie.person))
+    if share == 0 { continue }
 
     first = division.team[0].person
+    takes_declined = turn > 0 and files.any(verdict => {
+      verdict.fate == :hand_over(tie.person)
+        and departure.records.has_declined(first, verdict.leaf.place)
+    })
+
     var reasons = tie.reasons()
-    if share.size == files.size {
+    if share == files.size {
       reasons.push("may already read all of it, so it stays together")
     } else if turn == 0 {
       reasons.push("may already read the most of it")
-    } else if share.any(verdict => departure.records.has_declined(first, verdict.leaf.place)) {
+    } else if takes_declined {
       reasons.push("takes parts that {first} declined")
     } else {
       reasons.push("may already read parts that {first} may not")
@@ -215,7 +220,7 @@ fn explain(departure: Departure, subject: Str, division: keepers.Division) -> Li
     choices.push(Choice {
       successor: tie.person,
       subject,
-      files: share.size,
+      files: share,
       all_files: files.size,
       reasons,
     })
