@@ -60,8 +60,8 @@
 - The manager is the nearest one above the leaver who is staying. As the last resort they get only
   what the other keepers can't read or declined, and they count toward `--max-keepers`. If they
   decline, nobody above steps in.
-- With several keepers, a folder goes whole to one who may read all of it: the first chosen who works
-  there, or else the first chosen.
+- With several keepers, a folder goes whole to one who may read all of it and has declined none: the
+  first chosen who works there, or else the first chosen.
 - Outside a project, each of the leaver's outermost folders is a branch. A subfolder starts another
   if colleagues work in it and the branch's most active colleague doesn't. `--max-keepers` applies to
   each branch, so give a folder a project to keep it together.

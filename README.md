@@ -3,7 +3,8 @@
 Divides a departed employee's shared folders among successors. It previews a packet for each one,
 with reasons, and then moves the accepted folders and leaves forwarding notes. The leaver's personal
 material goes only to a sealed holding area. A colleague's stays held where it is, and so does work
-that nobody suitable may read.
+that nobody suitable may read. IT can overrule a plan, by holding things, giving them to someone or
+recording that someone has declined them.
 
 Build it with `stet release -o out/handover`.
 
@@ -89,8 +90,48 @@ a draw goes by role, recent activity and reporting lines. Others are added only 
 to `--max-keepers` (3), and the leaver's manager is the last resort. Folders with no project are
 divided in the same way, by branch. NOTES.md has the details.
 
+## Overruling a plan
+
+`plan` and `apply` take `--decisions CSV`, which is read like the other records:
+
+    decision,path,project,person
+    hold,coral/ethics,,
+    give,,coral,dee
+    decline,.,,bob
+
+A row has a path or a project, and not both. It covers the files and empty folders in the leaver's
+folders that are at or below that path, or in that project.
+
+- **`hold`** has no person, and beats every other row. All that it covers stays, even the leaver's
+  personal material.
+- **`decline`** means that this person gets none of it, whatever a `give` says. Successors are chosen
+  as if they couldn't read it, and a file is held if all the candidates who may read it declined.
+  Nobody steps in for a manager who declines.
+- **`give`** hands this person the covered work that they may already read, even with no tie to it.
+  That leaves out what's personal, unlisted or a forwarding note. Where several rows could give a
+  file, the last wins.
+
+The rest is divided as if what's held and given weren't there, so `--max-keepers` and keeping a
+project together apply to that rest alone.
+
+`apply` refuses, with 1, a move that includes anything that's held or that its successor declined,
+even from an older plan. A `give` only takes effect through a new plan.
+
+A bad row stops either command with 2. That's an unknown decision, the wrong cells filled, a person
+who isn't on the staff list, a `give` to someone with a leaving date, or a `hold` whose path isn't in
+the tree or whose project isn't in the listing. Of other rows that fall short, `plan` only warns:
+
+    handover: decisions.csv, line 3: dee may not read 1 file
+    handover: decisions.csv, line 4: covers nothing
+
 ## What could catch you out
 
+- **`apply` only knows the decisions that it's given,** so pass `--decisions` each time. It doesn't
+  warn of a row that covers nothing, such as a misspelled `decline`, so try new rows with `plan`.
+  Paths are compared as they're spelled, so on a disk that ignores case, a row misses a folder of
+  the leaver's that the listing or an older plan spells another way.
+- **A hold stops moves, and not notes.** A held file that has the note's name still gets the note's
+  lines when something else leaves its folder.
 - **A name that `apply` needs may be taken,** such as a new path or a note's. It says so, moves
   nothing and exits with 1, so clear the name or use `--except`. A sealing that was cut off may keep
   both copies, and is then refused until you clear the sealed one away.
@@ -109,13 +150,14 @@ divided in the same way, by branch. NOTES.md has the details.
 
 ## What's proved, checked and tested
 
-The proofs start from the records, the options and the plan as they were read, and from what a look
-at the tree found.
+The proofs start from the records, the decisions' rows, the options and the plan as they were read,
+and from what a look at the tree found.
 
 **Proved of `apply`**
 - It moves something only if all that it found there, at its last look before the move, may go there
   by the records. So a successor is on the staff with no leaving date, was already allowed to read
   each file, and gets nothing personal. Only personal material is sealed, and never a colleague's.
+  None of it is covered by a `hold`, or by a `decline` of that successor's.
 - A move leaves the tree that was looked at, and lands under its old path. That's in
   `PERSON/from-LEAVER` in the `--to` folder for a successor, and in `personal-LEAVER` in the `--seal`
   folder for personal material.
@@ -130,11 +172,13 @@ at the tree found.
   was moved, it renamed and removed nothing.
 
 **Proved of `plan`**
-- A project is given at most `--max-keepers` keepers. No more than that are chosen for a branch
-  either, but that the finished plan keeps to those is only tested.
-- If any of a project's people may read all of its listed work, one person is given all those files.
-  Its people are those who are staying, and are on its roster, own one of those files or made the
-  last edit to one within a year.
+- All that a `hold` covers is held as IT decided. Other work goes to the person of the last `give`
+  that covers it and whose person is staying, may read it and hasn't declined it, if there is one.
+- The rest of a project is given at most `--max-keepers` keepers. No more than that are chosen for a
+  branch either, but that the finished plan keeps to those is only tested.
+- If any of a project's people may read all the rest of its listed work, and has declined none of
+  it, one person is given all those files. Its people are those who are staying, and are on its
+  roster, own one of those files or made the last edit to one within a year.
 - It writes only by saving the plan, and `show` writes no file.
 
 **Proved of both.** A name sounds personal just if it has "personal" or "private" as a whole word,
@@ -142,17 +186,21 @@ as NOTES.md defines that. The word is never missed, in any mix of cases, if no o
 touches it.
 
 **Checked on every run** of `plan`, by checks that are proved: each file that was found is in
-exactly one packet, or is to be sealed, or is held, and may go there by the records. So a
-colleague's personal material is held, and all other personal material is to be sealed. And
-gathering files into whole folders changed no file's fate, which is how the two rules about keepers
-reach the plan.
+exactly one packet, or is to be sealed, or is held, and may go there by the records and the
+decisions. So nobody is given what they declined, a colleague's personal material is held, and all
+other personal material is to be sealed unless IT holds it. And gathering files into whole folders
+changed no file's fate, which is how the rules above about decisions and keepers reach the plan.
 
 **Only tested**
-- Reading the records, the options and a saved plan, listing the tree, and the exit codes.
+- Reading the records, the decisions, the options and a saved plan, refusing bad rows, listing the
+  tree, and the exit codes.
 - That `plan` ends with a plan, and that `apply` succeeds when nothing has changed. Both are tried
   on drawn trees, which also check where each file ends up.
 - Which of the possible successors is chosen, where a branch starts, and that no more is held than
   has to be when a project can't stay together.
+- That the rest is divided as if what's held and given weren't there and what's declined couldn't be
+  read, and which files are held as declined. Drawn decisions are compared with a plain model.
+- That a file which was held after a cut-off move keeps its old name as well as its new one.
 - That a successor's own folder in `--to` can be handed over when they leave.
 - The preview, the warnings, what a note says and who can read it.
 - That what's in the way of a move is found before anything moves, and that a refused `apply`
@@ -161,7 +209,8 @@ reach the plan.
   in them.
 - Recovery from kills, power cuts, disk errors and a second run at the same time.
 
-A tree of 500,000 files took 12 s and 760 MB to plan, and under a minute to apply.
+A tree of 500,000 files took about 9 s and 750 MB to plan, or 17 s with 4,000 decisions, and under a
+minute to apply.
 
 **Not covered.** It trusts the listing about who may read, and looks inside no file but one that has
 a note's name. A file that's saved into a folder in the instant between the last look and the move
