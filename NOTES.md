@@ -1,9 +1,11 @@
 # Notes
 
 ## Open questions
-- **Should a `hold` also keep a forwarding note from being written?** A hold is taken to stop moves,
-  and not to freeze contents, so rule 8 stands. If something that isn't held leaves a folder, a held
-  file there that's named `FORWARDED-LEAVER.txt` stays, but gets the note's lines added.
+- **May clutter that isn't personal be sealed with its folder?** Say that a work folder has only
+  `private.txt` and `.DS_Store`. All but the clutter moves to the same place, but rule 2 lets nothing
+  else into the sealed area, and it's kept. So `plan` seals the file and holds the clutter. If the
+  clutter comes after a plan that seals that folder whole, `apply` refuses, as it isn't personal.
+  Clutter in a personal folder is personal, and is sealed with it.
 
 ## Rules that must always hold
 1. Nobody receives a file that they weren't already allowed to read.
@@ -43,7 +45,8 @@
   other people's folders stay, even personal ones, and are counted in a warning.
 - The leaver has to have a leaving date. A plan can be made before it, but not applied. Dates are UTC.
 - A leaving date in the future rules out a successor, and so does being missing from the staff list.
-- A file with no row is held, unless it's personal. An empty folder needs no row.
+- A file with no row is held, unless it's personal or is clutter that goes with its folder. An empty
+  folder needs no row.
 - A link is a file like any other, and is never followed. `plan` stops if the listing has one of the
   leaver's outermost paths, or a personal mark in their folders, below a link.
 - The warnings of restricted rows come after all others but those about decisions, sorted as text,
@@ -72,8 +75,8 @@
   else moves. The note that replaces it stays, and later runs report it as already moved. If
   it's only sealed by a later run, it gets the handovers' lines, keeps its mode, and takes those
   lines with it. Running the earlier `apply` again writes them back.
-- A file of the note's name that stays, even a colleague's personal one, keeps what it had and its
-  mode, and gets the note's lines below that.
+- A file of the note's name that stays, even a colleague's personal one or one that a `hold` covers,
+  keeps what it had and its mode, and gets the note's lines below that.
 - Only its owner may be able to open the `--seal` folder, or write to the `--to` folder. They have to
   exist, be apart from each other, and not be in the leaver's folders. They may be elsewhere in the
   tree. If a later listing shows what's in them as the leaver's, `apply` refuses to move it again,
@@ -98,6 +101,19 @@
 - An `apply` that's refused still reports the moves that an earlier run made, and finishes their
   notes.
 - A second `apply` on the same tree waits 10 seconds for the first, and then gives up.
+
+### Clutter
+- Clutter is a file that has no row and is named exactly `.DS_Store`, `Thumbs.db` or `desktop.ini`.
+  It's open to whoever the listed folders above it let in. A link can be clutter, and a folder can't.
+- If all else at or below a folder of the leaver's goes to one successor, and there is something
+  else, the folder goes as one parcel with its clutter. An empty folder counts as something. The top
+  of the tree never moves, so its own clutter doesn't go along.
+- Rules 1, 2 and 10 cover clutter too. If some of it is personal, is under a `hold`, was declined by
+  that successor or is in a subfolder that keeps them out, the folders around it are split.
+- Clutter that goes along counts in the totals, its packet and its parcel. It doesn't count in the
+  `Why` lines, and has no say in who's chosen. The rest is planned like any file with no row.
+- `apply` moves a folder with the clutter that's in it by then, even if that's all that it has. It
+  never hands over a clutter file by itself, such as one that has lost its row since the plan.
 
 ### IT's decisions
 - A decision's word ignores case, and a cell of only spaces is blank. A path that starts at the root
