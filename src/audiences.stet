@@ -23,7 +23,7 @@ pub fn Audience.of(records: Records, leaf: Leaf) -> Audience {
     }
   }
 
-  if records.is_unlisted(leaf) { return Audience { groups: [[]], others: Set() } }
+  if records.has_unknown_readers(leaf) { return Audience { groups: [[]], others: Set() } }
 
   gates = records.listing.gates_to(leaf.place)
   var groups = Groups(), named = Set<Person>()

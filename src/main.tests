@@ -2232,3 +2232,82 @@ test "nothing held moves and nobody gets what they declined, whether or not the 
     }
   })
 }
+
+// Desktop clutter.
+
+const browsed_rows =
+  "coral,ann,@coral,coral,,,\ncoral/a.txt,ann,*,,,,\ncoral/data/d.txt,ann,*,,,,\n"
+
+const accept_bob = "{apply_command} --accept bob --to to"
+
+// The folder coral has two listed files, which go to Bob, and these others.
+fn with_browsed(rows: Str, files: [Text], scene: fn()) {
+  with_decisions("", "{browsed_rows}{rows}", files + ["a.txt", "data/d.txt"], scene)
+}
+
+test "clutter that appears after the plan moves with its folder, and no other new file does"
+    with scenarios {
+  with_browsed("", [], () => {
+    expect run_command(plan_share).exit_code == 0
+    clutter: List<Text> = ["coral/.DS_Store", "coral/data/Thumbs.db", "coral/new/desktop.ini"]
+    for path in clutter + ["coral/data/new.txt"] { write_file("tree/{path}", path) }
+    expect run_command(accept_bob) == refused("coral/data/new.txt: the listing has no row for it")
+
+    remove_file("tree/coral/data/new.txt")
+    expect run_command(accept_bob)
+      == CommandResult { stdout: "moved coral to to/bob/from-ann/coral\n" }
+    for path in clutter { expect read_file("to/bob/from-ann/{path}") == path }
+  })
+}
+
+test "an empty folder still moves once someone has browsed it" with scenarios {
+  with_browsed("", ["unknown.txt"], () => {
+    main_host().run_function(() => io.make_folders("tree/coral/empty") catch e { panic("{e}") })
+    expect run_command(plan_share).exit_code == 0
+    write_file("tree/coral/empty/.DS_Store", "late")
+    expect run_command(accept_bob).exit_code == 0
+    expect read_file("to/bob/from-ann/coral/empty/.DS_Store") == "late"
+  })
+}
+
+test "late clutter that the successor mustn't get stops its folder" with scenarios {
+  (row, decision, reason) = each(
+    ("coral/x,ann,cy,,,,", "", "its successor isn't allowed to read it"),
+    ("coral/x,ann,*,,personal,,", "", "it's personal"),
+    ("", "hold,coral/x/.DS_Store,,", "IT has put a hold on it"),
+    ("", "decline,coral/x,,bob", "its successor declined it"),
+  )
+
+  with_browsed(row, [], () => {
+    expect run_command(plan_share).exit_code == 0
+    write_file("tree/coral/x/.DS_Store", "")
+    write_decisions(decision)
+    expect run_command("{accept_bob} {decided}") == refused("coral/x/.DS_Store: {reason}")
+  })
+}
+
+test "late clutter is only sealed if it's personal" with scenarios {
+  with_browsed("", ["Private/p.txt", "tax/private.txt"], () => {
+    expect run_command(plan_share).exit_code == 0
+    for folder in ["Private", "tax"] { write_file("tree/coral/{folder}/.DS_Store", "late") }
+    expect run_command(seal_only) == refused("coral/tax/.DS_Store: it isn't personal")
+    expect run_command("{seal_only} --except coral/tax").exit_code == 0
+    expect read_file("vault/personal-ann/coral/Private/.DS_Store") == "late"
+  })
+}
+
+test "a file that has lost its row isn't handed over by itself as clutter" with scenarios {
+  with_browsed("coral/Thumbs.db,ann,*,,,,", ["Thumbs.db", "unknown.txt"], () => {
+    expect run_command(plan_share).exit_code == 0
+    write_listing(browsed_rows)
+    expect run_command(accept_bob) == refused("coral/Thumbs.db: the listing has no row for it")
+  })
+}
+
+test "clutter in a personal top is sealed by itself" with scenarios {
+  with_share(".,ann,*,,personal,,\n", [".DS_Store"], () => {
+    expect run_command(plan_share).exit_code == 0
+    expect run_command(seal_only)
+      == CommandResult { stdout: "moved .DS_Store to vault/personal-ann/.DS_Store\n" }
+  })
+}

@@ -7,7 +7,7 @@ import ./areas { Areas }
 import ./forwarding
 import ./places { Place }
 import ./preview
-import ./safety { Destination, Leaf }
+import ./safety { Destination, Leaf, Refusal }
 import ./ties { Departure }
 import ./tree
 
@@ -42,14 +42,20 @@ spec fn is_about(
     and areas.is_target_for(mover.departure.leaver, move.destination, move.place, to)
 }
 
+// The leaf may go where the move goes, and a successor only gets clutter inside a folder.
+spec fn may_go_with(departure: Departure, move: Move, leaf: Leaf) -> Bool {
+  safety.may_go(departure.records, departure.leaver, leaf, move.destination)
+    and if move.destination is :successor(_) and leaf.place == move.place {
+      not safety.is_desktop_clutter(departure.records.listing, leaf)
+    }
+}
+
 // The latest look was at this place in this tree, and all that it found may go where the move goes.
 spec fn was_just_checked(mover: Mover, move: Move) -> Bool {
   last tree.leaves_at(searched, place) returned some(found)
     and identical(searched, mover.top)
     and place == move.place
-    and every leaf in found {
-      safety.may_go(mover.departure.records, mover.departure.leaver, leaf, move.destination)
-    }
+    and every leaf in found { may_go_with(mover.departure, move, leaf) }
 }
 
 // This is the move's old name, and the latest look found the same file under its new one.
@@ -288,7 +294,7 @@ fn Mover.inspect(self, move: Move) -> Step {
     fail refused(move.place, "it isn't {@departure.leaver}'s")
   }
 
-  enforce_rules(@departure, leaves, move.destination)
+  enforce_rules(@departure, move, leaves)
   Step { move, progress: if has_both_names { :has_both_names } else { :not_begun } }
 }
 
@@ -313,14 +319,17 @@ fn Mover.has_both_names(self, move: Move) -> Bool {
     and source.is_same_file(target)
 }
 
-fn enforce_rules(departure: Departure, leaves: [Leaf], destination: Destination) {
-  claim succeeds == every leaf in leaves {
-    safety.may_go(departure.records, departure.leaver, leaf, destination)
-  }
+fn enforce_rules(departure: Departure, move: Move, leaves: [Leaf]) {
+  claim succeeds == every leaf in leaves { may_go_with(departure, move, leaf) }
 
   for leaf in leaves {
-    if departure.records.refusal(departure.leaver, leaf, destination) is some(refusal) {
+    if departure.records.refusal(departure.leaver, leaf, move.destination) is some(refusal) {
       fail refused(leaf.place, refusal.message)
+    }
+
+    is_lone_clutter = departure.records.is_clutter(leaf) and leaf.place == move.place
+    if is_lone_clutter and move.destination is :successor(_) {
+      fail refused(leaf.place, Refusal.unlisted.message)
     }
   }
 }
@@ -438,7 +447,7 @@ fn Mover.move_one(self, move: Move) {
 
   leaves =
     tree.leaves_at(@top, move.place) else fail refused(move.place, "it's no longer in the tree")
-  enforce_rules(@departure, leaves, move.destination)
+  enforce_rules(@departure, move, leaves)
   area = @areas.of(move.destination)
   @top.rename_new(places.path(move.place), @target_of(move), durable: false, into: area.folder)
 }

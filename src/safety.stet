@@ -39,8 +39,17 @@ pub spec fn lets_in(access: Access, rosters: Rosters, person: Str) -> Bool {
   }
 }
 
+pub spec fn is_desktop_clutter(listing: Listing, leaf: Leaf) -> Bool {
+  not leaf.is_folder
+    and not listing.rows.has(leaf.place)
+    and leaf.place.last() is some(name)
+    and (name == ".DS_Store" or name == "Thumbs.db" or name == "desktop.ini")
+}
+
 pub spec fn could_already_read(records: Records, person: Str, leaf: Leaf) -> Bool {
-  (leaf.is_folder or records.listing.rows.has(leaf.place))
+  (leaf.is_folder
+      or records.listing.rows.has(leaf.place)
+      or is_desktop_clutter(records.listing, leaf))
     and every depth in 0..leaf.place.size + 1 {
       if records.listing.rows.get(leaf.place[..depth]) is some(row) {
         lets_in(row.access, records.rosters, person)
@@ -117,15 +126,26 @@ pub fn Records.includes(self, reader: Reader, person: Str) -> Bool {
   }
 }
 
-// Nothing is known of who may read a file that the listing leaves out.
 pub fn Records.is_unlisted(self, leaf: Leaf) -> Bool {
   not leaf.is_folder and not @listing.rows.has(leaf.place)
+}
+
+// Desktops drop these files into any folder that someone browses, and the listing skips them.
+pub fn Records.is_clutter(self, leaf: Leaf) -> Bool {
+  claim result == is_desktop_clutter(@listing, leaf)
+
+  leaf.place.last() is some(".DS_Store" | "Thumbs.db" | "desktop.ini") and @is_unlisted(leaf)
+}
+
+// Clutter is as open as its folder. Nothing is known of who may read any other file with no row.
+pub fn Records.has_unknown_readers(self, leaf: Leaf) -> Bool {
+  @is_unlisted(leaf) and not @is_clutter(leaf)
 }
 
 pub fn Records.may_read(self, person: Str, leaf: Leaf) -> Bool {
   claim result == could_already_read(self, person, leaf)
 
-  if @is_unlisted(leaf) { return false }
+  if @has_unknown_readers(leaf) { return false }
   for depth in 0..leaf.place.size + 1 {
     row = @listing.rows.get(leaf.place[..depth]) else continue
     if not @admits(row.access, person) { return false }
@@ -204,7 +224,7 @@ pub fn Records.refusal(self, leaver: Str, leaf: Leaf, destination: Destination) 
   claim (result is none) == may_go(self, leaver, leaf, destination)
 
   // Whatever else the records say, a successor never gets what's inside a folder that's marked
-  // personal, or a file that its owner has shared with nobody.
+  // personal, or anything, even clutter, at or below what its owner has shared with nobody.
   claim if result is none and destination is :successor(_) {
     every depth in 0..leaf.place.size + 1 {
       if @listing.rows.get(leaf.place[..depth]) is some(row) { row.kind != :personal }
@@ -212,8 +232,10 @@ pub fn Records.refusal(self, leaver: Str, leaf: Leaf, destination: Destination) 
   }
 
   claim if result is none and destination is :successor(person) {
-    if @listing.rows.get(leaf.place) is some(row) and row.access.readers.is_empty() {
-      row.access.owner == person
+    every depth in 0..leaf.place.size + 1 {
+      if @listing.rows.get(leaf.place[..depth]) is some(row) and row.access.readers.is_empty() {
+        row.access.owner == person
+      }
     }
   }
 
@@ -253,7 +275,7 @@ pub fn Records.refusal(self, leaver: Str, leaf: Leaf, destination: Destination) 
 
   if not @staff.is_staying(person) { return :has_left }
   if is_personal { return :personal }
-  if @is_unlisted(leaf) { return :unlisted }
+  if @has_unknown_readers(leaf) { return :unlisted }
   if not @may_read(person, leaf) { return :unreadable }
   if @has_declined(person, leaf.place) { return :declined }
   none

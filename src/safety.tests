@@ -36,6 +36,23 @@ test "a file needs a row of its own, and an empty folder doesn't" {
   expect records_of(rows).refusal("ann", folder, :successor("bob")) is none
 }
 
+test "clutter is open to whoever its folders let in" {
+  name = each(".DS_Store", "Thumbs.db", "desktop.ini")
+  expect refusal_of("lab/closed/new/{name}", :successor("bob")) is none
+  expect refusal_of("lab/closed/new/{name}", :successor("cy")) == :unreadable
+}
+
+test "only those exact names are clutter" {
+  name = each("thumbs.db", "Desktop.ini", "._.DS_Store", "Thumbs.db ", "Thumbs.db/x", "DS_Store")
+  expect refusal_of("lab/{name}", :successor("bob")) == :unlisted
+}
+
+test "a file that has a row isn't clutter, whatever its name" {
+  records = records_of("lab,ann,*,,,,\nlab/Thumbs.db,ann,cy,,,,")
+  expect records.refusal("ann", Leaf { place: ["lab", "Thumbs.db"] }, :successor("bob"))
+    == :unreadable
+}
+
 test "someone who has left, or was never here, gets nothing" {
   expect refusal_of("lab/open", :successor(each("ann", "gus", "stranger"))) == :has_left
 }
