@@ -2311,3 +2311,100 @@ test "clutter in a personal top is sealed by itself" with scenarios {
       == CommandResult { stdout: "moved .DS_Store to vault/personal-ann/.DS_Store\n" }
   })
 }
+
+test "a folder is planned and moved whole, with its clutter" with scenarios {
+  clutter: List<Text> = [".DS_Store", "data/Thumbs.db", "photos/desktop.ini"]
+  with_browsed("", clutter, () => {
+    expect run_command(plan_share) == CommandResult {
+      stdout: """
+        Handover of ann's folders, planned on 2026-01-05
+        5 files: 5 in 1 packet, 0 to seal, 0 held
+
+        Packet for bob: 5 files
+          coral/ (5 files)
+          Why, for project coral (2 of 2 files):
+            - leads the project
+            - has the same manager as the leaver
+            - may already read all of it, so it stays together
+
+        """,
+    }
+
+    expect run_command(accept_bob)
+      == CommandResult { stdout: "moved coral to to/bob/from-ann/coral\n" }
+    for file in clutter {
+      expect read_file("to/bob/from-ann/coral/{file}") == "coral/{file}"
+    }
+  })
+}
+
+test "clutter in a split folder is held, and has no say in who's chosen" with scenarios {
+  files: List<Text> = [
+    ".DS_Store",
+    "data/e.txt",
+    "data/.DS_Store",
+    "paper/p.txt",
+    "paper/.DS_Store",
+    "paper/Thumbs.db",
+    "paper/desktop.ini",
+    "photos/Thumbs.db",
+  ]
+
+  with_browsed("coral/data/e.txt,ann,bob,,,,\ncoral/paper/p.txt,ann,cy,,,,\n", files, () => {
+    expect run_command(plan_share) == CommandResult {
+      stdout: """
+        Handover of ann's folders, planned on 2026-01-05
+        10 files: 8 in 2 packets, 0 to seal, 2 held
+
+        Packet for bob: 4 files
+          coral/a.txt
+          coral/data/ (3 files)
+          Why, for project coral (3 of 4 files):
+            - leads the project
+            - has the same manager as the leaver
+            - may already read the most of it
+
+        Packet for cy: 4 files
+          coral/paper/ (4 files)
+          Why, for project coral (1 of 4 files):
+            - is on the project's roster
+            - reported to the leaver
+            - may already read parts that bob may not
+
+        Held in place, as the listing doesn't say who may read it: 2 files
+          coral/.DS_Store
+          coral/photos/ (1 file)
+
+        """,
+    }
+  })
+}
+
+test "clutter is held beside a held file or by itself, and a listed Thumbs.db is work"
+    with scenarios {
+  files: List<Text> = ["data/thumbs.db", "data/.DS_Store", "maps/Thumbs.db", "maps/.DS_Store"]
+  with_browsed("coral/maps/Thumbs.db,ann,*,,,,\nscans,ann,*,,,,\n", files, () => {
+    write_file("tree/scans/.DS_Store", "")
+    expect run_command(plan_share) == CommandResult {
+      stdout: """
+        Handover of ann's folders, planned on 2026-01-05
+        7 files: 4 in 1 packet, 0 to seal, 3 held
+
+        Packet for bob: 4 files
+          coral/a.txt
+          coral/data/d.txt
+          coral/maps/ (2 files)
+          Why, for project coral (3 of 3 files):
+            - leads the project
+            - has the same manager as the leaver
+            - may already read all of it, so it stays together
+
+        Held in place, as the listing doesn't say who may read it: 3 files
+          coral/data/.DS_Store
+          coral/data/thumbs.db
+          scans/ (1 file)
+
+        """,
+    }
+  })
+}

@@ -18,23 +18,40 @@ pub fn wrap(departure: Departure, verdicts: [Verdict]) -> Parcels {
 // The verdicts are those for all that's in one folder, which is at this depth.
 fn wrap_contents(departure: Departure, verdicts: [Verdict], depth: Size, edit parcels: Parcels) {
   for group in verdicts.chunks_by(verdict => places.subfolder_name(verdict.leaf.place, depth)) {
-    Verdict { leaf, fate } = group[0]
+    leaf = group[0].leaf
     if places.subfolder_name(leaf.place, depth) is none {
       for single in group {
-        parcels[single.leaf.place] = parcel_of([single], single.leaf.is_folder)
+        parcels[single.leaf.place] = parcel_of([single], single.leaf.is_folder, single.fate)
       }
     } else if departure.outermost_depth(leaf) <= depth + 1
-        and group.all(other => other.fate == fate) {
-      parcels[leaf.place[..depth + 1]] = parcel_of(group, true)
+        and shared_fate(departure, group) is some(fate) {
+      parcels[leaf.place[..depth + 1]] = parcel_of(group, true, fate)
     } else {
       wrap_contents(departure, group, depth + 1, edit parcels)
     }
   }
 }
 
-fn parcel_of(verdicts: [Verdict], is_folder: Bool) -> Parcel {
+// Returns the fate that all of a folder can share. Clutter goes along with the rest, if the rules
+// let it go there.
+fn shared_fate(departure: Departure, verdicts: [Verdict]) -> Fate? {
+  records = departure.records
+  fate =
+    (verdicts.first_where(verdict => not records.is_clutter(verdict.leaf)) else verdicts[0]).fate
+  for verdict in verdicts {
+    if verdict.fate == fate { continue }
+    if not records.is_clutter(verdict.leaf) { return none }
+    if records.refusal(departure.leaver, verdict.leaf, try fate.destination()) is not none {
+      return none
+    }
+  }
+
+  fate
+}
+
+fn parcel_of(verdicts: [Verdict], is_folder: Bool, fate: Fate) -> Parcel {
   files = verdicts.count(verdict => not verdict.leaf.is_folder)
-  Parcel { is_folder, files, fate: verdicts[0].fate }
+  Parcel { is_folder, files, fate }
 }
 
 // The leaf is in the parcel at this depth and in no other, and may go where that parcel goes.
@@ -89,15 +106,28 @@ pub spec fn has_fate(parcels: Parcels, leaf: Leaf, fate: Fate) -> Bool {
     }
 }
 
-// Makes sure that drawing the boundaries changed no leaf's fate.
-pub fn is_faithful(parcels: Parcels, verdicts: [Verdict]) -> Bool {
+// The leaf is clutter, and is handed over inside a folder.
+pub spec fn goes_along(departure: Departure, parcels: Parcels, leaf: Leaf) -> Bool {
+  safety.is_desktop_clutter(departure.records.listing, leaf) and any depth in 0..leaf.place.size {
+    parcels.get(leaf.place[..depth]) is some(parcel) and parcel.fate is :hand_over(_)
+  }
+}
+
+// Makes sure that drawing the boundaries changed no leaf's fate, but for clutter that goes along.
+pub fn is_faithful(departure: Departure, parcels: Parcels, verdicts: [Verdict]) -> Bool {
   claim if result {
-    every verdict in verdicts { has_fate(parcels, verdict.leaf, verdict.fate) }
+    every verdict in verdicts {
+      has_fate(parcels, verdict.leaf, verdict.fate) or goes_along(departure, parcels, verdict.leaf)
+    }
   }
 
   for Verdict { leaf, fate } in verdicts {
     depth = only_depth(parcels, leaf.place) else return false
-    if parcels[leaf.place[..depth]].fate != fate { return false }
+    planned = parcels[leaf.place[..depth]].fate
+    if planned == fate { continue }
+
+    is_in_handed_folder = depth < leaf.place.size and planned is :hand_over(_)
+    if not (is_in_handed_folder and departure.records.is_clutter(leaf)) { return false }
   }
 
   true

@@ -65,5 +65,18 @@ test "the second check finds a file whose parcel has another fate" {
   )
 
   parcels = Map.of_pairs([(place_of(path), Parcel { is_folder: true, files: 1, fate })])
-  expect is_faithful(parcels, verdicts) == is_right
+  expect is_faithful(departure_of(""), parcels, verdicts) == is_right
+}
+
+test "the second check lets only clutter go along, and only in a folder that's handed over" {
+  (name, path, fate, is_right) = each(
+    ("Thumbs.db", "a", Fate.hand_over("bob"), true),
+    ("Thumbs.db", "a/Thumbs.db", Fate.hand_over("bob"), false),
+    ("Thumbs.db", "a", each(Fate.seal, Fate.hold(:no_reader)), false),
+    ("new.x", "a", Fate.hand_over("bob"), false),
+  )
+
+  verdicts = [Verdict { leaf: Leaf { place: ["a", name] }, fate: :hold(:unlisted) }]
+  parcels = Map.of_pairs([(place_of(path), Parcel { is_folder: true, files: 1, fate })])
+  expect is_faithful(departure_of(""), parcels, verdicts) == is_right
 }

@@ -79,9 +79,11 @@ spec fn has_fixed_fates(departure: Departure, leaves: [Leaf], verdicts: [Verdict
 pub fn make_plan(departure: Departure, leaves: [Leaf], limit: KeeperLimit) -> Plan {
   claim every leaf in leaves { parcels.lands_once(departure, result.parcels, leaf) }
   claim every leaf in leaves {
-    is_left_to_divide(departure, leaf) or any fate: Fate {
-      is_as_decided(departure, leaf, fate) and parcels.has_fate(result.parcels, leaf, fate)
-    }
+    is_left_to_divide(departure, leaf)
+      or parcels.goes_along(departure, result.parcels, leaf)
+      or any fate: Fate {
+        is_as_decided(departure, leaf, fate) and parcels.has_fate(result.parcels, leaf, fate)
+      }
   }
 
   claim every project: Text {
@@ -127,7 +129,7 @@ pub fn make_plan(departure: Departure, leaves: [Leaf], limit: KeeperLimit) -> Pl
   verdicts.sort_with((a, b) => places.is_before(a.leaf.place, b.leaf.place))
   boundaries = parcels.wrap(departure, verdicts)
   if not (parcels.is_sound(departure, boundaries, leaves)
-      and parcels.is_faithful(boundaries, verdicts)) {
+      and parcels.is_faithful(departure, boundaries, verdicts)) {
     panic("the plan would break a rule of the handover")
   }
 

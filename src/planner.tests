@@ -23,6 +23,59 @@ test "each keeper of a split project is explained" {
     ]
 }
 
+// Plans the listed files and these others, and returns a line for each parcel.
+fn parcels_with(unlisted: [Str], rows: Str, decision_rows: Str = "") -> List<Text> {
+  departure = departure_of(rows, decision_rows)
+  var leaves = listed_files(departure) + unlisted.map(path => {
+    Leaf { place: fixtures.place_of(path), is_folder: path.ends_with("/") }
+  })
+
+  leaves.sort_with((a, b) => places.is_before(a.place, b.place))
+  make_plan(departure, leaves, 3).parcels.map((place, parcel) => {
+    match parcel.fate {
+      :hand_over(person) => "{places.path(place)} {person}"
+      :seal => "{places.path(place)} sealed"
+      :hold(why) => "{places.path(place)} {why.name}"
+    }
+  })
+}
+
+test "clutter that the successor mustn't get splits the folders around it, and no others" {
+  (row, decision, fate) = each(
+    ("a/x,ann,cy,,,,", "", "unlisted"),
+    ("", "decline,a/x,,bob", "unlisted"),
+    ("a/x,ann,*,kelp,,,", "decline,,kelp,bob", "unlisted"),
+    ("", "hold,a/x/Thumbs.db,,", "decided"),
+    ("a/x,ann,*,,personal,,", "", "sealed"),
+    ("a/x,cy,*,,personal,,", "", "colleagues"),
+  )
+
+  rows = "a,ann,*,coral,,,\na/b/1.x,ann,*,,,,\n{row}"
+  expect parcels_with(["a/Thumbs.db", "a/b/Thumbs.db", "a/x/Thumbs.db"], rows, decision)
+    == ["a/Thumbs.db unlisted", "a/b bob", "a/x {fate}"]
+}
+
+test "clutter is only sealed with its folder if it's personal too" {
+  files = ["a/Private/1.x", "a/Private/Thumbs.db", "a/tax/private.x", "a/tax/Thumbs.db"]
+  expect parcels_with(files, "a,ann,*,,,,")
+    == ["a/Private sealed", "a/tax/Thumbs.db unlisted", "a/tax/private.x sealed"]
+}
+
+test "clutter goes along with what's given, even an empty folder, and isn't given by itself" {
+  expect parcels_with(
+    ["a/Thumbs.db", "a/empty/", "b/Thumbs.db"],
+    "a,ann,*,,,,\nb,ann,*,,,,",
+    "give,.,,eve",
+  ) == ["a eve", "b unlisted"]
+}
+
+test "the top doesn't move, so its clutter stays" {
+  expect parcels_with(
+    ["Thumbs.db", "a/Thumbs.db", "b/Thumbs.db"],
+    ".,ann,*,coral,,,\na/1.x,ann,*,,,,",
+  ) == ["Thumbs.db unlisted", "a bob", "b unlisted"]
+}
+
 // The generated trees draw on a few folders and people, so that they overlap. The columns say what
 // each choice means, and the model below uses only those.
 table Folder | path: Str       | project: Str | is_personal: Bool | closed_to: Str {

@@ -89,7 +89,7 @@ pub spec fn has_sound_division(
   }
 }
 
-// Parcels that keep each verdict's fate carry the rule from a division to the plan.
+// Parcels that keep the fates of the work carry the rule from a division to the plan.
 pub proof fn parcels_follow_division(
   departure: Departure,
   project: Text,
@@ -99,7 +99,10 @@ pub proof fn parcels_follow_division(
   boundaries: Parcels,
 ) {
   require work.is_empty() or has_sound_division(departure, project, work, limit, verdicts)
-  require every verdict in verdicts { parcels.has_fate(boundaries, verdict.leaf, verdict.fate) }
+  require every verdict in verdicts {
+    if work.has(verdict.leaf) { parcels.has_fate(boundaries, verdict.leaf, verdict.fate) }
+  }
+
   claim is_not_scattered(departure, project, work, limit, boundaries)
 
   prove every division: Division {
