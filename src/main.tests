@@ -2408,3 +2408,37 @@ test "clutter is held beside a held file or by itself, and a listed Thumbs.db is
     }
   })
 }
+
+type Spots = List<Spot> where it.size <= 4
+
+test "wherever there's clutter, before the plan or after it, apply moves all that was accepted" (
+  top: Top,
+  things: Things,
+  browsed: Spots,
+) with scenarios {
+  set_time_limit(120s)
+  with_drawn_share(top, things, () => {
+    for spot in browsed { write_file("tree/{spot.prefix}.DS_Store", "early") }
+    (command, moves) = plan_everything()
+
+    var links = Set<Text>()
+    for at, (spot, thing) in things {
+      if thing is :link { links.add("{spot.prefix}{at}") }
+    }
+
+    // Someone then browses each folder that's to be handed over.
+    for path, contents in contents_of("tree") {
+      is_handed_over = moves.any(move => {
+        move.destination is :successor(_) and "tree/{path}/".starts_with("{move.old_path()}/")
+      })
+
+      if is_handed_over and contents is none and not links.has(path) {
+        write_file("tree/{path}/Thumbs.db", "late")
+      }
+    }
+
+    before = contents_of(".")
+    expect_report(run_command(command), "moved", moves)
+    expect_carried_out(moves, before, contents_of("."))
+  })
+}

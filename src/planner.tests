@@ -1,5 +1,6 @@
 import random
 import ./fixtures { departure_of, listed_files }
+import ./parcels { Parcel }
 import ./shortfalls { Shortfall }
 
 fn plan_of(rows: Str) -> Plan {
@@ -205,7 +206,7 @@ test "a project is only called the rest if it lost a file of work" {
 // A plain model of the decisions, from how the files and the rows were drawn. It gets the division
 // of the rest from a plan with no decisions, in which what's declined can't be read.
 
-type Form = file | empty_folder | note
+type Form = file | empty_folder | note | clutter | clutter_in_subfolder
 data Item { sample: Sample, form: Form }
 
 table Target | path: Str       | project: Str {
@@ -248,7 +249,8 @@ fn draw_model(seed: u64) -> Model {
       is_listed: rng.below(8) > 0,
     }
 
-    Item { sample, form: if rng.below(4) > 0 { :file } else { pick(edit rng, Form.all) } }
+    forms: [Form] = [:file, :empty_folder, :note]
+    Item { sample, form: if rng.below(4) > 0 { :file } else { pick(edit rng, forms) } }
   })
 
   orders = List.filled_by(rng.below(8), _ => {
@@ -269,7 +271,12 @@ fn pick<T: Copy>(edit rng: random.Rng, choices: [T]) -> T { choices[rng.below(ch
 
 fn Model.path(self, at: Size) -> Text {
   Item { sample, form } = @items[at]
-  "{sample.folder.path}/{at}{if form is :note { "/FORWARDED-ann.txt" } else { "" }}"
+  match form {
+    :file | :empty_folder => "{sample.folder.path}/{at}"
+    :note => "{sample.folder.path}/{at}/FORWARDED-ann.txt"
+    :clutter => "{sample.folder.path}/.DS_Store"
+    :clutter_in_subfolder => "{sample.folder.path}/{at}/Thumbs.db"
+  }
 }
 
 fn Model.leaf(self, at: Size) -> Leaf {
@@ -460,4 +467,82 @@ test "just the rows that do less than they say are warned of" {
   }
 
   expect shortfalls.find(model.departure(), model.survey(model.those(_ => true))) == expected
+}
+
+// A plain model of clutter. It gets every other fate from a plan of the tree without the clutter.
+
+// Keeps only some of the drawn items, since a full folder seldom goes to one person.
+fn draw_browsed_model(seed: u64) -> Model {
+  var model = draw_model(seed), rng = random.new(~seed)
+  model.items.truncate(rng.below(12))
+  for folder in Folder.all {
+    sample = Sample { folder, sharing: :everyone, editor: :ann, is_listed: false }
+    if rng.below(2) == 0 { model.items.push(Item { sample, form: :clutter }) }
+    if rng.below(4) == 0 {
+      model.items.push(Item { sample, form: :clutter_in_subfolder })
+    }
+  }
+
+  model
+}
+
+fn Model.is_clutter(self, at: Size) -> Bool { @items[at].form is :clutter | :clutter_in_subfolder }
+
+// Returns an item's fate if no clutter went along.
+fn Model.own_fate(self, tidy: Plan, at: Size) -> Fate {
+  if not @is_clutter(at) { return @fate_in(tidy, at) }
+  if @is_held(at) { return :hold(:decided) }
+  if @items[at].sample.folder.is_personal { :seal } else { :hold(:unlisted) }
+}
+
+fn Model.may_go_along(self, person: Str, at: Size) -> Bool {
+  folder = @items[at].sample.folder
+  not (folder.is_personal
+    or folder.closed_to.words().has(person)
+    or @is_held(at)
+    or @has_declined(person, at))
+}
+
+// Returns the parcel that a folder makes, if it's one.
+fn Model.parcel_at(self, fates: [Fate], folder: Str) -> Parcel? {
+  if folder == "lab" { return none }  // It's Mia's.
+
+  inside = @those(at => @path(at).starts_with("{folder}/"))
+  files = inside.count(at => @items[at].form is not :empty_folder)
+  if inside.all(at => fates[at] == fates[inside[0]]) {
+    return Parcel { is_folder: true, files, fate: fates[inside[0]] }
+  }
+
+  fate = fates[try inside.first_where(at => not @is_clutter(at))]
+  :hand_over(person) = fate else return none
+  is_whole =
+    inside.all(at => if @is_clutter(at) { @may_go_along(person, at) } else { fates[at] == fate })
+  if is_whole { Parcel { is_folder: true, files, fate } } else { none }
+}
+
+// Returns the outermost parcel that an item is in, with its path.
+fn Model.parcel_around(self, fates: [Fate], at: Size) -> (Text, Parcel) {
+  Leaf { place, is_folder } = @leaf(at)
+  for depth in 1..place.size {
+    folder = place[..depth].join("/")
+    if @parcel_at(fates, folder) is some(parcel) { return (folder, parcel) }
+  }
+
+  (@path(at), Parcel { is_folder, files: if is_folder { 0 } else { 1 }, fate: fates[at] })
+}
+
+test "clutter goes with each folder that it can, and changes no other fate or reason" {
+  model = draw_browsed_model(u64(each(0..1500)))
+  (departure, all_items) = (model.departure(), model.those(_ => true))
+  plan = make_plan(departure, model.survey(all_items), 3)
+  tidy = make_plan(departure, model.survey(model.those(at => not model.is_clutter(at))), 3)
+
+  expect plan.choices == tidy.choices
+  for at in all_items {
+    if not model.is_clutter(at) { expect model.fate_in(plan, at) == model.fate_in(tidy, at) }
+  }
+
+  fates = all_items.map(at => model.own_fate(tidy, at))
+  expect Map.of(plan.parcels.entry_list(), entry => (places.path(entry.key), entry.value))
+    == Map.of(all_items, at => model.parcel_around(fates, at))
 }
