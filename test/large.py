@@ -1,6 +1,7 @@
 #!/usr/bin/env python3
 # Hands over a large tree with the built program, $PROGRAM, and then checks where every file is.
-# It starts in an empty folder. FILES sets the size, and DECISIONS=0 leaves out IT's decisions.
+# It starts in an empty folder. FILES sets the size, DECISIONS=0 leaves out IT's decisions, and
+# CLUTTER=0 leaves out the desktop clutter.
 import os
 import random
 import subprocess
@@ -62,6 +63,14 @@ if os.environ.get("DECISIONS") != "0":
                 given[folder] = person
                 out.write(f"give,{folder},,{person}\n")
 
+# One folder in three has been browsed.
+files_in = {}
+for path in readers_of:
+    files_in.setdefault(os.path.dirname(path), []).append(path)
+browsed = list(files_in)[::3] if os.environ.get("CLUTTER") != "0" else []
+for folder in browsed:
+    open(f"tree/{folder}/.DS_Store", "w").close()
+
 
 def run(*arguments):
     start = time.time()
@@ -74,7 +83,7 @@ def run(*arguments):
 def files_below(top):
     for folder, _, names in os.walk(top):
         for name in names:
-            if name != "FORWARDED-ann.txt":
+            if name not in ("FORWARDED-ann.txt", ".DS_Store"):
                 yield os.path.relpath(f"{folder}/{name}", top)
 
 
@@ -91,6 +100,7 @@ run("apply", "tree", "plan.json", "--to", "packets", "--seal", "sealed", *accept
 sealed = list(files_below("sealed/personal-ann"))
 held = list(files_below("tree"))
 handed_over = []
+home_of = dict.fromkeys(sealed, "sealed/personal-ann") | dict.fromkeys(held, "tree")
 for person in successors:
     assert person not in gone
     for path in files_below(f"packets/{person}/from-ann"):
@@ -99,14 +109,25 @@ for person in successors:
         assert person not in decliners and person != declined.get(folder), (person, path)
         assert given.get(folder, person) == person or given[folder] not in readers_of[path]
         handed_over.append(path)
+        home_of[path] = f"packets/{person}/from-ann"
 
 assert sorted(sealed + held + handed_over) == sorted(readers_of)
 on_hold = {path for path in readers_of if os.path.dirname(path) in frozen}
 assert on_hold <= set(held)
 assert set(sealed) == {path for path, readers in readers_of.items() if readers is None} - on_hold
 assert all(len(readers_of[path]) == 2 for path in set(held) - on_hold)
+
+# Clutter is wherever the rest of its folder is, or stays if that was split.
+for folder in browsed:
+    homes = {home_of[path] for path in files_in[folder]}
+    home = homes.pop() if len(homes) == 1 else "tree"
+    assert os.path.exists(f"{home}/{folder}/.DS_Store"), (home, folder)
+    counted_in = {"tree": held, "sealed/personal-ann": sealed}.get(home, handed_over)
+    counted_in.append(f"{folder}/.DS_Store")
+
 assert lines[1] == (
-    f"{len(readers_of):,} files: {len(handed_over):,} in {len(successors):,} packets, "
+    f"{len(readers_of) + len(browsed):,} files: "
+    f"{len(handed_over):,} in {len(successors):,} packets, "
     f"{len(sealed):,} to seal, {len(held):,} held"
 )
 print(lines[1])
