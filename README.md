@@ -90,6 +90,16 @@ a draw goes by role, recent activity and reporting lines. Others are added only 
 to `--max-keepers` (3), and the leaver's manager is the last resort. Folders with no project are
 divided in the same way, by branch. NOTES.md has the details.
 
+## Desktop clutter
+
+Clutter is a file that has no row and is named exactly `.DS_Store`, `Thumbs.db` or `desktop.ini`. It
+counts as open to whoever the listed folders above it let in. When all else in a folder goes to one
+successor, the folder goes as one parcel, with the clutter at or below it. That clutter is counted
+everywhere but in the `Why` lines. Other clutter, as in a folder that's split, is treated like any
+file with no row, so it's held unless it's personal.
+
+`apply` moves a folder with the clutter that it finds there, even if that came after the plan.
+
 ## Overruling a plan
 
 `plan` and `apply` take `--decisions CSV`, which is read like the other records:
@@ -108,8 +118,8 @@ folders that are at or below that path, or in that project.
   as if they couldn't read it, and a file is held if all the candidates who may read it declined.
   Nobody steps in for a manager who declines.
 - **`give`** hands this person the covered work that they may already read, even with no tie to it.
-  That leaves out what's personal, unlisted or a forwarding note. Where several rows could give a
-  file, the last wins.
+  That leaves out what's personal, unlisted or a forwarding note, though clutter still goes with its
+  folder. Where several rows could give a file, the last wins.
 
 The rest is divided as if what's held and given weren't there, so `--max-keepers` and keeping a
 project together apply to that rest alone.
@@ -132,6 +142,9 @@ the tree or whose project isn't in the listing. Of other rows that fall short, `
   the leaver's that the listing or an older plan spells another way.
 - **A hold stops moves, and not notes.** A held file that has the note's name still gets the note's
   lines when something else leaves its folder.
+- **Some clutter still splits a folder,** or makes `apply` refuse it if it came after the plan. That's
+  clutter that's personal, under a `hold`, declined or in a subfolder that keeps the successor out.
+  And clutter that isn't personal is never sealed, even if all else in its folder is.
 - **A name that `apply` needs may be taken,** such as a new path or a note's. It says so, moves
   nothing and exits with 1, so clear the name or use `--except`. A sealing that was cut off may keep
   both copies, and is then refused until you clear the sealed one away.
@@ -157,7 +170,8 @@ and from what a look at the tree found.
 - It moves something only if all that it found there, at its last look before the move, may go there
   by the records. So a successor is on the staff with no leaving date, was already allowed to read
   each file, and gets nothing personal. Only personal material is sealed, and never a colleague's.
-  None of it is covered by a `hold`, or by a `decline` of that successor's.
+  None of it is covered by a `hold`, or by a `decline` of that successor's. The only files with no
+  row that a successor gets are clutter, inside a folder and let in by each listed folder above.
 - A move leaves the tree that was looked at, and lands under its old path. That's in
   `PERSON/from-LEAVER` in the `--to` folder for a successor, and in `personal-LEAVER` in the `--seal`
   folder for personal material.
@@ -189,7 +203,8 @@ touches it.
 exactly one packet, or is to be sealed, or is held, and may go there by the records and the
 decisions. So nobody is given what they declined, a colleague's personal material is held, and all
 other personal material is to be sealed unless IT holds it. And gathering files into whole folders
-changed no file's fate, which is how the rules above about decisions and keepers reach the plan.
+changed no file's fate, but for clutter inside a folder that's handed over. That's how the rules
+above about decisions and keepers reach the plan.
 
 **Only tested**
 - Reading the records, the decisions, the options and a saved plan, refusing bad rows, listing the
@@ -200,6 +215,8 @@ changed no file's fate, which is how the rules above about decisions and keepers
   has to be when a project can't stay together.
 - That the rest is divided as if what's held and given weren't there and what's declined couldn't be
   read, and which files are held as declined. Drawn decisions are compared with a plain model.
+- That clutter goes along whenever it can, but never with nothing else, how it's counted, and that
+  it changes no other file's fate and no reason. Drawn clutter is compared with a plain model.
 - That a file which was held after a cut-off move keeps its old name as well as its new one.
 - That a successor's own folder in `--to` can be handed over when they leave.
 - The preview, the warnings, what a note says and who can read it.
