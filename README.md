@@ -164,18 +164,21 @@ the tree or whose project isn't in the listing. Of other rows that fall short, `
 ## What's proved, checked and tested
 
 The proofs start from the records, the decisions' rows, the options and the plan as they were read,
-and from what a look at the tree found.
+and from what a look at the tree found. So who may read a file, what's personal and whose it is all
+go by the rules under "The records". If a folder's path is misspelled in the listing, even only in
+its case, its row keeps nobody out and marks nothing as personal.
 
 **Proved of `apply`**
-- It moves something only if all that it found there, at its last look before the move, may go there
-  by the records. So a successor is on the staff with no leaving date, was already allowed to read
-  each file, and gets nothing personal. Only personal material is sealed, and never a colleague's.
-  None of it is covered by a `hold`, or by a `decline` of that successor's. The only files with no
-  row that a successor gets are clutter, inside a folder and let in by each listed folder above.
-- A move leaves the tree that was looked at, and lands under its old path. That's in
-  `PERSON/from-LEAVER` in the `--to` folder for a successor, and in `personal-LEAVER` in the `--seal`
-  folder for personal material.
-- It moves no path that's in this run's `--seal` folder, or in its `--to` folder and not under the
+- It looks at each file or folder just before moving it, and these hold of all that it finds there:
+  - A successor is on the staff with no leaving date, and was already allowed to read each file.
+    They get nothing personal, and nothing that they declined.
+  - A successor gets no file that has no row, except clutter inside a folder.
+  - Only personal material is sealed, and never a colleague's. But all that's in a personal folder
+    of the leaver's counts as the leaver's, even a file that a colleague owns.
+  - Nothing that a `hold` covers moves.
+- What moves keeps its path, below `PERSON/from-LEAVER` in the `--to` folder, or below
+  `personal-LEAVER` in the `--seal` folder.
+- Nothing moves out of this run's `--seal` folder, or out of its `--to` folder unless it's under the
   leaver's name. Finding where those two lie in the tree, and that no folder around them can move,
   is only tested.
 - Its moves are just the plan's parcels that `--accept` or `--seal` covers and `--except` doesn't.
@@ -185,32 +188,36 @@ and from what a look at the tree found.
   saved a note in each folder that they leave, after syncing both folders. If it says that nothing
   was moved, it renamed and removed nothing.
 
-**Proved of `plan`**
-- All that a `hold` covers is held as IT decided. Other work goes to the person of the last `give`
-  that covers it and whose person is staying, may read it and hasn't declined it, if there is one.
-- The rest of a project is given at most `--max-keepers` keepers. No more than that are chosen for a
-  branch either, but that the finished plan keeps to those is only tested.
-- If any of a project's people may read all the rest of its listed work, and has declined none of
-  it, one person is given all those files. Its people are those who are staying, and are on its
-  roster, own one of those files or made the last edit to one within a year.
+**Proved of `plan`.** The first three are proved of the fate that it chooses for each file. That the
+finished plan keeps those fates is checked on every run, as below.
+- All that a `hold` covers is held. Other work goes by the last `give` that can take effect, which is
+  one whose person is staying, may read it and hasn't declined it.
+- The rest of a project goes to at most `--max-keepers` people. For a branch, it's proved that no
+  more than that are chosen, and only tested that the finished plan keeps to them.
+- The rest of a project's listed work goes to one person, if any of its people may read all of that
+  and has declined none. Its people are those who are staying, and are on its roster, own one of
+  those files or made the last edit to one within a year. That the keeper is one of them is only
+  tested.
 - It writes only by saving the plan, and `show` writes no file.
 
 **Proved of both.** A name sounds personal just if it has "personal" or "private" as a whole word,
 as NOTES.md defines that. The word is never missed, in any mix of cases, if no other letter
 touches it.
 
-**Checked on every run** of `plan`, by checks that are proved: each file that was found is in
-exactly one packet, or is to be sealed, or is held, and may go there by the records and the
-decisions. So nobody is given what they declined, a colleague's personal material is held, and all
-other personal material is to be sealed unless IT holds it. And gathering files into whole folders
-changed no file's fate, but for clutter inside a folder that's handed over. That's how the rules
-above about decisions and keepers reach the plan.
+**Checked on every run** of `plan`. The checks are proved, and if one fails, it stops with no plan.
+- Each file that was found is in exactly one packet, or is to be sealed, or is held.
+- Each may go where it's sent, by the rules above on successors, sealing and holds.
+- All personal material is to be sealed, unless it's a colleague's or IT holds it.
+- Gathering files into whole folders changed no file's fate, but for clutter inside a folder that's
+  handed over.
 
 **Only tested**
-- Reading the records, the decisions, the options and a saved plan, refusing bad rows, listing the
-  tree, and the exit codes.
+- Reading the records, the decisions and the options, saving a plan and reading it back, refusing bad
+  rows, listing the tree, and the exit codes.
+- That only what's in the leaver's folders moves, and not before their leaving date.
 - That `plan` ends with a plan, and that `apply` succeeds when nothing has changed. Both are tried
-  on drawn trees, which also check where each file ends up.
+  on drawn trees, which also check where each file ends up. But `apply` does refuse a personal folder
+  if an earlier run sealed part of it, as when a `hold` has since been lifted (see REVIEWS.md).
 - Which of the possible successors is chosen, where a branch starts, and that no more is held than
   has to be when a project can't stay together.
 - That the rest is divided as if what's held and given weren't there and what's declined couldn't be
