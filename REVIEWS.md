@@ -72,3 +72,90 @@ These follow README.md or NOTES.md, but could hurt someone. Each was seen.
   shows it, and `apply` is given another `--seal`.
 - **Some personal material isn't sealed.** `personalstuff/` is handed over with no warning, and the
   leaver's `private.txt` in a colleague's folder stays, with only a count to show for it.
+
+## 2027-01-07, a second review, of 5662fc8
+
+The code is the same as above, so the three bugs there still stand. These are numbered on from them.
+
+**Tried, with nothing wrong:** records in UTF-16, with bare CRs or with an unquoted quote (all
+refused), commas and spaces in `--except`, account names such as `UNI\ann`, two leavers with one's
+folder inside the other's, files that come and go during `plan`, a pipe as `--out`, a full standard
+output, and the owner and attributes of a colleague's file that has the note's name. One folder of
+300,000 loose files took 2 s to plan and 11 s to apply, and 1,000 keepers for 100,000 files took 12 s.
+Permission errors were tried as root without its overrides. A folder that can't be read stops
+`plan`, and isn't taken for empty. One that can't be moved stops `apply` with 3, and nothing is lost.
+
+In the inputs below, Ann has left and Mia is her manager. Everyone else is staying and is a member of
+coral, and the listing has `coral,ann,@coral,coral,,,`, unless it says otherwise.
+
+### Bugs
+
+**4. If `--decisions` is given twice, the first file is dropped without a word, and what it holds
+moves.**
+- Input: `coral/a` and `coral/ethics/b`, which Cy may read. `holds.csv` has `hold,coral/ethics,,` and
+  `declines.csv` has `decline,coral,,bob`. Run `plan` and `apply` with
+  `--decisions holds.csv --decisions declines.csv`.
+- Right: `coral/ethics` stays (rule 10), either because both files count or because the command stops
+  with 2. `--help` doesn't say that this option can be repeated, but `--accept` and `--except` can be,
+  so it's an easy slip. Even a misspelled hold stops both commands.
+- Seen: `plan` holds nothing, and `apply` prints `moved coral to packets/cy/from-ann/coral`. Both
+  exit with 0, with nothing on standard error. With the files in the other order, `plan` holds it.
+
+**5. `plan` takes four minutes and 9 GB if one folder's readers are a long list of names.**
+- Input: the project's folder has a row that names 2,000 readers, `p0;p1;…`, as when an export spells
+  a group out. It has 100,000 files in 5,000 subfolders. Each file is owned by one of those people,
+  drawn at random, and its readers are the lead, `p0`, and one more who is drawn.
+- Right: about 1.3 s and 150 MB, which is what it takes if that one cell is `@dept`, a roster of the
+  same people. The preview is the same, and `apply` takes a second either way.
+- Seen: 242 s and 9.4 GB. For 20,000 files, it's 55 s and 1.9 GB, and not 0.2 s. With 500 names, and
+  two drawn readers for each of 20,000 files, it's still 14 s.
+
+**6. A file is held for `--max-keepers` although the plan has fewer keepers than that.**
+- Input: the default limit of 3, and these files of Ann's in `coral`, with their readers:
+
+      f1/1  bob;cy      f2/3  bob;dee      g/7  eve
+      f1/2  bob;cy      f2/4  bob;dee
+      f1/5  cy          f2/6  dee
+
+- Right: Cy gets `f1/`, Dee `f2/` and Eve `g/`, which is three keepers. README.md says that others are
+  added for what's left, up to the limit, and that no more is held than has to be. `--max-keepers 4`
+  gives just those three packets.
+- Seen: `6 in 2 packets`, and `g/` is held "as one more keeper would scatter the work". Both packets
+  say "may already read parts that bob may not", though Bob gets nothing. It's rare: none of 1,000
+  small drawn projects held a file this way, and one named a keeper who got nothing.
+
+**7. The `Why` lines of a split project say things that aren't so.** A successor is sent these.
+- Input: only Bob may read `coral/a/1` and `a/2`, both he and Cy may read `b/1` and `b/2`, and only Cy
+  may read `b/3`. Cy edited all three files in `b/` four days ago.
+- Right: Cy gets `b/`, and has "edited 3 files here in the last 90 days". That's the count both for
+  the project and for that packet.
+- Seen: Cy gets `b/`, and has "edited 1 file here". In a like case where Cy owned and edited `b/1` and
+  `b/2`, and not `b/3`, the packet mentions no edits and no files owned.
+- Also: if coral's readers are `*`, and Cy may read one of its three files and Mia all three, Cy's
+  packet says "(1 of 3 files)" and "may already read the most of it".
+
+### For the owner to decide
+
+These follow README.md or NOTES.md, or neither speaks of them, but could hurt someone. Each was seen.
+
+- **A hold or a personal mark on a link covers only the link.** If `coral/current` leads to
+  `coral/2025`, then with `hold,coral/current/,,` the link stays and the folder is handed over. A
+  link that's marked personal is sealed, and its folder handed over. The preview shows this, but
+  nothing warns of it. Should a hold on a link to a folder be a bad row, as one below a link is?
+- **A misspelled personal mark above the leaver's folder gets no warning at all,** if its readers are
+  `*`. With `home,bob,*,,personal,,` and Ann's `Home/ann`, her folder goes to Mia.
+- **The tree's own name is never personal.** `plan Personal`, where Ann owns `.`, hands over `cv.txt`
+  if its row lets anyone read it.
+- **The warning that a successor has no folder in `--to` comes only once.** `apply` then makes that
+  folder private to whoever ran it. The next leaver's packet lands there with no warning, and the
+  successor can't open either.
+- **A folder that comes back after its handover can't be handed over to the same person.** If a sync
+  client or a job makes `coral/a/y` after `coral/` went to Cy, the new plan moves `coral/` whole, and
+  `apply` refuses, as Cy's packet has that name. It's the same dead end as bug 2.
+- **A later run can change the owner of a folder that has already moved.** If one more file goes into
+  `from-ann/coral/a`, which moved whole before, that folder becomes the successor's. README.md says
+  that moved files keep their owners.
+- **Anyone who can read the tree's top can keep `apply` from running,** by holding a shared `flock` on
+  it. After 10 s it says only `tree: it's busy`.
+- **Many `give` rows for one project are slow.** 500 of them, one for each student so that each gets
+  their own files, took 43 s for 100,000 files.
