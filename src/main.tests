@@ -2442,3 +2442,43 @@ test "wherever there's clutter, before the plan or after it, apply moves all tha
     expect_carried_out(moves, before, contents_of("."))
   })
 }
+
+// Options that are given twice.
+
+test "a second file of decisions doesn't take the place of the first" with scenarios {
+  rows = "{coral_rows}coral/ethics/b.txt,ann,*,,,,\n"
+  with_decisions("hold,coral/ethics,,", rows, ["a.txt", "ethics/b.txt"], () => {
+    write_file("declines.csv", "{fixtures.decisions_header}decline,coral,,cy")
+    expect run_command(plan_share).exit_code == 0
+    command = each("{plan_command} --out new.json", Text(accept_bob))
+    expect_repeat_refused("{command} {decided} --decisions declines.csv", "--decisions")
+  })
+}
+
+fn expect_repeat_refused(command: Str, option: Str) {
+  before = contents_of(".")
+  run = run_command(command)
+  expect (run.exit_code, run.stdout) == (2, "")
+  expect run.stderr.contains("{option} was given twice")
+  expect contents_of(".") == before
+}
+
+test "only --accept and --except may be repeated, even with the same value" with scenarios {
+  (command, options) = each(
+    ("plan tree", "--leaver ann {records} {decided} --max-keepers 2 --as-of 2027-01-01 --out new"),
+    ("show plan.json", Text("--for cy")),
+    ("apply tree plan.json", "{records} {decided} --accept cy --to out --seal vault --except lab"),
+  )
+
+  with_plan(() => {
+    write_decisions("")
+    for pair in options.words().list().chunks(2) {
+      repeated = "{command} {options} {pair.join("=")}"
+      if pair[0] is "--accept" | "--except" {
+        expect run_command(repeated).exit_code == 0
+      } else {
+        expect_repeat_refused(repeated, pair[0])
+      }
+    }
+  })
+}
