@@ -26,6 +26,7 @@
 10. Nothing that a `hold` covers moves, and nobody receives what they declined.
 11. No decision gives anyone personal material or a file that they weren't already allowed to read,
     or gives anything to someone who's leaving.
+12. No option is silently dropped.
 
 ## Other rules
 - The listing says who may read, and not the modes on the disk. A reader has to be allowed by the

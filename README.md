@@ -48,6 +48,9 @@ The `--to` and `--seal` folders may be in the tree. When a successor leaves too,
 everything in `--seal`, is refused. `apply` only knows the folders that it's given, so keep to the
 same two, and check the plan before you use `--seal` without `--to`.
 
+Only `--accept` and `--except` may be given more than once. Any other repeat is a bad option, even
+with the same value.
+
 It exits with 0 when it's done, 1 if a move was refused and none was made, 2 for a bad option or
 input, and 3 if it stopped partway. After a stop or a crash, run the same `apply` again.
 

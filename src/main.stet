@@ -298,7 +298,7 @@ fn run(command: Command) {
 }
 
 fn main() -> u8 {
-  command = cli.read<Command>("handover") catch e { return cli.report(e) }
+  command = cli.read<Command>("handover", reject_repeats: true) catch e { return cli.report(e) }
   run(command) catch e {
     return match e {
       NotStarted(stop) => {
