@@ -2482,3 +2482,38 @@ test "only --accept and --except may be repeated, even with the same value" with
     }
   })
 }
+
+// Personal marks that match nothing in the tree.
+
+fn marked(path: Str) -> Text { "handover: marked personal, but not in the tree: {path}\n" }
+
+test "plan warns of a misspelled personal mark above the leaver's folder" with scenarios {
+  rows = "home,bob,*,,personal,,\nHome/ann,ann,*,,,,\nHome/ann/a.txt,ann,*,,,,\n"
+  with_share(rows, ["Home/ann/a.txt"], () => {
+    expect run_command(plan_share) == CommandResult {
+      stdout: """
+        Handover of ann's folders, planned on 2026-01-05
+        1 file: 1 in 1 packet, 0 to seal, 0 held
+
+        Packet for mia: 1 file
+          Home/ann/ (1 file)
+          Why, for branch Home/ann (1 of 1 file):
+            - is the leaver's nearest remaining manager
+            - may already read all of it, so it stays together
+
+        """,
+      stderr: marked("home"),
+    }
+  })
+}
+
+test "plan warns of a personal mark in the wrong case, on a disk that ignores case" with scenarios {
+  with_share(
+    "ann,ann,*,,,,\nann/coral/Dives,ann,*,,personal,,\n",
+    ["ann/coral/dives/1.csv"],
+    () => {
+      main_host().edit_disk(disk => { disk.ignores_case = true })
+      expect run_command(plan_share).stderr == marked("ann/coral/Dives")
+    },
+  )
+}
