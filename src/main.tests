@@ -1742,23 +1742,7 @@ type DrawnRows = List<(RowName, RowNames, RowReaders)> where it.size <= 12
 
 const files_around: List<Text> = ["f", "a/f", "a/a/f", "locked/f", "unlistable/f"]
 
-fn is_known_missing(path: Str) -> Bool {
-  is_there = path == "link" or files_around.any(file => "{file}/".starts_with("{path}/"))
-  not is_there and not path.starts_with("link/") and not path.starts_with("locked/")
-}
-
-test "plan names each outermost restricted row that isn't there, and changes nothing else" (
-  drawn: DrawnRows,
-  ignores_case: Bool,
-) with scenarios {
-  set_time_limit(120s)
-  rows = Map.of(drawn, ((first, rest, readers)) => {
-    (([first] + rest).map(name => Text(name.text)).join("/"), readers)
-  })
-
-  missing = rows.keys().filter(path => not rows[path].has_star and is_known_missing(path))
-  named = missing.filter(path => not missing.any(above => path.starts_with("{above}/")))
-
+fn with_things_around(ignores_case: Bool, scene: fn()) {
   with_share(coral_rows, files_around + ["coral/a.txt"], () => {
     main_host().edit_disk(disk => { disk.ignores_case = ignores_case })
     main_host().run_function(() => {
@@ -1771,6 +1755,29 @@ test "plan names each outermost restricted row that isn't there, and changes not
       }
     })
 
+    scene()
+  })
+}
+
+fn drawn_path(first: RowName, rest: RowNames) -> Text {
+  ([first] + rest).map(name => Text(name.text)).join("/")
+}
+
+fn is_known_missing(path: Str) -> Bool {
+  is_there = path == "link" or files_around.any(file => "{file}/".starts_with("{path}/"))
+  not is_there and not path.starts_with("link/") and not path.starts_with("locked/")
+}
+
+test "plan names each outermost restricted row that isn't there, and changes nothing else" (
+  drawn: DrawnRows,
+  ignores_case: Bool,
+) with scenarios {
+  set_time_limit(120s)
+  rows = Map.of(drawn, ((first, rest, readers)) => (drawn_path(first, rest), readers))
+  missing = rows.keys().filter(path => not rows[path].has_star and is_known_missing(path))
+  named = missing.filter(path => not missing.any(above => path.starts_with("{above}/")))
+
+  with_things_around(ignores_case, () => {
     stdout = run_command(plan_share).stdout
     plan = read_file("plan.json") else panic("it was saved")
     write_listing(
@@ -2516,4 +2523,56 @@ test "plan warns of a personal mark in the wrong case, on a disk that ignores ca
       expect run_command(plan_share).stderr == marked("ann/coral/Dives")
     },
   )
+}
+
+test "plan names each personal mark that isn't there, in the listing's order" (
+  drawn: DrawnRows,
+  is_anns: Bool,
+  ignores_case: Bool,
+) with scenarios {
+  set_time_limit(120s)
+  paths = Set.of(drawn.map(((first, rest, _)) => drawn_path(first, rest))).keys()
+  marks = paths.filter(path => path != "a")
+  rows = "{coral_rows}a,{if is_anns { "ann" } else { "mia" }},*,,,,\n"
+
+  with_things_around(ignores_case, () => {
+    write_listing(rows + mark_rows(marks.filter(path => not is_known_missing(path))))
+    stdout = run_command(plan_share).stdout
+    plan = read_file("plan.json") else panic("it was saved")
+
+    write_listing(rows + mark_rows(marks))
+    stderr = marks.filter(path => is_known_missing(path)).map(path => marked(path)).join("")
+    expect run_command(plan_share) == CommandResult { stdout, stderr }
+    expect read_file("plan.json") == plan
+  })
+}
+
+fn mark_rows(paths: [Text]) -> Text { paths.map(path => "{path},mia,*,,personal,,\n").join("") }
+
+// Home folders often lie in one that can be passed through but not listed.
+test "a wrong case is found below a folder that can't be listed, in any kind of row"
+    with scenarios {
+  with_things_around(each(false, true), () => {
+    main_host().edit_disk(disk => { disk.files["tree/unlistable/a/f"] = [] })
+    (right, wrong) = ("unlistable/a/f", "unlistable/a/F")
+    write_listing("{coral_rows}{right},mia,,,personal,,\n{wrong},mia,,,personal,,\n")
+    expect run_command(plan_share).stderr == marked(wrong) + restricted(wrong)
+
+    write_decisions("hold,{right},,\nhold,{wrong},,")
+    expect run_command("{plan_share} {decided}")
+      == stopped(2, "decisions.csv, line 3: {wrong} wasn't found in the tree")
+  })
+}
+
+test "a personal mark below a link still stops plan if it's in the leaver's folders"
+    with scenarios {
+  with_department(() => {
+    main_host().run_function(() => {
+      file_details.make_symlink("coral", "tree/ann/old") catch e { panic("{e}") }
+    })
+
+    write_listing("{listing_rows}ann/old/dives,ann,*,,personal,,")
+    expect run_command(plan_command)
+      == stopped(2, "tree/ann/old: it's a symbolic link, which isn't followed")
+  })
 }
