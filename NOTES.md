@@ -53,6 +53,10 @@
 - The warnings of restricted rows come after all others but those about decisions, sorted as text,
   and leave out a row below one that they name. A row that can't be looked up gets none, but one
   below a file does, and so does one whose case is wrong, even on a disk that ignores case.
+- The warnings of personal marks follow the count of the leaver's missing paths, in the listing's
+  order, and leave out no row for being below another. A mark that can't be looked up stops `plan` if
+  it's the leaver's or in their folders, and otherwise gets none.
+- On a disk that ignores case, a name directly in a folder that can't be listed may be in any case.
 - Names of people and projects ignore case, and paths don't. A person or a path that's listed twice
   is refused, except in the decisions.
 - A record's last line needs no line ending.

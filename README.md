@@ -70,9 +70,10 @@ They're CSV files with a header. Every column has to be there, and others are ig
 | | `edited_by`, `edited_on` | the last edit, or blank |
 
 To be allowed to read a file, someone has to be let in by its row and by that of each listed folder
-above it. `plan` warns of a row, anywhere in the listing, whose readers lack `*` and whose path
-isn't in the tree:
+above it. `plan` warns of a row, anywhere in the listing, that's marked personal or whose readers lack
+`*`, if its path isn't in the tree as it's spelled:
 
+    handover: marked personal, but not in the tree: home
     handover: restricted, but not in the tree: coral/reviews
 
 The file may just have been deleted, so the plan is made all the same. But **such a row protects

@@ -14,12 +14,12 @@ pub data Survey {
 }
 
 pub fn survey(top: io.Folder, listing: Listing, leaver: Str) -> Survey {
-  var found = Survey {}
+  var found = Survey {}, names = NamesByFolder()
   for place, row in listing.rows {
-    if row.kind == :personal
-        and listing.owned_depth(leaver, place) is not none
-        and not top.exists(places.path(place)) {
-      found.missing_personal.push(place)
+    if row.kind == :personal {
+      // A mark that can't be looked up only stops the survey if it's in the leaver's folders.
+      if listing.owned_depth(leaver, place) is not none { _ = top.exists(places.path(place)) }
+      if is_there(top, place, edit names) == false { found.missing_personal.push(place) }
     }
 
     if row.access.owner != leaver or listing.owned_depth(leaver, place) != place.size { continue }
@@ -60,31 +60,39 @@ fn is_below_any(place: [Text], folders: Set<Place>) -> Bool {
   false
 }
 
-// The folders that have been listed so far.
-pub type NamesByFolder = Map<Place, Set<Text>>
+// The folders that have been listed so far, with none for one that couldn't be.
+pub type NamesByFolder = Map<Place, Set<Text>?>
 
 // Returns none for what can't be looked up. The folders' own lists come first, because a disk that
 // ignores case finds a path that no row of that spelling applies to.
 pub fn is_there(top: io.Folder, place: [Text], edit names: NamesByFolder) -> Bool? {
-  is_spelled: Bool? = is_spelled_so(top, place, edit names) catch _ { none }
+  is_spelled = is_spelled_so(top, place, edit names)
   if is_spelled == true { return true }
 
   exists = top.exists(places.path(place)) catch _ { return none }
   exists and is_spelled != false
 }
 
-fn is_spelled_so(top: io.Folder, place: [Text], edit names: NamesByFolder) -> Bool {
+// Returns none if a folder on the way can't be listed, and the others all have their names.
+fn is_spelled_so(top: io.Folder, place: [Text], edit names: NamesByFolder) -> Bool? {
   // A folder that has been listed was found by its spelling, so those above it needn't be asked.
   var known = max(place.size - 1, 0)
   while known > 0 and not names.has(place[..known]) { known -= 1 }
 
+  var answer: Bool? = true
   for depth in known..place.size {
     folder = place[..depth]
-    if not names.has(folder) { names[folder] = Set.of(top.list_names(places.path(folder))) }
-    if not names[folder].has(place[depth]) { return false }
+    if not names.has(folder) {
+      names[folder] = Set.of(top.list_names(places.path(folder))) catch _ { none }
+    }
+
+    match names[folder] {
+      some(listed) => if not listed.has(place[depth]) { return false }
+      none => answer = none
+    }
   }
 
-  true
+  answer
 }
 
 // Returns the leaves that would move along with this place, or none if nothing is there.
