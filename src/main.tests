@@ -2576,3 +2576,62 @@ test "a personal mark below a link still stops plan if it's in the leaver's fold
       == stopped(2, "tree/ann/old: it's a symbolic link, which isn't followed")
   })
 }
+
+// Sealing what's left once a hold is lifted.
+
+test "a file whose hold is lifted is sealed beside what was sealed before" with scenarios {
+  files: List<Text> = ["a.txt", "Personal/case.txt", "Personal/cv.txt"]
+  with_decisions("hold,coral/Personal/case.txt,,", coral_rows, files, () => {
+    expect run_command("{plan_share} {decided}").exit_code == 0
+    expect run_command("{seal_only} {decided}").exit_code == 0
+    expect run_command(plan_share).exit_code == 0
+
+    sealed = "vault/personal-ann/coral/Personal"
+    write_file("{sealed}/case.txt", "something else")
+    expect run_command(seal_only)
+      == refused("coral/Personal/case.txt: {sealed}/case.txt already exists")
+    remove_file("{sealed}/case.txt")
+
+    for verb in ["moved", "already moved"] {
+      expect run_command(seal_only) == CommandResult {
+        stdout: "{verb} coral/Personal/FORWARDED-ann.txt to {sealed}/FORWARDED-ann.txt\n"
+          + "{verb} coral/Personal/case.txt to {sealed}/case.txt\n",
+      }
+
+      for name in ["case.txt", "cv.txt"] {
+        expect read_file("{sealed}/{name}") == "coral/Personal/{name}"
+      }
+
+      expect read_file("tree/coral/Personal/FORWARDED-ann.txt") == "{note_heading}{sealing_line}"
+    }
+  })
+}
+
+test "a personal folder is split as far down as its note, and no further" with scenarios {
+  personal: List<Text> = ["hr/case.txt", "photos/1.jpg", "photos/2.jpg"]
+  files = [Text("coral/a.txt")] + personal.map(path => "coral/Personal/{path}")
+  rows = "coral,ann,@coral,coral,,,\n" + files.map(path => "{path},ann,*,,,,\n").join("")
+  with_share(rows, files, () => {
+    write_file("rosters.csv", "project,person,role\ncoral,cy,member\n")
+    write_file("tree/coral/Personal/hr/FORWARDED-ann.txt", "{note_heading}{sealing_line}")
+    expect run_command(plan_share) == CommandResult {
+      stdout: """
+        Handover of ann's folders, planned on 2026-01-05
+        5 files: 1 in 1 packet, 4 to seal, 0 held
+
+        Packet for cy: 1 file
+          coral/a.txt
+          Why, for project coral (1 of 1 file):
+            - is on the project's roster
+            - reported to the leaver
+            - may already read all of it, so it stays together
+
+        Personal, for the sealed holding area: 4 files
+          coral/Personal/hr/FORWARDED-ann.txt
+          coral/Personal/hr/case.txt
+          coral/Personal/photos/ (2 files)
+
+        """,
+    }
+  })
+}
