@@ -2635,3 +2635,71 @@ test "a personal folder is split as far down as its note, and no further" with s
     }
   })
 }
+
+// The drawn things lie in few folders, so that one folder's holds are lifted at different times.
+table Nook | path: Str          | is_personal: Bool {
+  work     | "own/a"            | false
+  diary    | "own/Personal"     | true
+  deeper   | "own/Personal/a"   | true
+  deepest  | "own/Personal/a/b" | true
+  home     | "Private"          | true
+}
+
+type Round = first | second | third | last
+
+// A hold covers the thing, or else its folder, until the plan of that round.
+data HeldThing {
+  nook: Nook,
+  is_empty_folder: Bool,
+  is_marked: Bool,
+  holds_nook: Bool,
+  until: Round,
+}
+
+type HeldThings = List<HeldThing> where it.size <= 8
+
+test "however holds are lifted, each plan seals all that's free and replaces nothing" (
+  things: HeldThings,
+) with scenarios {
+  set_time_limit(120s)
+  paths = List.filled_by(things.size, at => "{things[at].nook.path}/{at}")
+  var rows = "{spot_rows}"
+  for at, thing in things {
+    rows.add("{paths[at]},ann,*,,{if thing.is_marked { "personal" } else { "" }},,\n")
+  }
+
+  with_share(rows, ["spare/unlisted.txt"], () => {
+    for at, thing in things {
+      path = "tree/{paths[at]}"
+      if thing.is_empty_folder {
+        main_host()
+          .run_function(() => io.make_folders(system.any_path(path)) catch e { panic("{e}") })
+      } else {
+        write_file(path, path)
+      }
+    }
+
+    for round in Round.all {
+      var holds = List<Text>()
+      for at, thing in things {
+        if Int(round) >= Int(thing.until) { continue }
+        holds.push(if thing.holds_nook { thing.nook.path } else { paths[at] })
+      }
+
+      write_decisions(holds.map(path => "hold,{path},,\n").join(""))
+      (command, _) = plan_everything(decided)
+      sealed_before = contents_of("vault")
+      expect run_command("{command} {decided}").exit_code == 0
+      after = contents_of(".")
+      for path, contents in sealed_before { expect after.get("vault/{path}") == some(contents) }
+      for at, thing in things {
+        is_held = holds.any(held => "{paths[at]}/".starts_with("{held}/"))
+        expect after.has("vault/personal-ann/{paths[at]}")
+          == ((thing.is_marked or thing.nook.is_personal) and not is_held)
+      }
+
+      expect run_command("{command} {decided}").exit_code == 0
+      expect contents_of(".") == after
+    }
+  })
+}

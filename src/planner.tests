@@ -509,6 +509,7 @@ fn Model.parcel_at(self, fates: [Fate], folder: Str) -> Parcel? {
 
   inside = @those(at => @path(at).starts_with("{folder}/"))
   files = inside.count(at => @items[at].form is not :empty_folder)
+  if inside.any(at => @items[at].form is :note and fates[at] is :seal) { return none }
   if inside.all(at => fates[at] == fates[inside[0]]) {
     return Parcel { is_folder: true, files, fate: fates[inside[0]] }
   }
