@@ -27,6 +27,8 @@
 11. No decision gives anyone personal material or a file that they weren't already allowed to read,
     or gives anything to someone who's leaving.
 12. No option is silently dropped.
+13. The leaver's personal material can be sealed once its hold is lifted, and nothing sealed is
+    replaced.
 
 ## Other rules
 - The listing says who may read, and not the modes on the disk. A reader has to be allowed by the
@@ -80,6 +82,9 @@
   else moves. The note that replaces it stays, and later runs report it as already moved. If
   it's only sealed by a later run, it gets the handovers' lines, keeps its mode, and takes those
   lines with it. Running the earlier `apply` again writes them back.
+- A link or a folder of the note's name isn't a note, so it doesn't split a folder that's sealed.
+- A note that's to be sealed stays, and is reported as already moved, if something has its new path
+  and nobody has added to it.
 - A file of the note's name that stays, even a colleague's personal one or one that a `hold` covers,
   keeps what it had and its mode, and gets the note's lines below that.
 - Only its owner may be able to open the `--seal` folder, or write to the `--to` folder. They have to

@@ -131,6 +131,10 @@ project together apply to that rest alone.
 `apply` refuses, with 1, a move that includes anything that's held or that its successor declined,
 even from an older plan. A `give` only takes effect through a new plan.
 
+To lift a hold, take its row out and plan again. A folder with a forwarding note at or below it isn't
+sealed as one parcel. What's in it is sealed in parcels as large as that allows, the note included,
+and lands beside whatever was sealed before. So leave the notes in place until all is sealed.
+
 A bad row stops either command with 2. That's an unknown decision, the wrong cells filled, a person
 who isn't on the staff list, a `give` to someone with a leaving date, or a `hold` whose path isn't in
 the tree or whose project isn't in the listing. Of other rows that fall short, `plan` only warns:
@@ -220,8 +224,9 @@ touches it.
   rows, listing the tree, and the exit codes.
 - That only what's in the leaver's folders moves, and not before their leaving date.
 - That `plan` ends with a plan, and that `apply` succeeds when nothing has changed. Both are tried
-  on drawn trees, which also check where each file ends up. But `apply` does refuse a personal folder
-  if an earlier run sealed part of it, as when a `hold` has since been lifted (see REVIEWS.md).
+  on drawn trees, which also check where each file ends up.
+- That personal material can be sealed once its hold is lifted. Drawn holds are lifted one plan at a
+  time.
 - Which of the possible successors is chosen, where a branch starts, and that no more is held than
   has to be when a project can't stay together.
 - That the rest is divided as if what's held and given weren't there and what's declined couldn't be

@@ -2636,6 +2636,18 @@ test "a personal folder is split as far down as its note, and no further" with s
   })
 }
 
+// Splitting the folder would put these in the way of its note.
+test "a personal folder is sealed whole if only a link or a folder has the note's name"
+    with scenarios {
+  with_plan(() => {
+    put_obstacle("tree/ann/coral/Personal/FORWARDED-ann.txt", each(:link, :folder))
+    expect run_command(plan_share).exit_code == 0
+    expect run_command(seal_only) == CommandResult {
+      stdout: "moved ann/coral/Personal to vault/personal-ann/ann/coral/Personal\n",
+    }
+  })
+}
+
 // The drawn things lie in few folders, so that one folder's holds are lifted at different times.
 table Nook | path: Str          | is_personal: Bool {
   work     | "own/a"            | false

@@ -285,7 +285,7 @@ fn Mover.inspect(self, move: Move) -> Step {
     fail refused(move.place, "{area.folder.name_of(target)} already exists")
   }
 
-  is_folder = leaves != [Leaf { place: move.place }]
+  is_folder = leaves.any(leaf => leaf.is_folder or leaf.place != move.place)
   if @areas.keeps(@departure.leaver, move.place, is_folder) {
     fail refused(move.place, "it has been moved once already")
   }

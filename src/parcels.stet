@@ -1,6 +1,7 @@
 // Draws the boundaries. A parcel is a file, or a folder with all that's in it, and moves in one
 // piece.
 import ./fates { Fate, Verdict }
+import ./forwarding
 import ./places { Place }
 import ./safety { Leaf }
 import ./ties { Departure }
@@ -24,7 +25,8 @@ fn wrap_contents(departure: Departure, verdicts: [Verdict], depth: Size, edit pa
         parcels[single.leaf.place] = parcel_of([single], single.leaf.is_folder, single.fate)
       }
     } else if departure.outermost_depth(leaf) <= depth + 1
-        and shared_fate(departure, group) is some(fate) {
+        and shared_fate(departure, group) is some(fate)
+        and not (fate is :seal and has_note(departure.leaver, group)) {
       parcels[leaf.place[..depth + 1]] = parcel_of(group, true, fate)
     } else {
       wrap_contents(departure, group, depth + 1, edit parcels)
@@ -47,6 +49,14 @@ fn shared_fate(departure: Departure, verdicts: [Verdict]) -> Fate? {
   }
 
   fate
+}
+
+// A note shows that part of this folder may have been sealed, which took the folder's own new name.
+fn has_note(leaver: Str, verdicts: [Verdict]) -> Bool {
+  name = forwarding.note_name(leaver)
+  verdicts.any((Verdict { leaf, .. }) => {
+    not (leaf.is_folder or leaf.is_special) and leaf.place.last() == name
+  })
 }
 
 fn parcel_of(verdicts: [Verdict], is_folder: Bool, fate: Fate) -> Parcel {

@@ -523,7 +523,7 @@ fn Model.parcel_at(self, fates: [Fate], folder: Str) -> Parcel? {
 
 // Returns the outermost parcel that an item is in, with its path.
 fn Model.parcel_around(self, fates: [Fate], at: Size) -> (Text, Parcel) {
-  Leaf { place, is_folder } = @leaf(at)
+  Leaf { place, is_folder, .. } = @leaf(at)
   for depth in 1..place.size {
     folder = place[..depth].join("/")
     if @parcel_at(fates, folder) is some(parcel) { return (folder, parcel) }

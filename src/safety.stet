@@ -8,7 +8,11 @@ import ./places { Place }
 pub data Records { staff: Staff, rosters: Rosters, listing: Listing, decisions: Decisions }
 
 // A file, a link or an empty folder. Any other folder is judged by the leaves below it.
-pub data Leaf { place: Place, is_folder: Bool = false }
+pub data Leaf {
+  place: Place,
+  is_folder: Bool = false,
+  is_special: Bool = false,  // a link, a pipe or the like
+}
 
 pub type Destination = successor(Person) | sealed
 

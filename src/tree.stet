@@ -98,7 +98,11 @@ fn is_spelled_so(top: io.Folder, place: [Text], edit names: NamesByFolder) -> Bo
 // Returns the leaves that would move along with this place, or none if nothing is there.
 pub fn leaves_at(top: io.Folder, place: [Text]) -> List<Leaf>? {
   stat = try top.stat(places.path(place))
-  if stat.kind is :folder { leaves_in(top, place) } else { [Leaf { place }] }
+  if stat.kind is :folder { leaves_in(top, place) } else { [leaf_of(place, stat)] }
+}
+
+fn leaf_of(take place: Place, stat: io.Stat) -> Leaf {
+  Leaf { place, is_folder: stat.kind is :folder, is_special: stat.kind is not :file | :folder }
 }
 
 // The place made of the first `depth` names of another, and what's there.
@@ -125,12 +129,11 @@ fn leaves_in(top: io.Folder, folder: [Text]) -> List<Leaf> {
 
   var leaves = List<Leaf>()
   for entry in entries {
-    is_folder = entry.stat.kind is :folder
-    if is_folder and parents.has(entry.name) { continue }
+    if entry.stat.kind is :folder and parents.has(entry.name) { continue }
 
     var place = copy folder
     for name in entry.name.split('/') { place.push(name) }
-    leaves.push(Leaf { place, is_folder })
+    leaves.push(leaf_of(place, entry.stat))
   }
 
   leaves
