@@ -2715,3 +2715,91 @@ test "however holds are lifted, each plan seals all that's free and replaces not
     }
   })
 }
+
+// The reasons that are given for split work.
+
+test "a second keeper's work is counted over the whole project" with scenarios {
+  rows = """
+    coral,ann,@coral,coral,,,
+    coral/a/1,ann,bob,,,,
+    coral/a/2,ann,bob,,,cy,2025-06-01
+    coral/b/1,cy,bob,,,cy,2026-01-01
+    coral/b/2,ann,bob;cy,,,cy,2026-01-01
+    coral/b/3,ann,cy,,,cy,2026-01-01
+    """
+  with_decisions("", rows, ["a/1", "a/2", "b/1", "b/2", "b/3"], () => {
+    expect run_command(plan_share) == CommandResult {
+      stdout: """
+        Handover of ann's folders, planned on 2026-01-05
+        5 files: 5 in 2 packets, 0 to seal, 0 held
+
+        Packet for bob: 2 files
+          coral/a/ (2 files)
+          Why, for project coral (2 of 5 files):
+            - leads the project
+            - has the same manager as the leaver
+            - may already read the most of it
+
+        Packet for cy: 3 files
+          coral/b/ (3 files)
+          Why, for project coral (3 of 5 files):
+            - is on the project's roster
+            - edited 3 files here in the last 90 days
+            - edited 1 file here 3 to 12 months ago
+            - owns 1 file here
+            - reported to the leaver
+            - may already read parts that bob may not
+
+        """,
+    }
+  })
+}
+
+test "a keeper isn't said to read the most if the manager may take more" with scenarios {
+  rows = """
+    coral,ann,*,coral,,,
+    coral/a,ann,cy;mia,,,,
+    coral/x/b,ann,mia,,,,
+    coral/x/c,ann,mia,,,,
+    """
+  packet = """
+    Packet for cy: 1 file
+      coral/a
+      Why, for project coral (1 of 3 files):
+        - is on the project's roster
+        - reported to the leaver
+    """
+  with_decisions("decline,coral/x,,mia", rows, ["a", "x/b", "x/c"], () => {
+    write_file("rosters.csv", "project,person,role\ncoral,cy,member\n")
+    expect run_command(plan_share) == CommandResult {
+      stdout: """
+        Handover of ann's folders, planned on 2026-01-05
+        3 files: 3 in 2 packets, 0 to seal, 0 held
+
+        {packet}
+            - may already read the most of it, apart from the manager
+
+        Packet for mia: 2 files
+          coral/x/ (2 files)
+          Why, for project coral (2 of 3 files):
+            - is the leaver's nearest remaining manager
+            - may already read parts that cy may not
+
+        """,
+    }
+
+    expect run_command("{plan_share} {decided}") == CommandResult {
+      stdout: """
+        Handover of ann's folders, planned on 2026-01-05
+        3 files: 1 in 1 packet, 0 to seal, 2 held
+
+        {packet}
+            - may already read the most of it
+
+        Held in place, as those who may read it declined: 2 files
+          coral/x/ (2 files)
+
+        """,
+    }
+  })
+}
