@@ -547,3 +547,79 @@ test "clutter goes with each folder that it can, and changes no other fate or re
   expect Map.of(plan.parcels.entry_list(), entry => (places.path(entry.key), entry.value))
     == Map.of(all_items, at => model.parcel_around(fates, at))
 }
+
+// A plain model of the reasons, which counts from how one project's files were drawn.
+
+table Age | date: Str    | words: Str {
+  recent  | "2027-01-01" | "in the last 90 days"
+  older   | "2026-06-01" | "3 to 12 months ago"
+  stale   | "2020-01-01" | ""
+}
+
+data Work {
+  owner: Editor,
+  readers: List<Colleague>,
+  decliners: List<Colleague>,
+  editor: Editor,
+  age: Age,
+  is_held: Bool,
+}
+
+fn draw_work(seed: u64) -> List<Work> {
+  var rng = random.new(seed)
+  List.filled_by(rng.below(10), _ => Work {
+    owner: if rng.below(2) == 0 { :ann } else { pick(edit rng, Editor.all) },
+    readers: Colleague.all.filter(who => rng.below(if who is :mia { 2 } else { 4 }) == 0),
+    decliners: Colleague.all.filter(_ => rng.below(8) == 0),
+    editor: pick(edit rng, Editor.all),
+    age: pick(edit rng, Age.all),
+    is_held: rng.below(8) == 0,
+  })
+}
+
+fn Work.may_go_to(self, person: Str) -> Bool {
+  (@owner.name == person or @readers.any(who => who.name == person))
+    and not @decliners.any(who => who.name == person)
+}
+
+fn choices_for(drawn: [Work], limit: KeeperLimit) -> List<Choice> {
+  var rows = "a,ann,*,coral,,,\n", decision_rows = ""
+  for at, work in drawn {
+    (path, readers) = ("a/{at % 3}/{at}.x", work.readers.map(who => Text(who.name)).join(";"))
+    rows.add("{path},{work.owner.name},{readers},,,{work.editor.name},{work.age.date}\n")
+    for who in work.decliners { decision_rows.add("decline,{path},,{who.name}\n") }
+    if work.is_held { decision_rows.add("hold,{path},,\n") }
+  }
+
+  departure = departure_of(rows, decision_rows)
+  make_plan(departure, listed_files(departure), limit).choices
+}
+
+fn work_done_by(person: Str, files: [Work]) -> List<Text> {
+  var lines = List<Text>()
+  for age in [Age.recent, :older] {
+    edited = files.count(work => work.editor.name == person and work.age == age)
+    if edited > 0 {
+      lines.push("edited {edited.with_noun("file", "files")} here {age.words}")
+    }
+  }
+
+  owned = files.count(work => work.owner.name == person)
+  if owned > 0 { lines.push("owns {owned.with_noun("file", "files")} here") }
+  lines
+}
+
+test "each keeper's reasons are true of all the files that the heading counts" {
+  drawn = draw_work(u64(each(0..1000)))
+  files = drawn.filter(work => not work.is_held)
+  for Choice { successor, all_files, reasons, .. } in choices_for(drawn, each(1, 5)) {
+    expect all_files == files.size
+    expect reasons.filter(reason => reason.contains(" here")) == work_done_by(successor, files)
+
+    ending = reasons[reasons.size - 1].strip_prefix("may already read the most of it") else continue
+    own = files.count(work => work.may_go_to(successor))
+    expect ["bob", "cy"].all(member => files.count(work => work.may_go_to(member)) <= own)
+    is_outread = files.count(work => work.may_go_to("mia")) > own
+    expect ending == if is_outread { ", apart from the manager" } else { "" }
+  }
+}
