@@ -94,6 +94,10 @@ a draw goes by role, recent activity and reporting lines. Others are added only 
 to `--max-keepers` (3), and the leaver's manager is the last resort. Folders with no project are
 divided in the same way, by branch. NOTES.md has the details.
 
+Each keeper's `Why` lines count their edits and files over all that the heading's "of N files" counts.
+If the manager may read more of those than the first keeper, leaving out what each declined, that
+keeper `may already read the most of it, apart from the manager`, even if the manager gets nothing.
+
 ## Desktop clutter
 
 Clutter is a file that has no row and is named exactly `.DS_Store`, `Thumbs.db` or `desktop.ini`. It

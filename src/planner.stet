@@ -11,7 +11,7 @@ import ./places
 import ./safety { Leaf }
 import ./scattering
 import ./subjects
-import ./ties { Departure }
+import ./ties { Activities, Departure, Tie }
 
 // Why a successor gets some or all of a subject's files.
 pub data Choice {
@@ -197,6 +197,7 @@ fn projects_reduced_by(departure: Departure, fixed: [Verdict]) -> Set<Text> {
 
 fn explain(departure: Departure, subject: Str, division: keepers.Division) -> List<Choice> {
   files = division.verdicts.filter(verdict => not verdict.leaf.is_folder)
+  activities = Activities.of(departure, files.map(verdict => verdict.leaf))
   var choices = List<Choice>()
   for turn, tie in division.team {
     share = files.count(verdict => verdict.fate == :hand_over(tie.person))
@@ -208,9 +209,12 @@ fn explain(departure: Departure, subject: Str, division: keepers.Division) -> Li
         and departure.records.has_declined(first, verdict.leaf.place)
     })
 
-    var reasons = tie.reasons()
+    // A later keeper's own tie only counts the files that were left when they were chosen.
+    var reasons = Tie { ..tie, activity: activities.done_by(tie.person) }.reasons()
     if share == files.size {
       reasons.push("may already read all of it, so it stays together")
+    } else if turn == 0 and manager_may_take_more(departure, tie.person, files) {
+      reasons.push("may already read the most of it, apart from the manager")
     } else if turn == 0 {
       reasons.push("may already read the most of it")
     } else if takes_declined {
@@ -229,4 +233,11 @@ fn explain(departure: Departure, subject: Str, division: keepers.Division) -> Li
   }
 
   choices
+}
+
+fn manager_may_take_more(departure: Departure, keeper: Str, files: [Verdict]) -> Bool {
+  records = departure.records
+  manager = records.staff.staying_manager_of(departure.leaver) else return false
+  files.count(file => records.may_take(manager, file.leaf))
+    > files.count(file => records.may_take(keeper, file.leaf))
 }

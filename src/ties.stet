@@ -70,7 +70,9 @@ pub fn Activities.add(edit self, departure: Departure, leaf: Leaf) {
   if age <= 90 { activity.recent_edits += 1 } else { activity.older_edits += 1 }
 }
 
-pub fn Activities.weight_of(self, person: Str) -> Int { @by_person.get(person)?.weight() else 0 }
+pub fn Activities.done_by(self, person: Str) -> Activity { @by_person.get(person) else Activity {} }
+
+pub fn Activities.weight_of(self, person: Str) -> Int { @done_by(person).weight() }
 
 pub fn Activities.most_active(self) -> Person? {
   @by_person.keys().min_by(person => (-@weight_of(person), person[..]))
@@ -118,7 +120,7 @@ pub fn rank(departure: Departure, project: Text?, leaves: [Leaf], people: [Perso
       none
     }
 
-    activity = activities.by_person.get(person) else Activity {}
+    activity = activities.done_by(person)
     line = line_to(departure, person)
     share = if total_weight == 0 { 0 } else { activity_points * activity.weight() / total_weight }
     Tie { person, role, activity, line, points: role_points(role) + share + (line?.points else 0) }
