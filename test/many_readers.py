@@ -11,7 +11,7 @@ FILES = int(os.environ.get("FILES", 20_000))
 FILES_PER_FOLDER = 20
 
 people = [f"p{n}" for n in range(2_000)]
-groups = {"dept": people}
+groups = {"dept": people, "half": people[::2]}
 folders = [f"coral/{n}" for n in range(FILES // FILES_PER_FOLDER)]
 files = [f"{folder}/{n}.csv" for folder in folders for n in range(FILES_PER_FOLDER)]
 
@@ -64,5 +64,20 @@ def compare(case, rows):
 
 
 rng = random.Random(1)
-file_rows = [f"{file},{rng.choice(people)},p0;{rng.choice(people)}," for file in files]
-compare("one long list", ["coral,ann,@dept,coral", *file_rows])
+
+
+# Each row has a drawn owner, and each ? in its readers is a drawn person.
+def rows_for(paths, readers):
+    for path in paths:
+        names = [rng.choice(people) if name == "?" else name for name in readers.split(";")]
+        yield f"{path},{rng.choice(people)},{';'.join(names)},"
+
+
+# Without p0 or a group among a file's readers, the work is split and most of it is held.
+for of_folders in [None, "*", "@half", "@coral;?;?"]:
+    for of_files in ["p0;?", "?;?", "*", "@coral;?"]:
+        folder_rows = rows_for(folders, of_folders) if of_folders else []
+        rows = [*folder_rows, *rows_for(files, of_files)]
+        for project in ["coral", ""]:
+            case = f"{project or 'branches'}, folders {of_folders}, files {of_files}"
+            compare(case, [f"coral,ann,@dept,{project}", *rows])
