@@ -247,7 +247,8 @@ touches it.
 - Recovery from kills, power cuts, disk errors and a second run at the same time.
 
 A tree of 500,000 files took about 9 s and 750 MB to plan, or 17 s with 4,000 decisions, and under a
-minute to apply.
+minute to apply. A long list of readers costs about what a roster does: 100,000 files in a folder
+that names 2,000 people took 0.6 s and 140 MB either way.
 
 **Not covered.** It trusts the listing about who may read, and looks inside no file but one that has
 a note's name. A file that's saved into a folder in the instant between the last look and the move

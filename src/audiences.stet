@@ -1,13 +1,13 @@
 // Says who may read a file in a form that many files share. If a folder's files have thousands of
 // owners, asking each of those people about each file would take minutes.
-import ./listing { Access, Reader }
+import ./listing { Reader }
 import ./people { Person }
 import ./safety { Leaf, Records }
 
-// For each gate, the readers that stand for many people.
+// For each gate, its readers. Each may stand for many people.
 pub type Groups = List<List<Reader>>
 
-pub fn is_in_groups(records: Records, groups: Groups, person: Str) -> Bool {
+fn is_in_groups(records: Records, groups: Groups, person: Str) -> Bool {
   groups.all(readers => readers.any(reader => records.includes(reader, person)))
 }
 
@@ -26,41 +26,89 @@ pub fn Audience.of(records: Records, leaf: Leaf) -> Audience {
   if records.has_unknown_readers(leaf) { return Audience { groups: [[]], others: Set() } }
 
   gates = records.listing.gates_to(leaf.place)
-  var groups = Groups(), named = Set<Person>()
+  var groups = Groups(), owners = Set<Person>()
   for at, gate in gates {
     invariant every person: Text {
       if is_in_groups(records, groups, person) {
-        every passed in gates[..at] { safety.lets_in(passed, records.rosters, person) }
+        every passed in gates[..at] { safety.lets_in(passed, records, person) }
       } else {
-        named.has(person)
-          or any shut in gates[..at] { not safety.lets_in(shut, records.rosters, person) }
+        owners.has(person) or any shut in gates[..at] { not safety.lets_in(shut, records, person) }
       }
     }
 
-    groups.push(split(gate, edit named))
+    groups.push(gate.readers)
+    owners.add(gate.owner)
   }
 
-  named.retain(
+  owners.retain(
     person => not is_in_groups(records, groups, person) and records.may_read(person, leaf)
   )
-  Audience { groups, others: named }
+  Audience { groups, others: owners }
 }
 
-// Returns a gate's groups, and adds the people that it names to the set.
-fn split(gate: Access, edit named: Set<Person>) -> List<Reader> {
-  claim named.has(gate.owner) and every person in old named { named.has(person) }
-  claim every reader in result { gate.readers.has(reader) }
-  claim every reader in gate.readers {
-    if reader is :person(name) { named.has(name) } else { result.has(reader) }
+// Takes the innermost list of names out of the groups, and returns the same people. Returns none if
+// there's no list, or if it's longer than that of the candidates, who are then quicker to ask.
+fn spell_out(records: Records, groups: Groups, candidates: Size) -> Audience? {
+  claim if result is some(audience) {
+    every person: Text {
+      if is_in_groups(records, audience.groups, person) {
+        is_in_groups(records, groups, person) and not audience.others.has(person)
+      } else {
+        is_in_groups(records, groups, person) == audience.others.has(person)
+      }
+    }
   }
 
-  named.add(gate.owner)
-  var groups = List<Reader>()
-  for reader in gate.readers {
-    if reader is :person(name) { named.add(name) } else { groups.push(reader) }
-  }
+  gate = try groups.find_last_where(readers => readers.last() is some(:named(_)))
+  var rest = copy groups
+  some(:named(list)) = rest[gate].pop() else panic("that's how the gate was found")
+  names = records.listing.name_lists[list]
+  if names.size > candidates { return none }
 
-  groups
+  others = names.filter(person => {
+    is_in_groups(records, groups, person) and not is_in_groups(records, rest, person)
+  })
+
+  Audience { groups: rest, others }
+}
+
+// Some of the candidates that groups let in, and groups that let in the rest of them.
+data Layer { members: List<Person>, rest: Groups? }
+
+// Finds candidates in audiences, and remembers them for the groups that it has met.
+pub type Candidates { people: Set<Person>, layers: Map<Groups, Layer> }
+
+pub fn Candidates.of(people: [Person]) -> Candidates {
+  Candidates { people: Set.of(people), layers: Map() }
+}
+
+pub fn Candidates.any_in(
+  edit self,
+  records: Records,
+  audience: Audience,
+  is_wanted: fn(Str) -> Bool,
+) -> Bool {
+  if audience.others.any(person => @people.has(person) and is_wanted(person)) { return true }
+
+  var groups = copy audience.groups
+  loop {
+    layer = @layers.get_or_insert_by(groups, () => layer_of(records, groups, @people))
+    if layer.members.any(person => is_wanted(person)) { return true }
+    groups = layer.rest else return false
+  }
+}
+
+fn layer_of(records: Records, groups: Groups, people: Set<Person>) -> Layer {
+  match spell_out(records, groups, people.size) {
+    some(audience) => Layer {
+      members: audience.others.intersection(people).keys(),
+      rest: audience.groups,
+    }
+    none => Layer {
+      members: people.filter(person => is_in_groups(records, groups, person)).keys(),
+      rest: none,
+    }
+  }
 }
 
 // Counts the files that each person may read and hasn't declined.
@@ -68,10 +116,12 @@ pub type Tally { by_person: Map<Person, Int>, by_groups: Map<Groups, Int> }
 
 pub fn Tally.new() -> Tally { Tally { by_person: Map(), by_groups: Map() } }
 
+spec fn through(records: Records, entries: [MapEntry<Groups, Int>], person: Str) -> Int {
+  entries.sum(entry => if is_in_groups(records, entry.key, person) { entry.value } else { 0 })
+}
+
 spec fn Tally.through_groups(self, records: Records, person: Str) -> Int {
-  @by_groups.entry_list().sum(entry => {
-    if is_in_groups(records, entry.key, person) { entry.value } else { 0 }
-  })
+  through(records, @by_groups.entry_list(), person)
 }
 
 pub spec fn Tally.count_for(self, records: Records, person: Str) -> Int {
@@ -86,21 +136,54 @@ pub fn Tally.add(edit self, records: Records, leaf: Leaf, files: Size) {
         + if safety.could_take(records, person, leaf) { files } else { 0 }
   }
 
-  @add_for_readers(records, leaf, files)
+  @add_for_audience(records, Audience.of(records, leaf), files)
 
   var decliners = records.decisions.decliners_of(records.listing, leaf.place)
   decliners.retain(person => records.may_read(person, leaf))
   @add_for_each(decliners, -files)
 }
 
-fn Tally.add_for_readers(edit self, records: Records, leaf: Leaf, files: Size) {
+// Counts by person in place of by list, since asking each candidate about each file's list is slow.
+// Groups that only differed in an inner list merge, so an outer one isn't read again for each.
+pub fn Tally.spell_out_lists(edit self, records: Records, candidates: Size) {
+  claim every person: Text {
+    @count_for(records, person) == (old self).count_for(records, person)
+  }
+
+  var has_changed = true
+  while has_changed {
+    invariant every person: Text {
+      @count_for(records, person) == (old self).count_for(records, person)
+    }
+
+    has_changed = false
+    entries = replace(edit @by_groups, Map()).entry_list()
+    for at, entry in entries {
+      invariant every person: Text {
+        @count_for(records, person) + through(records, entries[at..], person)
+          == (old self).count_for(records, person)
+      }
+
+      audience = spell_out(records, entry.key, candidates)
+      if audience is not none { has_changed = true }
+      @add_for_audience(
+        records,
+        audience else Audience { groups: entry.key, others: Set() },
+        entry.value,
+      )
+    }
+  }
+}
+
+fn Tally.add_for_audience(edit self, records: Records, audience: Audience, files: Int) {
   claim every person: Text {
     @count_for(records, person)
       == (old self).count_for(records, person)
-        + if safety.could_already_read(records, person, leaf) { files } else { 0 }
+        + (if is_in_groups(records, audience.groups, person) { files } else { 0 })
+        + if audience.others.has(person) { files } else { 0 }
   }
 
-  Audience { groups, others } = Audience.of(records, leaf)
+  Audience { groups, others } = audience
   @by_groups.get_or_insert(groups, 0) += files
   prove every person: Text {
     @through_groups(records, person)

@@ -1,6 +1,6 @@
 // Chooses a few keepers for one subject, and then divides its folders among them. To take a
 // file, someone has to be allowed to read it, and not have declined it.
-import ./audiences { Audience, Groups, Tally }
+import ./audiences { Audience, Candidates, Tally }
 import ./decisions { Scope }
 import ./fates { Hold, Verdict }
 import ./listing { Access }
@@ -226,20 +226,18 @@ fn Division.hold(edit self, departure: Departure, candidates: [Person], lots: [L
       or (verdict.fate is :hold(_) and any lot in lots { lot.leaves.has(verdict.leaf) })
   }
 
-  people = Set.of(candidates)
   records = departure.records
-  var members_of = Map<Groups, List<Person>>()
+  var people = Candidates.of(candidates)
   for lot in lots {
-    Audience { groups, others } = Audience.of(records, lot.leaves[0])
-    named = others.filter(person => people.has(person))
-    members = members_of.get_or_insert_by(groups, () => {
-      candidates.filter(person => audiences.is_in_groups(records, groups, person))
-    })
-
+    audience = Audience.of(records, lot.leaves[0])
     declines = records.decisions.declined_scopes(records.listing, lot.leaves[0].place)
-    has_reader = not (named.is_empty() and members.is_empty())
-    has_taker = named.any(person => not records.decisions.is_decliner(person, declines))
-      or members.any(person => not records.decisions.is_decliner(person, declines))
+    has_reader = people.any_in(records, audience, _ => true)
+    has_taker = has_reader
+      and people.any_in(
+        records,
+        audience,
+        person => not records.decisions.is_decliner(person, declines),
+      )
     for leaf in lot.leaves {
       @verdicts.push(Verdict { leaf, fate: :hold(why_held(leaf.is_folder, has_reader, has_taker)) })
     }
@@ -262,7 +260,7 @@ fn widest_reader(departure: Departure, project: Text?, lots: [Lot], people: [Per
   }
 
   all_files = lots.sum(lot => lot.files)
-  tally = tally_of(departure, lots)
+  var tally = tally_of(departure, lots)
   var best: Tie? = none, best_files = 0
   ranked = ties.rank(departure, project, lots.flat_map(lot => lot.leaves), people)
   for at, tie in ranked {
@@ -276,7 +274,12 @@ fn widest_reader(departure: Departure, project: Text?, lots: [Lot], people: [Per
       if covers(departure, earlier.person, lots) { best_files == all_files }
     }
 
+    invariant every person: Text { is_counted_in(tally, departure, person, lots) }
+
     if best_files == all_files { break }
+
+    // This only pays if there's more than one person to ask.
+    if at == 1 { tally.spell_out_lists(departure.records, people.size) }
     files = tally.files_open_to(departure.records, tie.person)
     if files > best_files { (best, best_files) = (some(tie), files) }
   }

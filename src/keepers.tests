@@ -101,6 +101,8 @@ table Readers | cell: Str {
   kelp        | "@kelp"
   named       | "bob;eve"
   mixed       | "mia;cy;@kelp"
+  repeated    | "dee;Eve;dee;@coral"
+  long        | "bob;cy;dee;gus;mia;head"
 }
 
 data Gate { owner: Owner, readers: Readers }

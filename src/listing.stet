@@ -5,13 +5,16 @@ import ./people { Person }
 import ./places { Place }
 import ./sheets { BadRow }
 
-pub type Reader = everyone | person(Person) | project(Text)
+// The people that a row names. There may be thousands, so they're kept once and not with each row.
+pub type NameList = index of Listing.name_lists
+
+pub type Reader = everyone | named(NameList) | project(Text)
 pub data Access { owner: Person, readers: List<Reader> }
 pub data Edit { person: Person, date: time.Date }
 pub type Kind = personal | work
 
 pub data Row { access: Access, project: Text?, kind: Kind?, last_edit: Edit? }
-pub data Listing { rows: Map<Place, Row> }
+pub data Listing { rows: Map<Place, Row>, name_lists: List<Set<Person>> }
 
 data Cells {
   path: Text,
@@ -26,29 +29,31 @@ data Cells {
 Cells is csv.Csv
 
 pub fn Listing.parse(text: Str) -> Listing {
-  var rows = Map<Place, Row>()
+  var listing = Listing { rows: Map(), name_lists: [] }
+  var readers_by_cell = Map<Text, List<Reader>>()
   sheets.each_row<Cells>(text, cells => {
     place = places.parse(cells.path)
       else fail BadRow { problem: "\"{cells.path}\" isn't a path inside the tree" }
-    if rows.has(place) { fail BadRow { problem: "{cells.path} is listed twice" } }
+    if listing.rows.has(place) { fail BadRow { problem: "{cells.path} is listed twice" } }
 
     project = sheets.normalized(cells.project)
-    rows[place] = Row {
-      access: Access {
-        owner: people.parse_person(cells.owner),
-        readers: parse_readers(cells.readers),
-      },
+    owner = people.parse_person(cells.owner)
+    readers =
+      readers_by_cell.get_or_insert_by(cells.readers, () => listing.parse_readers(cells.readers))
+    listing.rows[place] = Row {
+      access: Access { owner, readers },
       project: if project.is_empty() { none } else { project },
       kind: parse_kind(cells.kind),
       last_edit: parse_edit(cells),
     }
   })
 
-  Listing { rows }
+  listing
 }
 
-fn parse_readers(cell: Str) -> List<Reader> {
-  var readers = List<Reader>()
+// All of the names make one reader, which comes last.
+fn Listing.parse_readers(edit self, cell: Str) -> List<Reader> {
+  var readers = List<Reader>(), names = Set<Person>()
   for part in cell.split(';') {
     name = sheets.normalized(part)
     if name == "*" {
@@ -56,8 +61,13 @@ fn parse_readers(cell: Str) -> List<Reader> {
     } else if name.strip_prefix("@") is some(project) {
       readers.push(:project(project))
     } else if not name.is_empty() {
-      readers.push(:person(people.parse_person(name)))
+      names.add(people.parse_person(name))
     }
+  }
+
+  if not names.is_empty() {
+    @name_lists.push(names)
+    readers.push(:named(NameList.at(@name_lists, @name_lists.size - 1)))
   }
 
   readers

@@ -7,8 +7,10 @@ fn listing_of(rows: Str) -> Listing {
 test "a row is read in full" {
   listing = listing_of("\"./lab/a, b.txt\",Ann,Bob; @Coral Reef;*;,Kelp,Work,cy,2027-01-02\n")
   place: Place = ["lab", "a, b.txt"]
+  expect listing.name_lists == [Set.of([Text("bob")])]
+  bob = NameList.at(listing.name_lists, 0)
   expect listing.rows[place] == Row {
-    access: Access { owner: "ann", readers: [:person("bob"), :project("coral reef"), :everyone] },
+    access: Access { owner: "ann", readers: [:project("coral reef"), :everyone, :named(bob)] },
     project: "kelp",
     kind: :work,
     last_edit: Edit { person: "cy", date: time.Date.of(2027, 1, 2) else panic("that's a date") },

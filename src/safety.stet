@@ -33,12 +33,12 @@ pub spec fn is_on_roster(rosters: Rosters, project: Str, person: Str) -> Bool {
   rosters.projects.get(project) is some(roster) and roster.has(person)
 }
 
-pub spec fn lets_in(access: Access, rosters: Rosters, person: Str) -> Bool {
+pub spec fn lets_in(access: Access, records: Records, person: Str) -> Bool {
   access.owner == person or any reader in access.readers {
     match reader {
       :everyone => true
-      :person(name) => name == person
-      :project(project) => is_on_roster(rosters, project, person)
+      :named(list) => records.listing.name_lists.get(Int(list)) is some(names) and names.has(person)
+      :project(project) => is_on_roster(records.rosters, project, person)
     }
   }
 }
@@ -56,7 +56,7 @@ pub spec fn could_already_read(records: Records, person: Str, leaf: Leaf) -> Boo
       or is_desktop_clutter(records.listing, leaf))
     and every depth in 0..leaf.place.size + 1 {
       if records.listing.rows.get(leaf.place[..depth]) is some(row) {
-        lets_in(row.access, records.rosters, person)
+        lets_in(row.access, records, person)
       }
     }
 }
@@ -117,7 +117,7 @@ pub spec fn may_go(records: Records, leaver: Str, leaf: Leaf, destination: Desti
 }
 
 fn Records.admits(self, access: Access, person: Str) -> Bool {
-  claim result == lets_in(access, @rosters, person)
+  claim result == lets_in(access, self, person)
 
   access.owner == person or access.readers.any(reader => @includes(reader, person))
 }
@@ -125,7 +125,7 @@ fn Records.admits(self, access: Access, person: Str) -> Bool {
 pub fn Records.includes(self, reader: Reader, person: Str) -> Bool {
   match reader {
     :everyone => true
-    :person(name) => name == person
+    :named(list) => @listing.name_lists.get(Int(list)) is some(names) and names.has(person)
     :project(project) => @rosters.role_of(project, person) is not none
   }
 }
