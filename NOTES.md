@@ -1,11 +1,7 @@
 # Notes
 
 ## Open questions
-- **May clutter that isn't personal be sealed with its folder?** Say that a work folder has only
-  `private.txt` and `.DS_Store`. All but the clutter moves to the same place, but rule 2 lets nothing
-  else into the sealed area, and it's kept. So `plan` seals the file and holds the clutter. If the
-  clutter comes after a plan that seals that folder whole, `apply` refuses, as it isn't personal.
-  Clutter in a personal folder is personal, and is sealed with it.
+None.
 
 ## Rules that must always hold
 1. Nobody receives a file that they weren't already allowed to read.
@@ -120,6 +116,8 @@
   of the tree never moves, so its own clutter doesn't go along.
 - Rules 1, 2 and 10 cover clutter too. If some of it is personal, is under a `hold`, was declined by
   that successor or is in a subfolder that keeps them out, the folders around it are split.
+- Clutter that isn't personal is never sealed, even if all else in its folder is. `plan` holds it,
+  and if it comes after a plan that seals that folder whole, `apply` refuses.
 - Clutter that goes along counts in the totals, its packet and its parcel. It doesn't count in the
   `Why` lines, and has no say in who's chosen. The rest is planned like any file with no row.
 - `apply` moves a folder with the clutter that's in it by then, even if that's all that it has. It

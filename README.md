@@ -159,7 +159,8 @@ the tree or whose project isn't in the listing. Of other rows that fall short, `
   And clutter that isn't personal is never sealed, even if all else in its folder is.
 - **A name that `apply` needs may be taken,** such as a new path or a note's. It says so, moves
   nothing and exits with 1, so clear the name or use `--except`. A sealing that was cut off may keep
-  both copies, and is then refused until you clear the sealed one away.
+  both copies, and is then refused until you clear the sealed one away. A file that comes back after
+  it was sealed, as `.DS_Store` may while a hold lasts, needs `--except`.
 - **A colleague's work in the leaver's folders is divided with the rest,** and may go to someone
   else who may read it.
 - **Only the whole word or a mark makes something personal.** `personalstuff` is handed over, and
@@ -239,7 +240,7 @@ touches it.
   it changes no other file's fate and no reason. Drawn clutter is compared with a plain model.
 - That a file which was held after a cut-off move keeps its old name as well as its new one.
 - That a successor's own folder in `--to` can be handed over when they leave.
-- The preview, the warnings, what a note says and who can read it.
+- The preview and its reasons, the warnings, what a note says and who can read it.
 - That what's in the way of a move is found before anything moves, and that a refused `apply`
   finishes an earlier run's notes.
 - That the `--to` and `--seal` folders are private and apart, and the permissions of what's made

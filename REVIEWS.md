@@ -1,5 +1,8 @@
 # Reviews
 
+Bugs 1, 2, 4, 5 and 7 have been fixed, and a misspelled personal mark above the leaver's folder now
+gets its warning. The owner has decided that all else below stays as it is.
+
 ## 2027-01-07, of 3c369f9
 
 **Tried, with nothing wrong:** odd names (control characters, 255 bytes, not UTF-8), pipes and hard
