@@ -51,6 +51,11 @@ fn with_department(scene: fn()) {
   })
 }
 
+// Runs file calls on the simulated machine. A failure is a fault of the test's own.
+fn on_disk<R>(act: fn() -> R fails io.Error) -> R {
+  main_host().run_function(() => act() catch e { panic("{e}") })
+}
+
 fn write_listing(rows: Str) { write_file("listing.csv", "{fixtures.listing_header}{rows}") }
 
 fn stopped(exit_code: Int, message: Str) -> CommandResult {
@@ -195,9 +200,7 @@ test "plan points out a personal mark that matches nothing" with scenarios {
 
 test "plan stops if the listing has a folder of the leaver's below a link" with scenarios {
   with_department(() => {
-    main_host().run_function(() => {
-      file_details.make_symlink("ann", "tree/old") catch e { panic("{e}") }
-    })
+    on_disk(() => file_details.make_symlink("ann", "tree/old"))
 
     write_listing("{listing_rows}old/coral,ann,,,,,")
     expect run_command(plan_command)
@@ -226,12 +229,9 @@ test "plan refuses a wrong leaver, tree or record" with scenarios {
 fn with_plan(scene: fn()) {
   with_department(() => {
     expect run_command("{plan_command} --out plan.json") == CommandResult { stdout: full_preview }
-    main_host().run_function(() => {
-      for person in ["cy", "dee", "mia"] {
-        io.make_folders("out/{person}") catch e { panic("{e}") }
-      }
-
-      io.make_private_folders("vault") catch e { panic("{e}") }
+    on_disk(() => {
+      for person in ["cy", "dee", "mia"] { io.make_folders("out/{person}") }
+      io.make_private_folders("vault")
     })
 
     scene()
@@ -267,9 +267,7 @@ test "a plan isn't saved over a record or a file in the tree" with scenarios {
 test "a plan isn't saved in the tree through a link, even one to a new name" with scenarios {
   with_department(() => {
     target = system.any_path(each("tree/lab/rota.txt", "tree/lab/plan.json"))
-    main_host().run_function(() => {
-      file_details.make_symlink(target, "plan.json") catch e { panic("{e}") }
-    })
+    on_disk(() => file_details.make_symlink(target, "plan.json"))
 
     before = contents_of("tree")
     expect run_command("{plan_command} --out plan.json").exit_code == 2
@@ -321,7 +319,7 @@ test "packets can be accepted a part at a time" with scenarios {
 
 test "apply says when a successor won't be able to open their packet" with scenarios {
   with_plan(() => {
-    main_host().run_function(() => io.remove("out/dee") catch e { panic("{e}") })
+    on_disk(() => io.remove("out/dee"))
     expect run_command(apply_all).stderr
       == "handover: dee has no folder in --to, so the packet will be private to you and not to them\n"
     expect whereabouts() == all_moved
@@ -368,7 +366,7 @@ test "nothing moves if a file has been added, or a new name is taken" with scena
 
 test "a parcel that's gone counts as moved, whatever has its new path" with scenarios {
   with_plan(() => {
-    main_host().run_function(() => io.remove_tree("tree/lab/kelp") catch e { panic("{e}") })
+    on_disk(() => io.remove_tree("tree/lab/kelp"))
     write_file("out/dee/from-ann/lab/kelp", "something else")
     expect run_command("{apply_command} --accept dee --to out")
       == CommandResult { stdout: "already moved lab/kelp to out/dee/from-ann/lab/kelp\n" }
@@ -429,13 +427,9 @@ test "nothing moves if a file is where a new path needs a folder" with scenarios
 test "nothing moves if a stranger's file has the note's name in a drop folder" with scenarios {
   with_plan(() => {
     write_file("tree/lab/FORWARDED-ann.txt", "")
-    main_host().run_function(() => {
-      {
-        file_details.chown("tree/lab/FORWARDED-ann.txt", 1002, none)
-        file_details.chmod("tree/lab", 0o1777)
-      } catch e {
-        panic("{e}")
-      }
+    on_disk(() => {
+      file_details.chown("tree/lab/FORWARDED-ann.txt", 1002, none)
+      file_details.chmod("tree/lab", 0o1777)
     })
 
     expect_refusal("lab/kelp: lab/FORWARDED-ann.txt is in the way of its forwarding note")
@@ -445,7 +439,7 @@ test "nothing moves if a stranger's file has the note's name in a drop folder" w
 test "a folder that was cleared away after its move can be left out" with scenarios {
   with_plan(() => {
     expect run_command("{apply_command} --accept dee --to out").exit_code == 0
-    main_host().run_function(() => io.remove_tree("tree/lab") catch e { panic("{e}") })
+    on_disk(() => io.remove_tree("tree/lab"))
     expect run_command(apply_all) == stopped(
       1,
       "can't move lab/kelp: the folder that it was in is no longer in the tree\n"
@@ -473,25 +467,21 @@ type Obstacle = nothing | file | strangers_file | hard_link | link | folder | mo
 // Replaces whatever is at the path, except that a mount keeps a folder's contents. Everyone may
 // write to tree/lab, as to a drop folder.
 fn put_obstacle(path: Str, obstacle: Obstacle) {
-  main_host().run_function(() => {
-    {
-      at = system.any_path(path)
-      file_details.chmod("tree/lab", 0o1777)
-      io.make_folders(system.any_path(path.cut_last('/').0))
-      if obstacle is not :mount or io.stat(at)?.kind != :folder { io.remove_tree(at) }
-      match obstacle {
-        :nothing => {}
-        :file => io.save(at, "")
-        :strangers_file => {
-          io.save(at, "")
-          file_details.chown(at, 1002, none)
-        }
-        :hard_link => file_details.make_hard_link("tree/ann/new.txt", at)
-        :link => file_details.make_symlink(".", at)
-        :folder | :mount => io.make_folders(at)
+  on_disk(() => {
+    at = system.any_path(path)
+    file_details.chmod("tree/lab", 0o1777)
+    io.make_folders(system.any_path(path.cut_last('/').0))
+    if obstacle is not :mount or io.stat(at)?.kind != :folder { io.remove_tree(at) }
+    match obstacle {
+      :nothing => {}
+      :file => io.save(at, "")
+      :strangers_file => {
+        io.save(at, "")
+        file_details.chown(at, 1002, none)
       }
-    } catch e {
-      panic("{e}")
+      :hard_link => file_details.make_hard_link("tree/ann/new.txt", at)
+      :link => file_details.make_symlink(".", at)
+      :folder | :mount => io.make_folders(at)
     }
   })
 
@@ -569,9 +559,7 @@ test "a file that has the note's name keeps what it had" with scenarios {
 
 test "a link that has the note's name isn't written through" with scenarios {
   with_plan(() => {
-    main_host().run_function(() => {
-      file_details.make_symlink("rota.txt", "tree/lab/FORWARDED-ann.txt") catch e { panic("{e}") }
-    })
+    on_disk(() => file_details.make_symlink("rota.txt", "tree/lab/FORWARDED-ann.txt"))
 
     expect_refusal("lab/kelp: lab/FORWARDED-ann.txt is in the way of its forwarding note")
   })
@@ -622,13 +610,9 @@ test "two runs at once act as if one ran after the other" (first: Concurrent, se
 
 test "a move that was cut off with both names is finished" with scenarios {
   with_plan(() => {
-    main_host().run_function(() => {
-      {
-        io.make_folders("out/cy/from-ann/ann/coral")
-        file_details.make_hard_link("tree/ann/coral/plan.txt", "out/cy/from-ann/ann/coral/plan.txt")
-      } catch e {
-        panic("{e}")
-      }
+    on_disk(() => {
+      io.make_folders("out/cy/from-ann/ann/coral")
+      file_details.make_hard_link("tree/ann/coral/plan.txt", "out/cy/from-ann/ann/coral/plan.txt")
     })
 
     expect run_command(apply_all).exit_code == 0
@@ -658,7 +642,7 @@ fn with_share(rows: Str, files: [Text], scene: fn()) {
     write_listing(rows)
     for path in files { write_file("tree/{path}", path) }
     for person in ["bob", "cy", "mia"] { write_file("to/{person}/keep", "") }
-    main_host().run_function(() => io.make_private_folders("vault") catch e { panic("{e}") })
+    on_disk(() => io.make_private_folders("vault"))
     scene()
   })
 }
@@ -791,13 +775,9 @@ test "a move that was cut off before its note gets one, even if the rerun is ref
     with scenarios {
   with_share("{coral_rows}{kelp_rows}", ["coral/a.txt", "kelp/b.txt"], () => {
     expect run_command(plan_share).exit_code == 0
-    main_host().run_function(() => {
-      {
-        io.make_folders("to/bob/from-ann")
-        io.rename("tree/coral", "to/bob/from-ann/coral")
-      } catch e {
-        panic("{e}")
-      }
+    on_disk(() => {
+      io.make_folders("to/bob/from-ann")
+      io.rename("tree/coral", "to/bob/from-ann/coral")
     })
 
     write_file("tree/kelp/late.txt", "")
@@ -810,15 +790,10 @@ test "a move that was cut off before its note gets one, even if the rerun is ref
 test "the top's note is private if the top's names are" with scenarios {
   (top_mode, note_mode) = each((0o755, 0o644), (0o711, 0o600))
   with_share(coral_rows, ["coral/a.txt"], () => {
-    main_host().run_function(() => file_details.chmod("tree", top_mode) catch e { panic("{e}") })
+    on_disk(() => file_details.chmod("tree", top_mode))
     expect run_command(plan_share).exit_code == 0
     expect run_command("{apply_command} --accept bob --to to").exit_code == 0
-
-    note = main_host().run_function(() => {
-      file_details.metadata("tree/FORWARDED-ann.txt", follow: false) catch e { panic("{e}") }
-    })
-
-    expect note?.mode == note_mode
+    expect mode_of(top_note) == note_mode
   })
 }
 
@@ -841,7 +816,7 @@ test "what was moved to an area in the tree isn't handed over a second time" wit
     ["coral/a.txt", "own/tax.txt"],
     () => {
       for person in ["bob", "mia"] { write_file("tree/to/{person}/keep", "") }
-      main_host().run_function(() => io.make_private_folders("tree/vault") catch e { panic("{e}") })
+      on_disk(() => io.make_private_folders("tree/vault"))
       expect run_command(plan_share).exit_code == 0
       expect run_command("{apply_command} --accept bob --to tree/to --seal tree/vault").exit_code
         == 0
@@ -910,7 +885,7 @@ fn with_drawn_share(top: Top, things: Things, scene: fn()) {
   for at, (_, thing) in things { rows.add("{paths[at]},{thing.cells}\n") }
 
   with_share(rows, [], () => {
-    main_host().run_function(() => make_things(paths, things) catch e { panic("{e}") })
+    on_disk(() => make_things(paths, things))
     scene()
   })
 }
@@ -930,22 +905,14 @@ fn make_things(paths: [Text], things: Things) {
 
 // Returns each path below a folder, with what's in it if it's a file.
 fn contents_of(folder: Path) -> Map<Text, Text?> {
-  main_host().run_function(() => {
-    {
-      top = io.Folder.open_to_read(folder)
-      var contents = Map<Text, Text?>()
-      for entry in top.walk("", _ => true) {
-        contents[entry.name] = if entry.stat.kind is :file {
-          top.read_text(entry.name)
-        } else {
-          none
-        }
-      }
-
-      contents
-    } catch e {
-      panic("{e}")
+  on_disk(() => {
+    top = io.Folder.open_to_read(folder)
+    var contents = Map<Text, Text?>()
+    for entry in top.walk("", _ => true) {
+      contents[entry.name] = if entry.stat.kind is :file { top.read_text(entry.name) } else { none }
     }
+
+    contents
   })
 }
 
@@ -1122,14 +1089,10 @@ test "whatever fails, and whichever move is then refused, a rerun tells of all t
 
       // Something new takes one of the old names, so that move is refused unless it may be sealed.
       taken = moves[each(0..moves.size)].old_path()
-      main_host().run_function(() => {
-        {
-          io.remove_tree(system.any_path(taken))
-          io.make_folders(system.any_path("{taken}/new"))
-          io.save(system.any_path("{taken}/new/late.txt"), "")
-        } catch e {
-          panic("{e}")
-        }
+      on_disk(() => {
+        io.remove_tree(system.any_path(taken))
+        io.make_folders(system.any_path("{taken}/new"))
+        io.save(system.any_path("{taken}/new/late.txt"), "")
       })
 
       expect run_command(command).exit_code <= 1
@@ -1195,7 +1158,7 @@ const personal_note_text = "FORWARDED-ann.txt\n{note_heading}{budget_line}"
 fn with_unsealed_personal_note(scene: fn()) {
   rows = ".,ann,*,,,,\nBudget.csv,ann,mia,,,,\nFORWARDED-ann.txt,ann,,,personal,,\n"
   with_share(rows, ["Budget.csv", "FORWARDED-ann.txt"], () => {
-    main_host().run_function(() => file_details.chmod(top_note, 0o600) catch e { panic("{e}") })
+    on_disk(() => file_details.chmod(top_note, 0o600))
     expect run_command(plan_share).exit_code == 0
     expect run_command(hand_over_budget).exit_code == 0
     expect read_file(top_note) == personal_note_text
@@ -1204,8 +1167,7 @@ fn with_unsealed_personal_note(scene: fn()) {
 }
 
 fn mode_of(path: Path) -> Int? {
-  main_host()
-    .run_function(() => file_details.metadata(path, follow: false) catch e { panic("{e}") })?.mode
+  on_disk(() => file_details.metadata(path, follow: false))?.mode
 }
 
 test "lines that are sealed with a personal file are written back by the earlier apply"
@@ -1250,13 +1212,9 @@ test "whatever fails in the later sealing, running both again restores the note"
 // Saving the note parts the file's two names, and then neither is known to be spare.
 test "a handover that comes between a cut-off sealing and its rerun loses nothing" with scenarios {
   with_unsealed_personal_note(() => {
-    main_host().run_function(() => {
-      {
-        io.make_folders("vault/personal-ann")
-        file_details.make_hard_link(top_note, sealed_note)
-      } catch e {
-        panic("{e}")
-      }
+    on_disk(() => {
+      io.make_folders("vault/personal-ann")
+      file_details.make_hard_link(top_note, sealed_note)
     })
 
     expect run_command(hand_over_budget).exit_code == 0
@@ -1640,7 +1598,7 @@ test "just the leaver's own folder in --to can leave an area, with anything in i
   var rows = "spare.txt,bob,*,,,,\n{path},bob,*,,{kind},,\n"
   if thing.is_folder { rows.add("{file},ann,*,,,,\n") }
   with_bob_gone(rows, [file, "spare.txt", "{to}/keep", "vault/keep"], () => {
-    main_host().run_function(() => file_details.chmod("tree/vault", 0o700) catch e { panic("{e}") })
+    on_disk(() => file_details.chmod("tree/vault", 0o700))
     write_file(
       "plan.json",
       `{"leaver": "bob", "date": "2026-01-05", "choices": [], "parcels": [`
@@ -1745,14 +1703,10 @@ const files_around: List<Text> = ["f", "a/f", "a/a/f", "locked/f", "unlistable/f
 fn with_things_around(ignores_case: Bool, scene: fn()) {
   with_share(coral_rows, files_around + ["coral/a.txt"], () => {
     main_host().edit_disk(disk => { disk.ignores_case = ignores_case })
-    main_host().run_function(() => {
-      {
-        file_details.make_symlink("a", "tree/link")
-        file_details.chmod("tree/locked", 0)
-        file_details.chmod("tree/unlistable", 0o111)
-      } catch e {
-        panic("{e}")
-      }
+    on_disk(() => {
+      file_details.make_symlink("a", "tree/link")
+      file_details.chmod("tree/locked", 0)
+      file_details.chmod("tree/unlistable", 0o111)
     })
 
     scene()
@@ -1872,13 +1826,9 @@ test "an older plan can't move or seal what has been held since" with scenarios 
 test "a held file keeps its old name, even if a move that was cut off gave it a new one"
     with scenarios {
   with_plan(() => {
-    main_host().run_function(() => {
-      {
-        io.make_folders("out/cy/from-ann/ann/coral")
-        file_details.make_hard_link("tree/ann/coral/plan.txt", "out/cy/from-ann/ann/coral/plan.txt")
-      } catch e {
-        panic("{e}")
-      }
+    on_disk(() => {
+      io.make_folders("out/cy/from-ann/ann/coral")
+      file_details.make_hard_link("tree/ann/coral/plan.txt", "out/cy/from-ann/ann/coral/plan.txt")
     })
 
     write_decisions("hold,ann/coral/plan.txt,,")
@@ -1907,9 +1857,7 @@ test "a held file of the note's name stays, and gets the note's lines" with scen
 test "a hold that isn't found as it's spelled stops either command" with scenarios {
   with_plan(() => {
     main_host().edit_disk(disk => { disk.ignores_case = true })
-    main_host().run_function(() => {
-      file_details.make_symlink("ann", "tree/old") catch e { panic("{e}") }
-    })
+    on_disk(() => file_details.make_symlink("ann", "tree/old"))
 
     path = each("ann/gone", "ann/Coral", "ann/new.txt/x", "old/coral")
     write_decisions("hold,old,,\nhold,{path},,")
@@ -2269,7 +2217,7 @@ test "clutter that appears after the plan moves with its folder, and no other ne
 
 test "an empty folder still moves once someone has browsed it" with scenarios {
   with_browsed("", ["unknown.txt"], () => {
-    main_host().run_function(() => io.make_folders("tree/coral/empty") catch e { panic("{e}") })
+    on_disk(() => io.make_folders("tree/coral/empty"))
     expect run_command(plan_share).exit_code == 0
     write_file("tree/coral/empty/.DS_Store", "late")
     expect run_command(accept_bob).exit_code == 0
@@ -2567,9 +2515,7 @@ test "a wrong case is found below a folder that can't be listed, in any kind of 
 test "a personal mark below a link still stops plan if it's in the leaver's folders"
     with scenarios {
   with_department(() => {
-    main_host().run_function(() => {
-      file_details.make_symlink("coral", "tree/ann/old") catch e { panic("{e}") }
-    })
+    on_disk(() => file_details.make_symlink("coral", "tree/ann/old"))
 
     write_listing("{listing_rows}ann/old/dives,ann,*,,personal,,")
     expect run_command(plan_command)
@@ -2684,8 +2630,7 @@ test "however holds are lifted, each plan seals all that's free and replaces not
     for at, thing in things {
       path = "tree/{paths[at]}"
       if thing.is_empty_folder {
-        main_host()
-          .run_function(() => io.make_folders(system.any_path(path)) catch e { panic("{e}") })
+        on_disk(() => io.make_folders(system.any_path(path)))
       } else {
         write_file(path, path)
       }
