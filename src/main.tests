@@ -58,6 +58,27 @@ fn on_disk<R>(act: fn() -> R fails io.Error) -> R {
 
 fn write_listing(rows: Str) { write_file("listing.csv", "{fixtures.listing_header}{rows}") }
 
+// Saves a plan that's old or edited. The JSON is spelled out here, and doesn't come from
+// `plan_file.encode`, so that a change to the format is noticed.
+fn write_plan(leaver: Str, parcels: [Text]) {
+  write_file(
+    "plan.json",
+    """
+      \{"leaver": "{leaver}", "date": "2026-01-05", "choices": [], "parcels": [{parcels.join(", ")}]\}
+      """,
+  )
+}
+
+fn saved_file(path: Str, fate: Str) -> Text { saved_parcel(path, false, fate) }
+fn saved_folder(path: Str, fate: Str) -> Text { saved_parcel(path, true, fate) }
+
+fn saved_parcel(path: Str, is_folder: Bool, fate: Str) -> Text {
+  "\{\"path\": \"{path}\", \"is_folder\": {is_folder}, \"files\": 1, \"fate\": {fate}\}"
+}
+
+fn fate_to(successor: Str) -> Text { "\{\"hand_over\": \"{successor}\"\}" }
+const fate_sealed = `"seal"`
+
 fn stopped(exit_code: Int, message: Str) -> CommandResult {
   CommandResult { exit_code, stderr: "handover: {message}\n" }
 }
@@ -326,11 +347,14 @@ test "apply says when a successor won't be able to open their packet" with scena
   })
 }
 
-fn refused(reason: Str) -> CommandResult {
-  stopped(
-    1,
-    "can't move {reason}\nhandover: nothing was moved; make a new plan, or leave those out with --except",
-  )
+fn refused(reason: Str) -> CommandResult { all_refused([reason]) }
+
+fn all_refused(reasons: [Str]) -> CommandResult {
+  CommandResult {
+    exit_code: 1,
+    stderr: reasons.map(reason => "handover: can't move {reason}\n").join("")
+      + "handover: nothing was moved; make a new plan, or leave those out with --except\n",
+  }
 }
 
 fn expect_refusal(reason: Str) {
@@ -386,7 +410,7 @@ test "a hidden file that's been added stops its folder too" with scenarios {
 test "an edited plan can't get around the rules" with scenarios {
   with_plan(() => {
     plan = read_file("plan.json") else panic("it was saved")
-    write_file("plan.json", plan.replace(`"seal"`, `{"hand_over": "cy"}`))
+    write_file("plan.json", plan.replace(fate_sealed, fate_to("cy")))
     expect_refusal("ann/coral/Personal/cv.txt: it's personal")
     write_file("plan.json", plan.replace("lab/kelp", "lab/gone"))
     expect_refusal("lab/gone: it's no longer in the tree")
@@ -440,11 +464,8 @@ test "a folder that was cleared away after its move can be left out" with scenar
   with_plan(() => {
     expect run_command("{apply_command} --accept dee --to out").exit_code == 0
     on_disk(() => io.remove_tree("tree/lab"))
-    expect run_command(apply_all) == stopped(
-      1,
-      "can't move lab/kelp: the folder that it was in is no longer in the tree\n"
-        + "handover: nothing was moved; make a new plan, or leave those out with --except",
-    )
+    expect run_command(apply_all)
+      == refused("lab/kelp: the folder that it was in is no longer in the tree")
     expect run_command("{apply_all} --except lab").exit_code == 0
   })
 }
@@ -756,12 +777,7 @@ test "a file in the top is sealed, and the note doesn't name it" with scenarios 
 test "a handover that stopped before the top had its note is finished" with scenarios {
   with_share("{coral_rows}{kelp_rows}", ["kelp/b.txt"], () => {
     write_file("to/bob/from-ann/coral/a.txt", "coral/a.txt")
-    write_file(
-      "plan.json",
-      `{"leaver": "ann", "date": "2026-01-05", "choices": [], "parcels": [`
-        + `{"path": "coral", "is_folder": true, "files": 1, "fate": {"hand_over": "bob"}}, `
-        + `{"path": "kelp", "is_folder": true, "files": 1, "fate": {"hand_over": "cy"}}]}`,
-    )
+    write_plan("ann", [saved_folder("coral", fate_to("bob")), saved_folder("kelp", fate_to("cy"))])
 
     expect run_command("{apply_command} --accept bob --accept cy --to to") == CommandResult {
       stdout: "already moved coral to to/bob/from-ann/coral\nmoved kelp to to/cy/from-ann/kelp\n",
@@ -800,11 +816,8 @@ test "the top's note is private if the top's names are" with scenarios {
 test "nothing moves out of the top if a folder has the note's name" with scenarios {
   with_share(coral_rows, ["coral/a.txt", "FORWARDED-ann.txt/b.txt"], () => {
     expect run_command(plan_share).exit_code == 0
-    expect run_command("{apply_command} --accept bob --to to") == stopped(
-      1,
-      "can't move coral: FORWARDED-ann.txt is in the way of its forwarding note\n"
-        + "handover: nothing was moved; make a new plan, or leave those out with --except",
-    )
+    expect run_command("{apply_command} --accept bob --to to")
+      == refused("coral: FORWARDED-ann.txt is in the way of its forwarding note")
     expect read_file("tree/coral/a.txt") == "coral/a.txt"
   })
 }
@@ -830,12 +843,11 @@ test "what was moved to an area in the tree isn't handed over a second time" wit
         """)
       expect run_command(plan_share).stdout.lines()[1]
         == "2 files: 1 in 1 packet, 1 to seal, 0 held"
-      expect run_command("{apply_command} --accept mia --to tree/to --seal tree/vault") == stopped(
-        1,
-        "can't move to/bob/from-ann/coral: it has been moved once already\n"
-          + "handover: can't move vault/personal-ann/own: it has been moved once already\n"
-          + "handover: nothing was moved; make a new plan, or leave those out with --except",
-      )
+      expect run_command("{apply_command} --accept mia --to tree/to --seal tree/vault")
+        == all_refused([
+          "to/bob/from-ann/coral: it has been moved once already",
+          "vault/personal-ann/own: it has been moved once already",
+        ])
     },
   )
 }
@@ -1218,11 +1230,7 @@ test "a handover that comes between a cut-off sealing and its rerun loses nothin
     })
 
     expect run_command(hand_over_budget).exit_code == 0
-    expect run_command(seal_only) == stopped(
-      1,
-      "can't move FORWARDED-ann.txt: {sealed_note} already exists\n"
-        + "handover: nothing was moved; make a new plan, or leave those out with --except",
-    )
+    expect run_command(seal_only) == refused("FORWARDED-ann.txt: {sealed_note} already exists")
     expect read_file(each(top_note, sealed_note)) == personal_note_text
 
     remove_file(sealed_note)
@@ -1382,12 +1390,10 @@ test "a colleague's personal file of the note's name stays, and is treated like 
 
 test "an older plan can't seal a colleague's private folder" with scenarios {
   with_cys_diary(() => {
-    write_file(
-      "plan.json",
-      `{"leaver": "ann", "date": "2026-01-05", "choices": [], "parcels": [`
-        + `{"path": "coral/a.txt", "is_folder": false, "files": 1, "fate": {"hand_over": "cy"}}, `
-        + `{"path": "coral/cy/Private", "is_folder": true, "files": 1, "fate": "seal"}]}`,
-    )
+    write_plan("ann", [
+      saved_file("coral/a.txt", fate_to("cy")),
+      saved_folder("coral/cy/Private", fate_sealed),
+    ])
 
     before = contents_of(".")
     expect run_command("{apply_command} --accept cy --to to --seal vault")
@@ -1487,14 +1493,8 @@ test "whatever a plan says, only the leaver's personal material may be sealed" (
   set_time_limit(120s)
   with_nest(nest, files => {
     // The spare folder is always refused, so apply says what it thinks of each file and moves none.
-    sealings = (files.map(file => file.path) + ["spare"]).map(
-      path => `{"path": "` + path + `", "is_folder": false, "files": 1, "fate": "seal"}`
-    )
-    write_file(
-      "plan.json",
-      `{"leaver": "ann", "date": "2026-01-05", "choices": [], "parcels": [`
-        + "{sealings.join(", ")}]\}",
-    )
+    paths = files.map(file => file.path) + ["spare"]
+    write_plan("ann", paths.map(path => saved_file(path, fate_sealed)))
 
     run = run_command(seal_only)
     expect run.exit_code == 1
@@ -1590,25 +1590,16 @@ test "just the leaver's own folder in --to can leave an area, with anything in i
   path = ([Text(area)] + ([first] + thing.below).map(name => Text(name.text))).join("/")
   file = if thing.is_folder { "{path}/a.txt" } else { path }
   (kind, fate, home) = if thing.is_personal {
-    ("personal", `"seal"`, "vault/personal-bob")
+    ("personal", Text(fate_sealed), "vault/personal-bob")
   } else {
-    ("", `{"hand_over": "cy"}`, "{to}/cy/from-bob")
+    ("", fate_to("cy"), "{to}/cy/from-bob")
   }
 
   var rows = "spare.txt,bob,*,,,,\n{path},bob,*,,{kind},,\n"
   if thing.is_folder { rows.add("{file},ann,*,,,,\n") }
   with_bob_gone(rows, [file, "spare.txt", "{to}/keep", "vault/keep"], () => {
     on_disk(() => file_details.chmod("tree/vault", 0o700))
-    write_file(
-      "plan.json",
-      `{"leaver": "bob", "date": "2026-01-05", "choices": [], "parcels": [`
-        + `{"path": "spare.txt", "is_folder": false, "files": 1, "fate": {"hand_over": "cy"}}, `
-        + `{"path": "`
-        + path
-        + `", "is_folder": true, "files": 1, "fate": `
-        + fate
-        + `}]}`,
-    )
+    write_plan("bob", [saved_file("spare.txt", fate_to("cy")), saved_folder(path, fate)])
 
     before = contents_of(".")
     run = run_command("{apply_command} --accept cy --to tree/{to} --seal tree/vault")
