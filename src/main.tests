@@ -25,7 +25,6 @@ const listing_rows = """
 
   """
 
-// Each holds its own path.
 const tree_files: List<Text> = [
   "ann/budget/2027.csv",
   "ann/coral/Personal/cv.txt",
@@ -41,14 +40,19 @@ const tree_files: List<Text> = [
 const records = "--listing listing.csv --rosters rosters.csv --staff staff.csv"
 const plan_command = "plan tree --leaver ann {records}"
 
-fn with_department(scene: fn()) {
+// Starts a machine that has these records and this tree. Each file of the tree holds its own path.
+fn with_machine(staff: Str, rosters: Str, rows: Str, files: [Text], scene: fn()) {
   scenarios.run(main, autostart: false, () => {
-    write_file("staff.csv", fixtures.staff_csv)
-    write_file("rosters.csv", fixtures.rosters_csv)
-    write_listing(listing_rows)
-    for path in tree_files { write_file("tree/{path}", path) }
+    write_file("staff.csv", staff)
+    write_file("rosters.csv", rosters)
+    write_listing(rows)
+    for path in files { write_file("tree/{path}", path) }
     scene()
   })
+}
+
+fn with_department(scene: fn()) {
+  with_machine(fixtures.staff_csv, fixtures.rosters_csv, listing_rows, tree_files, scene)
 }
 
 // Runs file calls on the simulated machine. A failure is a fault of the test's own.
@@ -655,13 +659,9 @@ const coral_line = "coral is now kept by bob, at /here/to/bob/from-ann/coral\n"
 const kelp_line = "kelp is now kept by cy, at /here/to/cy/from-ann/kelp\n"
 const sealing_line = "Personal material was moved to the sealed holding area. Ask central IT.\n"
 
-// Each file of the tree holds its own path. Things move to the folders `to` and `vault`.
+// Things move to the folders `to` and `vault`.
 fn with_share(rows: Str, files: [Text], scene: fn()) {
-  scenarios.run(main, autostart: false, () => {
-    write_file("staff.csv", share_staff)
-    write_file("rosters.csv", share_rosters)
-    write_listing(rows)
-    for path in files { write_file("tree/{path}", path) }
+  with_machine(share_staff, share_rosters, rows, files, () => {
     for person in ["bob", "cy", "mia"] { write_file("to/{person}/keep", "") }
     on_disk(() => io.make_private_folders("vault"))
     scene()
@@ -1747,11 +1747,10 @@ fn about_row(line: Int, problem: Str) -> Text {
 }
 
 // The files are in the folder coral. Eli has a leaving date, and Dee has no tie to anything.
-fn with_decisions(decisions: Str, rows: Str, files: [Text], scene: fn()) {
+fn with_coral(rows: Str, files: [Text], scene: fn()) {
   with_share(rows, files.map(file => "coral/{file}"), () => {
     write_file("staff.csv", "{share_staff}dee,mia,\neli,mia,2031-06-30\n")
     write_file("rosters.csv", coral_rosters)
-    write_decisions(decisions)
     scene()
   })
 }
@@ -1767,7 +1766,8 @@ test "all that a hold covers stays, even the leaver's personal material" with sc
     "unknown.txt",
   ]
 
-  with_decisions("hold,coral/contracts,,\ngive,coral/contracts/c.txt,,cy\n", rows, files, () => {
+  with_coral(rows, files, () => {
+    write_decisions("hold,coral/contracts,,\ngive,coral/contracts/c.txt,,cy\n")
     held = CommandResult {
       stdout: """
         Handover of ann's folders, planned on 2026-01-05
@@ -1831,18 +1831,14 @@ test "a held file keeps its old name, even if a move that was cut off gave it a 
 }
 
 test "a held file of the note's name stays, and gets the note's lines" with scenarios {
-  with_decisions(
-    "hold,coral/FORWARDED-ann.txt,,",
-    coral_rows,
-    ["a.txt", "FORWARDED-ann.txt"],
-    () => {
-      expect run_command("{plan_share} {decided}").exit_code == 0
-      expect run_command("{apply_command} --accept bob --to to {decided}").exit_code == 0
-      expect read_file("tree/coral/FORWARDED-ann.txt")
-        == "coral/FORWARDED-ann.txt\n{note_heading}"
-          + "a.txt is now kept by bob, at /here/to/bob/from-ann/coral/a.txt\n"
-    },
-  )
+  with_coral(coral_rows, ["a.txt", "FORWARDED-ann.txt"], () => {
+    write_decisions("hold,coral/FORWARDED-ann.txt,,")
+    expect run_command("{plan_share} {decided}").exit_code == 0
+    expect run_command("{apply_command} --accept bob --to to {decided}").exit_code == 0
+    expect read_file("tree/coral/FORWARDED-ann.txt")
+      == "coral/FORWARDED-ann.txt\n{note_heading}"
+        + "a.txt is now kept by bob, at /here/to/bob/from-ann/coral/a.txt\n"
+  })
 }
 
 test "a hold that isn't found as it's spelled stops either command" with scenarios {
@@ -1880,7 +1876,8 @@ test "what's declined goes to someone else, or is held if nobody else may read i
     coral/keys.txt,ann,,,,,
     """
   files: List<Text> = ["a.txt", "data/d1.txt", "reviews/r.txt", "keys.txt"]
-  with_decisions("decline,.,,bob\ngive,,coral,bob\n", rows, files, () => {
+  with_coral(rows, files, () => {
+    write_decisions("decline,.,,bob\ngive,,coral,bob\n")
     expect run_command("{plan_share} {decided}") == CommandResult {
       stdout: """
         Handover of ann's folders, planned on 2026-01-05
@@ -1915,7 +1912,8 @@ test "a later keeper is said to take what the first declined" with scenarios {
     coral/data/d2.txt,ann,bob,,,,
     """
   files: List<Text> = ["a.txt", "admin/b.txt", "data/d1.txt", "data/d2.txt"]
-  with_decisions("decline,coral/admin,,bob\ngive,coral/ad,,cy\n", rows, files, () => {
+  with_coral(rows, files, () => {
+    write_decisions("decline,coral/admin,,bob\ngive,coral/ad,,cy\n")
     expect run_command("{plan_share} {decided}") == CommandResult {
       stdout: """
         Handover of ann's folders, planned on 2026-01-05
@@ -2007,7 +2005,10 @@ fn with_gifts(scene: fn()) {
     "Private/d.txt",
   ]
 
-  with_decisions("give,,Coral,Dee\ngive,coral/data,,cy\n", rows, files, scene)
+  with_coral(rows, files, () => {
+    write_decisions("give,,Coral,Dee\ngive,coral/data,,cy\n")
+    scene()
+  })
 }
 
 test "a give hands over what its person may read, and the last row wins" with scenarios {
@@ -2188,7 +2189,7 @@ const accept_bob = "{apply_command} --accept bob --to to"
 
 // The folder coral has two listed files, which go to Bob, and these others.
 fn with_browsed(rows: Str, files: [Text], scene: fn()) {
-  with_decisions("", "{browsed_rows}{rows}", files + ["a.txt", "data/d.txt"], scene)
+  with_coral("{browsed_rows}{rows}", files + ["a.txt", "data/d.txt"], scene)
 }
 
 test "clutter that appears after the plan moves with its folder, and no other new file does"
@@ -2393,7 +2394,8 @@ test "wherever there's clutter, before the plan or after it, apply moves all tha
 
 test "a second file of decisions doesn't take the place of the first" with scenarios {
   rows = "{coral_rows}coral/ethics/b.txt,ann,*,,,,\n"
-  with_decisions("hold,coral/ethics,,", rows, ["a.txt", "ethics/b.txt"], () => {
+  with_coral(rows, ["a.txt", "ethics/b.txt"], () => {
+    write_decisions("hold,coral/ethics,,")
     write_file("declines.csv", "{fixtures.decisions_header}decline,coral,,cy")
     expect run_command(plan_share).exit_code == 0
     command = each("{plan_command} --out new.json", Text(accept_bob))
@@ -2518,7 +2520,8 @@ test "a personal mark below a link still stops plan if it's in the leaver's fold
 
 test "a file whose hold is lifted is sealed beside what was sealed before" with scenarios {
   files: List<Text> = ["a.txt", "Personal/case.txt", "Personal/cv.txt"]
-  with_decisions("hold,coral/Personal/case.txt,,", coral_rows, files, () => {
+  with_coral(coral_rows, files, () => {
+    write_decisions("hold,coral/Personal/case.txt,,")
     expect run_command("{plan_share} {decided}").exit_code == 0
     expect run_command("{seal_only} {decided}").exit_code == 0
     expect run_command(plan_share).exit_code == 0
@@ -2663,7 +2666,7 @@ test "a second keeper's work is counted over the whole project" with scenarios {
     coral/b/2,ann,bob;cy,,,cy,2026-01-01
     coral/b/3,ann,cy,,,cy,2026-01-01
     """
-  with_decisions("", rows, ["a/1", "a/2", "b/1", "b/2", "b/3"], () => {
+  with_coral(rows, ["a/1", "a/2", "b/1", "b/2", "b/3"], () => {
     expect run_command(plan_share) == CommandResult {
       stdout: """
         Handover of ann's folders, planned on 2026-01-05
@@ -2705,7 +2708,8 @@ test "a keeper isn't said to read the most if the manager may take more" with sc
         - is on the project's roster
         - reported to the leaver
     """
-  with_decisions("decline,coral/x,,mia", rows, ["a", "x/b", "x/c"], () => {
+  with_coral(rows, ["a", "x/b", "x/c"], () => {
+    write_decisions("decline,coral/x,,mia")
     write_file("rosters.csv", "project,person,role\ncoral,cy,member\n")
     expect run_command(plan_share) == CommandResult {
       stdout: """
