@@ -943,20 +943,20 @@ fn plan_everything(options: Str = "") -> (Text, List<Move>) {
   (command, moves)
 }
 
-fn Move.old_path(self) -> Text { "tree/{@place.join("/")}" }
+fn old_path_of(move: Move) -> Text { "tree/{move.place.join("/")}" }
 
-fn Move.new_path(self) -> Text {
-  match @destination {
-    :successor(person) => "to/{person}/from-ann/{@place.join("/")}"
-    :sealed => "vault/personal-ann/{@place.join("/")}"
+fn new_path_of(move: Move) -> Text {
+  match move.destination {
+    :successor(person) => "to/{person}/from-ann/{move.place.join("/")}"
+    :sealed => "vault/personal-ann/{move.place.join("/")}"
   }
 }
 
 // Returns the note that has to tell of this move, and its line there.
-fn Move.forwarding(self) -> (Text, Text) {
-  (folder, some(name)) = @old_path().cut_last('/') else panic("it's in the tree")
-  line = match @destination {
-    :successor(person) => "{name} is now kept by {person}, at /here/{@new_path()}\n"
+fn note_for(move: Move) -> (Text, Text) {
+  (folder, some(name)) = old_path_of(move).cut_last('/') else panic("it's in the tree")
+  line = match move.destination {
+    :successor(person) => "{name} is now kept by {person}, at /here/{new_path_of(move)}\n"
     :sealed => sealing_line
   }
 
@@ -964,7 +964,7 @@ fn Move.forwarding(self) -> (Text, Text) {
 }
 
 fn expect_report(run: CommandResult, verb: Str, moves: [Move]) {
-  var lines = moves.map(move => "{verb} {move.place.join("/")} to {move.new_path()}")
+  var lines = moves.map(move => "{verb} {move.place.join("/")} to {new_path_of(move)}")
   if moves.is_empty() { lines.push("nothing to move") }
   expect (run.exit_code, run.stderr) == (0, "")
   expect run.stdout.lines().sorted().join("\n") == lines.sorted().join("\n")
@@ -974,15 +974,15 @@ fn expect_report(run: CommandResult, verb: Str, moves: [Move]) {
 fn expect_carried_out(moves: [Move], before: Map<Text, Text?>, after: Map<Text, Text?>) {
   var expected = Map<Text, Text?>()
   for path, contents in before {
-    match moves.first_where(move => "{path}/".starts_with("{move.old_path()}/")) {
-      some(move) => expected["{move.new_path()}{path[move.old_path().size..]}"] = contents
+    match moves.first_where(move => "{path}/".starts_with("{old_path_of(move)}/")) {
+      some(move) => expected["{new_path_of(move)}{path[old_path_of(move).size..]}"] = contents
       none => expected[path] = contents
     }
   }
 
   var notes = Map<Text, Set<Text>>()
   for move in moves {
-    (note, line) = move.forwarding()
+    (note, line) = note_for(move)
     notes.get_or_insert(note, Set.of([Text(note_heading)])).add(line)
   }
 
@@ -1100,7 +1100,7 @@ test "whatever fails, and whichever move is then refused, a rerun tells of all t
       _ = simulate(() => run_command(command))
 
       // Something new takes one of the old names, so that move is refused unless it may be sealed.
-      taken = moves[each(0..moves.size)].old_path()
+      taken = old_path_of(moves[each(0..moves.size)])
       on_disk(() => {
         io.remove_tree(system.any_path(taken))
         io.make_folders(system.any_path("{taken}/new"))
@@ -1110,8 +1110,8 @@ test "whatever fails, and whichever move is then refused, a rerun tells of all t
       expect run_command(command).exit_code <= 1
       after = contents_of(".")
       for move in moves {
-        (note, line) = move.forwarding()
-        if not after.has(move.old_path()) { expect (read_file(note) else "").contains(line) }
+        (note, line) = note_for(move)
+        if not after.has(old_path_of(move)) { expect (read_file(note) else "").contains(line) }
       }
     },
   )
@@ -2164,7 +2164,7 @@ test "nothing held moves and nobody gets what they declined, whether or not the 
     (command, moves) = plan_everything(if is_older_plan { "" } else { decided })
     is_overruled = barred.any(((home, path)) => {
       moves.any(move => {
-        move.new_path().starts_with(home) and "tree{path}/".starts_with("{move.old_path()}/")
+        new_path_of(move).starts_with(home) and "tree{path}/".starts_with("{old_path_of(move)}/")
       })
     })
 
@@ -2376,7 +2376,7 @@ test "wherever there's clutter, before the plan or after it, apply moves all tha
     // Someone then browses each folder that's to be handed over.
     for path, contents in contents_of("tree") {
       is_handed_over = moves.any(move => {
-        move.destination is :successor(_) and "tree/{path}/".starts_with("{move.old_path()}/")
+        move.destination is :successor(_) and "tree/{path}/".starts_with("{old_path_of(move)}/")
       })
 
       if is_handed_over and contents is none and not links.has(path) {
