@@ -1,47 +1,27 @@
 // These tests run the real main on a simulated machine, whose date is 2027-03-01.
 import file_details
 import io
-import sim
 import system
 import server/scenarios {
   CommandResult, check_concurrent, main_host, read_file, remove_file, run_command, write_file,
 }
 import ./acceptance { Move }
+import ./end_to_end/helpers/commands {
+  about_row, all_refused, apply_command, decided, marked, note_heading, plan_command, records,
+  refused, restricted, seal_only, sealing_line, stopped,
+}
+import ./end_to_end/helpers/department {
+  all_moved, apply_all, coral_note, expect_refusal, full_preview, homes_of, listing_rows,
+  tree_files, unmoved, whereabouts, with_department, with_plan,
+}
+import ./end_to_end/helpers/machine {
+  Obstacle, contents_of, fate_sealed, fate_to, mode_of, on_disk, put_obstacle, saved_file,
+  saved_folder, set_umask, write_decisions, write_listing, write_plan,
+}
 import ./fixtures
 
-const listing_rows = """
-  ann,ann,*,,,,
-  ann/coral,ann,@coral;mia,coral,,,
-  ann/coral/dives/1.csv,ann,@coral,,,cy,2027-02-01
-  ann/coral/dives/2.csv,cy,@coral,,,,
-  ann/coral/plan.txt,ann,@coral,,,,
-  ann/coral/Personal/cv.txt,ann,*,,,,
-  ann/budget/2027.csv,ann,mia,,,,
-  ann/reviews/1.txt,ann,,,,,
-  lab,mia,*,,,,
-  lab/kelp,ann,@kelp,kelp,,,
-  lab/kelp/map.txt,ann,@kelp,,,,
-  lab/rota.txt,mia,*,,,,
-
-  """
-
-const tree_files: List<Text> = [
-  "ann/budget/2027.csv",
-  "ann/coral/Personal/cv.txt",
-  "ann/coral/dives/1.csv",
-  "ann/coral/dives/2.csv",
-  "ann/coral/plan.txt",
-  "ann/new.txt",
-  "ann/reviews/1.txt",
-  "lab/kelp/map.txt",
-  "lab/rota.txt",
-]
-
-const records = "--listing listing.csv --rosters rosters.csv --staff staff.csv"
-const plan_command = "plan tree --leaver ann {records}"
-
 // Starts a machine that has these records and this tree. Each file of the tree holds its own path.
-fn with_machine(staff: Str, rosters: Str, rows: Str, files: [Text], scene: fn()) {
+pub fn with_machine(staff: Str, rosters: Str, rows: Str, files: [Text], scene: fn()) {
   scenarios.run(main, autostart: false, () => {
     write_file("staff.csv", staff)
     write_file("rosters.csv", rosters)
@@ -50,78 +30,6 @@ fn with_machine(staff: Str, rosters: Str, rows: Str, files: [Text], scene: fn())
     scene()
   })
 }
-
-fn with_department(scene: fn()) {
-  with_machine(fixtures.staff_csv, fixtures.rosters_csv, listing_rows, tree_files, scene)
-}
-
-// Runs file calls on the simulated machine. A failure is a fault of the test's own.
-fn on_disk<R>(act: fn() -> R fails io.Error) -> R {
-  main_host().run_function(() => act() catch e { panic("{e}") })
-}
-
-fn write_listing(rows: Str) { write_file("listing.csv", "{fixtures.listing_header}{rows}") }
-
-// Saves a plan that's old or edited. The JSON is spelled out here, and doesn't come from
-// `plan_file.encode`, so that a change to the format is noticed.
-fn write_plan(leaver: Str, parcels: [Text]) {
-  write_file(
-    "plan.json",
-    """
-      \{"leaver": "{leaver}", "date": "2026-01-05", "choices": [], "parcels": [{parcels.join(", ")}]\}
-      """,
-  )
-}
-
-fn saved_file(path: Str, fate: Str) -> Text { saved_parcel(path, false, fate) }
-fn saved_folder(path: Str, fate: Str) -> Text { saved_parcel(path, true, fate) }
-
-fn saved_parcel(path: Str, is_folder: Bool, fate: Str) -> Text {
-  "\{\"path\": \"{path}\", \"is_folder\": {is_folder}, \"files\": 1, \"fate\": {fate}\}"
-}
-
-fn fate_to(successor: Str) -> Text { "\{\"hand_over\": \"{successor}\"\}" }
-const fate_sealed = `"seal"`
-
-fn stopped(exit_code: Int, message: Str) -> CommandResult {
-  CommandResult { exit_code, stderr: "handover: {message}\n" }
-}
-
-const full_preview = """
-  Handover of ann's folders, planned on 2027-03-01
-  8 files: 5 in 3 packets, 1 to seal, 2 held
-
-  Packet for cy: 3 files
-    ann/coral/dives/ (2 files)
-    ann/coral/plan.txt
-    Why, for project coral (3 of 3 files):
-      - is on the project's roster
-      - edited 1 file here in the last 90 days
-      - owns 1 file here
-      - may already read all of it, so it stays together
-
-  Packet for dee: 1 file
-    lab/kelp/ (1 file)
-    Why, for project kelp (1 of 1 file):
-      - leads the project
-      - may already read all of it, so it stays together
-
-  Packet for mia: 1 file
-    ann/budget/ (1 file)
-    Why, for branch ann (1 of 2 files):
-      - is the leaver's nearest remaining manager
-      - may already read the most of it
-
-  Personal, for the sealed holding area: 1 file
-    ann/coral/Personal/ (1 file)
-
-  Held in place, as the listing doesn't say who may read it: 1 file
-    ann/new.txt
-
-  Held in place, as no suitable colleague may read it: 1 file
-    ann/reviews/ (1 file)
-
-  """
 
 test "plan previews each packet, with its reasons" with scenarios {
   with_department(() => {
@@ -250,19 +158,6 @@ test "plan refuses a wrong leaver, tree or record" with scenarios {
   })
 }
 
-// Starts with the plan saved in plan.json, and with the folders out and vault to move things to.
-fn with_plan(scene: fn()) {
-  with_department(() => {
-    expect run_command("{plan_command} --out plan.json") == CommandResult { stdout: full_preview }
-    on_disk(() => {
-      for person in ["cy", "dee", "mia"] { io.make_folders("out/{person}") }
-      io.make_private_folders("vault")
-    })
-
-    scene()
-  })
-}
-
 test "show prints a saved plan, or one packet of it" with scenarios {
   with_plan(() => {
     expect run_command("show plan.json") == CommandResult { stdout: full_preview }
@@ -300,21 +195,6 @@ test "a plan isn't saved in the tree through a link, even one to a new name" wit
   })
 }
 
-const apply_command = "apply tree plan.json {records}"
-const apply_all = "{apply_command} --accept cy --accept dee --accept mia --to out --seal vault"
-
-// Returns the folders that a file of the tree is now below.
-fn homes_of(path: Str) -> List<Text> {
-  ["tree", "vault/personal-ann", "out/cy/from-ann", "out/dee/from-ann", "out/mia/from-ann"]
-    .filter(home => read_file("{home}/{path}") == path)
-    .map(home => "{home.trim_prefix("out/").cut('/').0}")
-}
-
-fn whereabouts() -> Text { tree_files.map(path => homes_of(path).join("+")).join(" ") }
-
-const unmoved = "tree tree tree tree tree tree tree tree tree"
-const all_moved = "mia vault cy cy cy tree tree dee tree"
-
 test "apply moves each accepted packet, and seals what's personal" with scenarios {
   with_plan(() => {
     expect run_command(apply_all) == CommandResult {
@@ -349,21 +229,6 @@ test "apply says when a successor won't be able to open their packet" with scena
       == "handover: dee has no folder in --to, so the packet will be private to you and not to them\n"
     expect whereabouts() == all_moved
   })
-}
-
-fn refused(reason: Str) -> CommandResult { all_refused([reason]) }
-
-fn all_refused(reasons: [Str]) -> CommandResult {
-  CommandResult {
-    exit_code: 1,
-    stderr: reasons.map(reason => "handover: can't move {reason}\n").join("")
-      + "handover: nothing was moved; make a new plan, or leave those out with --except\n",
-  }
-}
-
-fn expect_refusal(reason: Str) {
-  expect run_command(apply_all) == refused(reason)
-  expect whereabouts() == unmoved
 }
 
 test "nothing moves if the records have changed against the plan" with scenarios {
@@ -487,32 +352,6 @@ table Need    | path: Str {
   sealed_deep | "vault/personal-ann/ann/coral"
 }
 
-type Obstacle = nothing | file | strangers_file | hard_link | link | folder | mount
-
-// Replaces whatever is at the path, except that a mount keeps a folder's contents. Everyone may
-// write to tree/lab, as to a drop folder.
-fn put_obstacle(path: Str, obstacle: Obstacle) {
-  on_disk(() => {
-    at = system.any_path(path)
-    file_details.chmod("tree/lab", 0o1777)
-    io.make_folders(system.any_path(path.cut_last('/').0))
-    if obstacle is not :mount or io.stat(at)?.kind != :folder { io.remove_tree(at) }
-    match obstacle {
-      :nothing => {}
-      :file => io.save(at, "")
-      :strangers_file => {
-        io.save(at, "")
-        file_details.chown(at, 1002, none)
-      }
-      :hard_link => file_details.make_hard_link("tree/ann/new.txt", at)
-      :link => file_details.make_symlink(".", at)
-      :folder | :mount => io.make_folders(at)
-    }
-  })
-
-  if obstacle is :mount { main_host().edit_disk(disk => disk.mount(path)) }
-}
-
 test "whatever is in the way from the start, apply finishes or changes nothing" with scenarios {
   set_time_limit(120s)
   with_plan(() => {
@@ -554,14 +393,6 @@ test "apply goes by today's date, and may run on the leaving date itself" with s
     expect whereabouts() == all_moved
   })
 }
-
-const coral_note = """
-  ann has left, and some of what was in this folder has moved.
-  plan.txt is now kept by cy, at /here/out/cy/from-ann/ann/coral/plan.txt
-  dives is now kept by cy, at /here/out/cy/from-ann/ann/coral/dives
-  Personal material was moved to the sealed holding area. Ask central IT.
-
-  """
 
 test "a note says where things went, however many runs it took" with scenarios {
   with_plan(() => {
@@ -645,19 +476,14 @@ test "a move that was cut off with both names is finished" with scenarios {
   })
 }
 
-// A share whose project folders lie directly in its top.
-
 const share_staff = "person,manager,left\nann,mia,2025-12-31\nbob,mia,\ncy,ann,\nmia,,\n"
 const share_rosters = "project,person,role\ncoral,bob,lead\nkelp,cy,lead\nreef,cy,member\n"
 const coral_rows = "coral,ann,@coral,coral,,,\ncoral/a.txt,ann,@coral,,,,\n"
 const kelp_rows = "kelp,ann,@kelp,kelp,,,\nkelp/b.txt,ann,@kelp,,,,\n"
 const plan_share = "{plan_command} --as-of 2026-01-05 --out plan.json"
-
 const top_note = "tree/FORWARDED-ann.txt"
-const note_heading = "ann has left, and some of what was in this folder has moved.\n"
 const coral_line = "coral is now kept by bob, at /here/to/bob/from-ann/coral\n"
 const kelp_line = "kelp is now kept by cy, at /here/to/cy/from-ann/kelp\n"
-const sealing_line = "Personal material was moved to the sealed holding area. Ask central IT.\n"
 
 // Things move to the folders `to` and `vault`.
 fn with_share(rows: Str, files: [Text], scene: fn()) {
@@ -915,19 +741,6 @@ fn make_things(paths: [Text], things: Things) {
   }
 }
 
-// Returns each path below a folder, with what's in it if it's a file.
-fn contents_of(folder: Path) -> Map<Text, Text?> {
-  on_disk(() => {
-    top = io.Folder.open_to_read(folder)
-    var contents = Map<Text, Text?>()
-    for entry in top.walk("", _ => true) {
-      contents[entry.name] = if entry.stat.kind is :file { top.read_text(entry.name) } else { none }
-    }
-
-    contents
-  })
-}
-
 // Plans the share. Returns the command that accepts all of the plan, and the moves in it.
 fn plan_everything(options: Str = "") -> (Text, List<Move>) {
   expect run_command("{plan_share} {options}").exit_code == 0
@@ -1162,7 +975,7 @@ test "a personal file that has the note's name doesn't take the note with it" wi
 
 // The handover adds its line to the personal file, and the file is only sealed by a later run.
 const hand_over_budget = "{apply_command} --accept mia --to to"
-const seal_only = "{apply_command} --seal vault"
+
 const budget_line = "Budget.csv is now kept by mia, at /here/to/mia/from-ann/Budget.csv\n"
 const sealed_note = "vault/personal-ann/FORWARDED-ann.txt"
 const personal_note_text = "FORWARDED-ann.txt\n{note_heading}{budget_line}"
@@ -1176,10 +989,6 @@ fn with_unsealed_personal_note(scene: fn()) {
     expect read_file(top_note) == personal_note_text
     scene()
   })
-}
-
-fn mode_of(path: Path) -> Int? {
-  on_disk(() => file_details.metadata(path, follow: false))?.mode
 }
 
 test "lines that are sealed with a personal file are written back by the earlier apply"
@@ -1239,10 +1048,6 @@ test "a handover that comes between a cut-off sealing and its rerun loses nothin
   })
 }
 
-fn set_umask(mask: Int) {
-  main_host().edit_disk(disk => { disk.default_umask = mask })
-}
-
 test "colleagues can read a note even if apply is run with a strict umask" with scenarios {
   with_plan(() => {
     set_umask(0o077)
@@ -1270,8 +1075,6 @@ test "the caller's umask has no say in who can open anything" (top: Top, things:
   expect modes_after_handover(top, things, each(0, 0o027, 0o077))
     == modes_after_handover(top, things, 0o022)
 }
-
-// A colleague's personal material in the leaver's folders.
 
 const coral_rosters = "project,person,role\ncoral,bob,lead\ncoral,cy,member\n"
 const cys_rows = "{coral_rows}coral/cy,cy,@coral,,,,\ncoral/cy/run.txt,cy,@coral,,,,\n"
@@ -1504,8 +1307,6 @@ test "whatever a plan says, only the leaver's personal material may be sealed" (
   })
 }
 
-// A successor who leaves too, where the areas are in the tree.
-
 const plan_for_bob = "plan tree --leaver bob {records} --as-of 2026-01-05 --out plan.json"
 const hand_over_to_cy = "{apply_command} --accept cy --to tree/handover"
 
@@ -1615,10 +1416,6 @@ test "just the leaver's own folder in --to can leave an area, with anything in i
     }
   })
 }
-
-// Rows that keep someone out, and match nothing in the tree.
-
-fn restricted(path: Str) -> Text { "handover: restricted, but not in the tree: {path}\n" }
 
 test "plan warns of a misspelled row, and doesn't guess what was meant" with scenarios {
   rows = "{coral_rows}coral/reviews,ann,mia,,,,\ncoral/Reviews/bob.txt,ann,*,,,,\n"
@@ -1732,18 +1529,6 @@ test "plan names each outermost restricted row that isn't there, and changes not
       == CommandResult { stdout, stderr: named.sorted().map(path => restricted(path)).join("") }
     expect read_file("plan.json") == plan
   })
-}
-
-// IT's decisions.
-
-const decided = "--decisions decisions.csv"
-
-fn write_decisions(rows: Str) {
-  write_file("decisions.csv", "{fixtures.decisions_header}{rows}")
-}
-
-fn about_row(line: Int, problem: Str) -> Text {
-  "handover: decisions.csv, line {line}: {problem}\n"
 }
 
 // The files are in the folder coral. Eli has a leaving date, and Dee has no tie to anything.
@@ -2180,8 +1965,6 @@ test "nothing held moves and nobody gets what they declined, whether or not the 
   })
 }
 
-// Desktop clutter.
-
 const browsed_rows =
   "coral,ann,@coral,coral,,,\ncoral/a.txt,ann,*,,,,\ncoral/data/d.txt,ann,*,,,,\n"
 
@@ -2390,8 +2173,6 @@ test "wherever there's clutter, before the plan or after it, apply moves all tha
   })
 }
 
-// Options that are given twice.
-
 test "a second file of decisions doesn't take the place of the first" with scenarios {
   rows = "{coral_rows}coral/ethics/b.txt,ann,*,,,,\n"
   with_coral(rows, ["a.txt", "ethics/b.txt"], () => {
@@ -2430,10 +2211,6 @@ test "only --accept and --except may be repeated, even with the same value" with
     }
   })
 }
-
-// Personal marks that match nothing in the tree.
-
-fn marked(path: Str) -> Text { "handover: marked personal, but not in the tree: {path}\n" }
 
 test "plan warns of a misspelled personal mark above the leaver's folder" with scenarios {
   rows = "home,bob,*,,personal,,\nHome/ann,ann,*,,,,\nHome/ann/a.txt,ann,*,,,,\n"
@@ -2515,8 +2292,6 @@ test "a personal mark below a link still stops plan if it's in the leaver's fold
       == stopped(2, "tree/ann/old: it's a symbolic link, which isn't followed")
   })
 }
-
-// Sealing what's left once a hold is lifted.
 
 test "a file whose hold is lifted is sealed beside what was sealed before" with scenarios {
   files: List<Text> = ["a.txt", "Personal/case.txt", "Personal/cv.txt"]
@@ -2654,8 +2429,6 @@ test "however holds are lifted, each plan seals all that's free and replaces not
     }
   })
 }
-
-// The reasons that are given for split work.
 
 test "a second keeper's work is counted over the whole project" with scenarios {
   rows = """
