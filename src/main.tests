@@ -5,7 +5,6 @@ import system
 import server/scenarios {
   CommandResult, check_concurrent, main_host, read_file, remove_file, run_command, write_file,
 }
-import ./acceptance { Move }
 import ./end_to_end/helpers/commands {
   about_row, all_refused, apply_command, decided, marked, note_heading, plan_command, records,
   refused, restricted, seal_only, sealing_line, stopped,
@@ -14,9 +13,18 @@ import ./end_to_end/helpers/department {
   all_moved, apply_all, coral_note, expect_refusal, full_preview, homes_of, listing_rows,
   tree_files, unmoved, whereabouts, with_department, with_plan,
 }
+import ./end_to_end/helpers/drawn_shares { Spot, Thing, Things, Top, spot_rows, with_drawn_share }
 import ./end_to_end/helpers/machine {
   Obstacle, contents_of, fate_sealed, fate_to, mode_of, on_disk, put_obstacle, saved_file,
   saved_folder, set_umask, write_decisions, write_listing, write_plan,
+}
+import ./end_to_end/helpers/outcomes {
+  expect_carried_out, expect_complete_handover, expect_report, new_path_of, note_for, old_path_of,
+  plan_everything,
+}
+import ./end_to_end/helpers/shares {
+  accept_bob, coral_line, coral_rosters, coral_rows, kelp_line, kelp_rows, plan_share, share_staff,
+  top_note, with_coral, with_share,
 }
 import ./fixtures
 
@@ -476,24 +484,6 @@ test "a move that was cut off with both names is finished" with scenarios {
   })
 }
 
-const share_staff = "person,manager,left\nann,mia,2025-12-31\nbob,mia,\ncy,ann,\nmia,,\n"
-const share_rosters = "project,person,role\ncoral,bob,lead\nkelp,cy,lead\nreef,cy,member\n"
-const coral_rows = "coral,ann,@coral,coral,,,\ncoral/a.txt,ann,@coral,,,,\n"
-const kelp_rows = "kelp,ann,@kelp,kelp,,,\nkelp/b.txt,ann,@kelp,,,,\n"
-const plan_share = "{plan_command} --as-of 2026-01-05 --out plan.json"
-const top_note = "tree/FORWARDED-ann.txt"
-const coral_line = "coral is now kept by bob, at /here/to/bob/from-ann/coral\n"
-const kelp_line = "kelp is now kept by cy, at /here/to/cy/from-ann/kelp\n"
-
-// Things move to the folders `to` and `vault`.
-fn with_share(rows: Str, files: [Text], scene: fn()) {
-  with_machine(share_staff, share_rosters, rows, files, () => {
-    for person in ["bob", "cy", "mia"] { write_file("to/{person}/keep", "") }
-    on_disk(() => io.make_private_folders("vault"))
-    scene()
-  })
-}
-
 test "a folder in the top is handed over, with a note in the top" with scenarios {
   with_share(coral_rows, ["coral/a.txt"], () => {
     expect run_command(plan_share) == CommandResult {
@@ -676,155 +666,6 @@ test "what was moved to an area in the tree isn't handed over a second time" wit
         ])
     },
   )
-}
-
-// The drawn shares have each kind of thing at each depth, in and around the leaver's folders.
-table Top      | row: Str {
-  unlisted     | ""
-  a_colleagues | ".,mia,*,,,,\n"
-  the_leavers  | ".,ann,*,,,,\n"
-  personal     | ".,ann,*,,personal,,\n"
-}
-
-table Spot | prefix: Str {
-  top      | ""
-  own      | "own/"
-  deeper   | "own/a/b/"
-  coral    | "coral/"
-  diary    | "Private/"
-  lab      | "lab/"
-  kelp     | "lab/kelp/"
-}
-
-const spot_rows = """
-  spare,ann,*,,,,
-  own,ann,*,,,,
-  coral,ann,*,coral,,,
-  Private,ann,*,,,,
-  lab,mia,*,,,,
-  lab/kelp,ann,*,kelp,,,
-
-  """
-
-table Thing    | cells: Str {
-  open_file    | "ann,*,,,,"
-  bobs_file    | "bob,,,,,"
-  closed_file  | "ann,,,,,"
-  private_file | "ann,*,,personal,,"
-  link         | "ann,*,,,,"
-  empty_folder | "ann,*,,,,"
-}
-
-type Things = List<(Spot, Thing)> where it.size <= 8
-
-fn with_drawn_share(top: Top, things: Things, scene: fn()) {
-  paths = List.filled_by(things.size, at => "{things[at].0.prefix}{at}")
-  var rows = "{top.row}{spot_rows}"
-  for at, (_, thing) in things { rows.add("{paths[at]},{thing.cells}\n") }
-
-  with_share(rows, [], () => {
-    on_disk(() => make_things(paths, things))
-    scene()
-  })
-}
-
-fn make_things(paths: [Text], things: Things) {
-  io.make_folders("tree/spare")  // A tree with no folder of the leaver's can't be planned.
-  top = io.Folder.open_to_edit("tree")
-  for at, (spot, thing) in things {
-    if spot is not :top { top.make_folders(spot.prefix.trim_suffix("/")) }
-    match thing {
-      :empty_folder => top.make_folders(paths[at])
-      :link => file_details.make_symlink("nowhere", system.any_path("tree/{paths[at]}"))
-      else => top.save(paths[at], paths[at])
-    }
-  }
-}
-
-// Plans the share. Returns the command that accepts all of the plan, and the moves in it.
-fn plan_everything(options: Str = "") -> (Text, List<Move>) {
-  expect run_command("{plan_share} {options}").exit_code == 0
-  plan = plan_file.decode(read_file("plan.json") else panic("it was saved"))
-
-  var command = "{apply_command} --seal vault"
-  if not plan.successors().is_empty() { command.add(" --to to") }
-  for person in plan.successors() { command.add(" --accept {person}") }
-  moves = plan.parcels.filter_map((place, parcel) => {
-    Move { place, destination: try parcel.fate.destination() }
-  })
-
-  (command, moves)
-}
-
-fn old_path_of(move: Move) -> Text { "tree/{move.place.join("/")}" }
-
-fn new_path_of(move: Move) -> Text {
-  match move.destination {
-    :successor(person) => "to/{person}/from-ann/{move.place.join("/")}"
-    :sealed => "vault/personal-ann/{move.place.join("/")}"
-  }
-}
-
-// Returns the note that has to tell of this move, and its line there.
-fn note_for(move: Move) -> (Text, Text) {
-  (folder, some(name)) = old_path_of(move).cut_last('/') else panic("it's in the tree")
-  line = match move.destination {
-    :successor(person) => "{name} is now kept by {person}, at /here/{new_path_of(move)}\n"
-    :sealed => sealing_line
-  }
-
-  ("{folder}/FORWARDED-ann.txt", line)
-}
-
-fn expect_report(run: CommandResult, verb: Str, moves: [Move]) {
-  var lines = moves.map(move => "{verb} {move.place.join("/")} to {new_path_of(move)}")
-  if moves.is_empty() { lines.push("nothing to move") }
-  expect (run.exit_code, run.stderr) == (0, "")
-  expect run.stdout.lines().sorted().join("\n") == lines.sorted().join("\n")
-}
-
-// The moves were made, each is told of once in the folder that it left, and no other file changed.
-fn expect_carried_out(moves: [Move], before: Map<Text, Text?>, after: Map<Text, Text?>) {
-  var expected = Map<Text, Text?>()
-  for path, contents in before {
-    match moves.first_where(move => "{path}/".starts_with("{old_path_of(move)}/")) {
-      some(move) => expected["{new_path_of(move)}{path[old_path_of(move).size..]}"] = contents
-      none => expected[path] = contents
-    }
-  }
-
-  var notes = Map<Text, Set<Text>>()
-  for move in moves {
-    (note, line) = note_for(move)
-    notes.get_or_insert(note, Set.of([Text(note_heading)])).add(line)
-  }
-
-  for note, lines in notes {
-    some(some(whole)) = after.get(note) else panic("{note} is missing")
-
-    // A file that had the note's name, and that stayed, keeps its line above the note.
-    kept = if expected.swap_remove(note) is some(some(line)) { "{line}\n" } else { "" }
-    text = whole.strip_prefix(kept) else panic("{note} lost what it had")
-    expect text.starts_with(note_heading)
-    expect text.lines().map(line => "{line}\n").sorted() == lines.keys().sorted()
-  }
-
-  for path, contents in expected { expect after.get(path) == some(contents) }
-  for path, contents in after {
-    is_new_folder = contents is none and not path.starts_with("tree/")
-    expect expected.has(path) or notes.has(path) or is_new_folder
-  }
-}
-
-fn expect_complete_handover() {
-  (command, moves) = plan_everything()
-  before = contents_of(".")
-  expect_report(run_command(command), "moved", moves)
-  after = contents_of(".")
-  expect_carried_out(moves, before, after)
-
-  expect_report(run_command(command), "already moved", moves)
-  expect contents_of(".") == after
 }
 
 test "whatever the tree's shape, apply moves all that was accepted and leaves its notes" (
@@ -1076,7 +917,6 @@ test "the caller's umask has no say in who can open anything" (top: Top, things:
     == modes_after_handover(top, things, 0o022)
 }
 
-const coral_rosters = "project,person,role\ncoral,bob,lead\ncoral,cy,member\n"
 const cys_rows = "{coral_rows}coral/cy,cy,@coral,,,,\ncoral/cy/run.txt,cy,@coral,,,,\n"
 const cys_diary = "coral/cy/Private/diary.txt"
 
@@ -1531,15 +1371,6 @@ test "plan names each outermost restricted row that isn't there, and changes not
   })
 }
 
-// The files are in the folder coral. Eli has a leaving date, and Dee has no tie to anything.
-fn with_coral(rows: Str, files: [Text], scene: fn()) {
-  with_share(rows, files.map(file => "coral/{file}"), () => {
-    write_file("staff.csv", "{share_staff}dee,mia,\neli,mia,2031-06-30\n")
-    write_file("rosters.csv", coral_rosters)
-    scene()
-  })
-}
-
 test "all that a hold covers stays, even the leaver's personal material" with scenarios {
   rows = "coral,ann,@coral,coral,,,\ncoral/a.txt,ann,*,,,,\ncoral/contracts/c.txt,ann,*,,,,\n"
   files: List<Text> = [
@@ -1967,8 +1798,6 @@ test "nothing held moves and nobody gets what they declined, whether or not the 
 
 const browsed_rows =
   "coral,ann,@coral,coral,,,\ncoral/a.txt,ann,*,,,,\ncoral/data/d.txt,ann,*,,,,\n"
-
-const accept_bob = "{apply_command} --accept bob --to to"
 
 // The folder coral has two listed files, which go to Bob, and these others.
 fn with_browsed(rows: Str, files: [Text], scene: fn()) {
