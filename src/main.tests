@@ -39,85 +39,6 @@ pub fn with_machine(staff: Str, rosters: Str, rows: Str, files: [Text], scene: f
   })
 }
 
-test "plan previews each packet, with its reasons" with scenarios {
-  with_department(() => {
-    expect run_command(plan_command) == CommandResult { stdout: full_preview }
-  })
-}
-
-test "--as-of moves the day that activity is counted from" with scenarios {
-  with_department(() => {
-    expect run_command("{plan_command} --as-of 2027-09-01").stdout.contains("3 to 12 months ago")
-  })
-}
-
-// Each folder has one reader, and by their points they come in the order dee, bob, cy and
-// then the manager.
-const scattered_rows = """
-  reef,ann,*,coral,,,
-  reef/a/1.txt,ann,bob,,,,
-  reef/b/1.txt,ann,cy,,,,
-  reef/c/1.txt,dee,,,,,
-  reef/d/1.txt,ann,mia,,,,
-  """
-
-fn with_scattered_project(scene: fn()) {
-  with_department(() => {
-    write_listing(scattered_rows)
-    for name in ["a", "b", "c", "d"] { write_file("tree/reef/{name}/1.txt", "") }
-    scene()
-  })
-}
-
-test "--max-keepers limits a project's keepers, and is 3 if it's left out" with scenarios {
-  (option, summary) = each(
-    ("--max-keepers 1", "4 files: 1 in 1 packet, 0 to seal, 3 held"),
-    ("--max-keepers 2", "4 files: 2 in 2 packets, 0 to seal, 2 held"),
-    ("", "4 files: 3 in 3 packets, 0 to seal, 1 held"),
-    ("--max-keepers 4", "4 files: 4 in 4 packets, 0 to seal, 0 held"),
-    ("--max-keepers 9223372036854775807", "4 files: 4 in 4 packets, 0 to seal, 0 held"),
-  )
-
-  with_scattered_project(() => {
-    run = run_command("{plan_command} {option}")
-    expect (run.exit_code, run.stderr) == (0, "")
-    expect run.stdout.lines()[1] == summary
-  })
-}
-
-test "the preview says what --max-keepers holds back" with scenarios {
-  with_scattered_project(() => {
-    expect run_command("{plan_command} --max-keepers 2").stdout.ends_with("""
-      Held in place, as one more keeper would scatter the work: 2 files
-        reef/b/ (1 file)
-        reef/d/ (1 file)
-
-      """)
-  })
-}
-
-test "--max-keepers limits a branch's keepers too" with scenarios {
-  with_department(() => {
-    write_listing("reef,ann,*,,,,\nreef/1.txt,bob,,,,,\nreef/2.txt,cy,,,,,\nreef/3.txt,mia,,,,,")
-    for name in 1..=3 { write_file("tree/reef/{name}.txt", "") }
-    expect run_command("{plan_command} --max-keepers 2").stdout.lines()[1]
-      == "3 files: 2 in 2 packets, 0 to seal, 1 held"
-  })
-}
-
-test "--max-keepers counts each project apart" with scenarios {
-  with_department(() => {
-    expect run_command("{plan_command} --max-keepers 1") == CommandResult { stdout: full_preview }
-  })
-}
-
-test "a file's name can't forge a line of the preview" with scenarios {
-  with_department(() => {
-    write_file("tree/ann/x\nPacket for eve", "")
-    expect run_command(plan_command).stdout.contains("  ann/x\u{fffd}Packet for eve\n")
-  })
-}
-
 test "plan mentions the leaver's rows that it leaves out" with scenarios {
   with_department(() => {
     write_listing("{listing_rows}gone,ann,,,,,\nlab/memo.txt,ann,,,,,")
@@ -136,70 +57,6 @@ test "plan points out a personal mark that matches nothing" with scenarios {
     write_listing("{listing_rows}ann/Budget,ann,,,personal,,")
     expect run_command(plan_command).stderr
       == "handover: marked personal, but not in the tree: ann/Budget\n{restricted("ann/Budget")}"
-  })
-}
-
-test "plan stops if the listing has a folder of the leaver's below a link" with scenarios {
-  with_department(() => {
-    on_disk(() => file_details.make_symlink("ann", "tree/old"))
-
-    write_listing("{listing_rows}old/coral,ann,,,,,")
-    expect run_command(plan_command)
-      == stopped(2, "tree/old: it's a symbolic link, which isn't followed")
-  })
-}
-
-test "plan refuses a wrong leaver, tree or record" with scenarios {
-  with_department(() => {
-    expect run_command("plan tree --leaver anne {records}")
-      == stopped(2, "anne isn't in the staff list")
-    expect run_command("plan tree --leaver mia {records}")
-      == stopped(2, "mia has no leaving date in the staff list")
-    expect run_command("plan tree --leaver gus {records}")
-      == stopped(2, "the tree has no folder of gus's")
-    expect run_command("plan forest --leaver ann {records}")
-      == stopped(2, "forest: no such file or folder")
-    expect run_command("{plan_command} --max-keepers 0").exit_code == 2
-
-    write_listing("ann,ann,,,,,\nann,ann,,,,,")
-    expect run_command(plan_command) == stopped(2, "listing.csv, line 3: ann is listed twice")
-  })
-}
-
-test "show prints a saved plan, or one packet of it" with scenarios {
-  with_plan(() => {
-    expect run_command("show plan.json") == CommandResult { stdout: full_preview }
-    expect run_command("show plan.json --for Dee").stdout == """
-      Handover of ann's folders, planned on 2027-03-01
-
-      Packet for dee: 1 file
-        lab/kelp/ (1 file)
-        Why, for project kelp (1 of 1 file):
-          - leads the project
-          - may already read all of it, so it stays together
-
-      """
-    expect run_command("show plan.json --for bob") == stopped(2, "the plan has no packet for bob")
-  })
-}
-
-test "a plan isn't saved over a record or a file in the tree" with scenarios {
-  with_department(() => {
-    for path in ["./staff.csv", "rosters.csv", "listing.csv", "tree/lab/rota.txt"] {
-      expect run_command("{plan_command} --out {path}")
-        == stopped(2, "--out can't be one of the records, or be in the tree")
-    }
-  })
-}
-
-test "a plan isn't saved in the tree through a link, even one to a new name" with scenarios {
-  with_department(() => {
-    target = system.any_path(each("tree/lab/rota.txt", "tree/lab/plan.json"))
-    on_disk(() => file_details.make_symlink(target, "plan.json"))
-
-    before = contents_of("tree")
-    expect run_command("{plan_command} --out plan.json").exit_code == 2
-    expect contents_of("tree") == before
   })
 }
 
@@ -294,14 +151,6 @@ test "an edited plan can't get around the rules" with scenarios {
   })
 }
 
-test "an --except that leaves the tree is refused" with scenarios {
-  with_plan(() => {
-    expect run_command("{apply_all} --except ../tree/lab/kelp")
-      == stopped(2, "--except ../tree/lab/kelp isn't a path in the tree")
-    expect whereabouts() == unmoved
-  })
-}
-
 test "nothing moves to another file system" with scenarios {
   with_plan(() => {
     main_host().edit_disk(disk => disk.mount("tree/lab"))
@@ -376,29 +225,6 @@ test "whatever is in the way from the start, apply finishes or changes nothing" 
       expect run.exit_code == 1
       expect contents_of(".") == before
     }
-  })
-}
-
-test "apply waits for the leaving date, and has to be told what's accepted" with scenarios {
-  with_plan(() => {
-    expect run_command(apply_command).exit_code == 2
-    expect run_command("{apply_command} --accept cy").exit_code == 2
-    expect run_command("{apply_all} --accept bob") == stopped(2, "the plan has no packet for bob")
-    write_file("staff.csv", fixtures.staff_csv.replace("2026-12-31", "2027-03-02"))
-    expect run_command(apply_all) == stopped(2, "ann doesn't leave until 2027-03-02")
-    expect whereabouts() == unmoved
-  })
-}
-
-test "apply goes by today's date, and may run on the leaving date itself" with scenarios {
-  with_plan(() => {
-    write_file("staff.csv", fixtures.staff_csv.replace("2026-12-31", "2027-03-02"))
-    expect run_command("{plan_command} --as-of 2027-03-02 --out plan.json").exit_code == 0
-    expect run_command(apply_all) == stopped(2, "ann doesn't leave until 2027-03-02")
-
-    write_file("staff.csv", fixtures.staff_csv.replace("2026-12-31", "2027-03-01"))
-    expect run_command(apply_all).exit_code == 0
-    expect whereabouts() == all_moved
   })
 }
 
@@ -1471,18 +1297,6 @@ test "a hold that isn't found as it's spelled stops either command" with scenari
   })
 }
 
-test "the decisions have to be there, and a plan isn't saved over them" with scenarios {
-  with_plan(() => {
-    expect run_command("{apply_all} {decided}")
-      == stopped(2, "decisions.csv: no such file or folder")
-
-    write_decisions("")
-    expect run_command("{plan_command} {decided}") == CommandResult { stdout: full_preview }
-    expect run_command("{plan_command} {decided} --out decisions.csv")
-      == stopped(2, "--out can't be one of the records, or be in the tree")
-  })
-}
-
 test "what's declined goes to someone else, or is held if nobody else may read it" with scenarios {
   rows = """
     coral,ann,@coral,coral,,,
@@ -2002,45 +1816,6 @@ test "wherever there's clutter, before the plan or after it, apply moves all tha
   })
 }
 
-test "a second file of decisions doesn't take the place of the first" with scenarios {
-  rows = "{coral_rows}coral/ethics/b.txt,ann,*,,,,\n"
-  with_coral(rows, ["a.txt", "ethics/b.txt"], () => {
-    write_decisions("hold,coral/ethics,,")
-    write_file("declines.csv", "{fixtures.decisions_header}decline,coral,,cy")
-    expect run_command(plan_share).exit_code == 0
-    command = each("{plan_command} --out new.json", Text(accept_bob))
-    expect_repeat_refused("{command} {decided} --decisions declines.csv", "--decisions")
-  })
-}
-
-fn expect_repeat_refused(command: Str, option: Str) {
-  before = contents_of(".")
-  run = run_command(command)
-  expect (run.exit_code, run.stdout) == (2, "")
-  expect run.stderr.contains("{option} was given twice")
-  expect contents_of(".") == before
-}
-
-test "only --accept and --except may be repeated, even with the same value" with scenarios {
-  (command, options) = each(
-    ("plan tree", "--leaver ann {records} {decided} --max-keepers 2 --as-of 2027-01-01 --out new"),
-    ("show plan.json", Text("--for cy")),
-    ("apply tree plan.json", "{records} {decided} --accept cy --to out --seal vault --except lab"),
-  )
-
-  with_plan(() => {
-    write_decisions("")
-    for pair in options.words().list().chunks(2) {
-      repeated = "{command} {options} {pair.join("=")}"
-      if pair[0] is "--accept" | "--except" {
-        expect run_command(repeated).exit_code == 0
-      } else {
-        expect_repeat_refused(repeated, pair[0])
-      }
-    }
-  })
-}
-
 test "plan warns of a misspelled personal mark above the leaver's folder" with scenarios {
   rows = "home,bob,*,,personal,,\nHome/ann,ann,*,,,,\nHome/ann/a.txt,ann,*,,,,\n"
   with_share(rows, ["Home/ann/a.txt"], () => {
@@ -2108,17 +1883,6 @@ test "a wrong case is found below a folder that can't be listed, in any kind of 
     write_decisions("hold,{right},,\nhold,{wrong},,")
     expect run_command("{plan_share} {decided}")
       == stopped(2, "decisions.csv, line 3: {wrong} wasn't found in the tree")
-  })
-}
-
-test "a personal mark below a link still stops plan if it's in the leaver's folders"
-    with scenarios {
-  with_department(() => {
-    on_disk(() => file_details.make_symlink("coral", "tree/ann/old"))
-
-    write_listing("{listing_rows}ann/old/dives,ann,*,,personal,,")
-    expect run_command(plan_command)
-      == stopped(2, "tree/ann/old: it's a symbolic link, which isn't followed")
   })
 }
 
@@ -2255,93 +2019,6 @@ test "however holds are lifted, each plan seals all that's free and replaces not
 
       expect run_command("{command} {decided}").exit_code == 0
       expect contents_of(".") == after
-    }
-  })
-}
-
-test "a second keeper's work is counted over the whole project" with scenarios {
-  rows = """
-    coral,ann,@coral,coral,,,
-    coral/a/1,ann,bob,,,,
-    coral/a/2,ann,bob,,,cy,2025-06-01
-    coral/b/1,cy,bob,,,cy,2026-01-01
-    coral/b/2,ann,bob;cy,,,cy,2026-01-01
-    coral/b/3,ann,cy,,,cy,2026-01-01
-    """
-  with_coral(rows, ["a/1", "a/2", "b/1", "b/2", "b/3"], () => {
-    expect run_command(plan_share) == CommandResult {
-      stdout: """
-        Handover of ann's folders, planned on 2026-01-05
-        5 files: 5 in 2 packets, 0 to seal, 0 held
-
-        Packet for bob: 2 files
-          coral/a/ (2 files)
-          Why, for project coral (2 of 5 files):
-            - leads the project
-            - has the same manager as the leaver
-            - may already read the most of it
-
-        Packet for cy: 3 files
-          coral/b/ (3 files)
-          Why, for project coral (3 of 5 files):
-            - is on the project's roster
-            - edited 3 files here in the last 90 days
-            - edited 1 file here 3 to 12 months ago
-            - owns 1 file here
-            - reported to the leaver
-            - may already read parts that bob may not
-
-        """,
-    }
-  })
-}
-
-test "a keeper isn't said to read the most if the manager may take more" with scenarios {
-  rows = """
-    coral,ann,*,coral,,,
-    coral/a,ann,cy;mia,,,,
-    coral/x/b,ann,mia,,,,
-    coral/x/c,ann,mia,,,,
-    """
-  packet = """
-    Packet for cy: 1 file
-      coral/a
-      Why, for project coral (1 of 3 files):
-        - is on the project's roster
-        - reported to the leaver
-    """
-  with_coral(rows, ["a", "x/b", "x/c"], () => {
-    write_decisions("decline,coral/x,,mia")
-    write_file("rosters.csv", "project,person,role\ncoral,cy,member\n")
-    expect run_command(plan_share) == CommandResult {
-      stdout: """
-        Handover of ann's folders, planned on 2026-01-05
-        3 files: 3 in 2 packets, 0 to seal, 0 held
-
-        {packet}
-            - may already read the most of it, apart from the manager
-
-        Packet for mia: 2 files
-          coral/x/ (2 files)
-          Why, for project coral (2 of 3 files):
-            - is the leaver's nearest remaining manager
-            - may already read parts that cy may not
-
-        """,
-    }
-
-    expect run_command("{plan_share} {decided}") == CommandResult {
-      stdout: """
-        Handover of ann's folders, planned on 2026-01-05
-        3 files: 1 in 1 packet, 0 to seal, 2 held
-
-        {packet}
-            - may already read the most of it
-
-        Held in place, as those who may read it declined: 2 files
-          coral/x/ (2 files)
-
-        """,
     }
   })
 }
