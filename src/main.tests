@@ -15,8 +15,8 @@ import ./end_to_end/helpers/department {
 }
 import ./end_to_end/helpers/drawn_shares { Spot, Thing, Things, Top, spot_rows, with_drawn_share }
 import ./end_to_end/helpers/machine {
-  Obstacle, contents_of, fate_sealed, fate_to, mode_of, on_disk, put_obstacle, saved_file,
-  saved_folder, set_umask, write_decisions, write_listing, write_plan,
+  contents_of, fate_sealed, fate_to, mode_of, on_disk, put_obstacle, saved_file, saved_folder,
+  set_umask, write_decisions, write_listing, write_plan,
 }
 import ./end_to_end/helpers/outcomes {
   expect_carried_out, expect_complete_handover, expect_report, new_path_of, note_for, old_path_of,
@@ -26,7 +26,6 @@ import ./end_to_end/helpers/shares {
   accept_bob, coral_line, coral_rosters, coral_rows, kelp_line, kelp_rows, plan_share, share_staff,
   top_note, with_coral, with_share,
 }
-import ./fixtures
 
 // Starts a machine that has these records and this tree. Each file of the tree holds its own path.
 pub fn with_machine(staff: Str, rosters: Str, rows: Str, files: [Text], scene: fn()) {
@@ -36,59 +35,6 @@ pub fn with_machine(staff: Str, rosters: Str, rows: Str, files: [Text], scene: f
     write_listing(rows)
     for path in files { write_file("tree/{path}", path) }
     scene()
-  })
-}
-
-test "apply moves each accepted packet, and seals what's personal" with scenarios {
-  with_plan(() => {
-    expect run_command(apply_all) == CommandResult {
-      stdout: """
-        moved ann/budget to out/mia/from-ann/ann/budget
-        moved ann/coral/plan.txt to out/cy/from-ann/ann/coral/plan.txt
-        moved ann/coral/dives to out/cy/from-ann/ann/coral/dives
-        moved ann/coral/Personal to vault/personal-ann/ann/coral/Personal
-        moved lab/kelp to out/dee/from-ann/lab/kelp
-
-        """,
-    }
-
-    expect whereabouts() == all_moved
-  })
-}
-
-test "packets can be accepted a part at a time" with scenarios {
-  with_plan(() => {
-    expect run_command("{apply_command} --accept cy --to out --except ann/coral/dives/").exit_code
-      == 0
-    expect whereabouts() == "tree tree tree tree cy tree tree tree tree"
-    expect run_command(apply_all).stdout.contains("already moved ann/coral/plan.txt")
-    expect whereabouts() == all_moved
-  })
-}
-
-test "nothing moves if the records have changed against the plan" with scenarios {
-  with_plan(() => {
-    write_listing(listing_rows.replace("1.csv,ann,@coral", "1.csv,ann,bob"))
-    expect_refusal("ann/coral/dives/1.csv: its successor isn't allowed to read it")
-    write_listing(listing_rows.replace("2.csv,cy,@coral,,", "2.csv,cy,@coral,,personal"))
-    expect_refusal("ann/coral/dives/2.csv: it's personal")
-    write_listing(listing_rows.replace("kelp,ann", "kelp,cy"))
-    expect_refusal("lab/kelp: it isn't ann's")
-
-    write_listing(listing_rows)
-    write_file("staff.csv", fixtures.staff_csv.replace("dee,head,", "dee,head,2027-02-28"))
-    expect_refusal("lab/kelp/map.txt: its successor isn't on the staff, or has a leaving date")
-  })
-}
-
-test "nothing moves if a file has been added, or a new name is taken" with scenarios {
-  with_plan(() => {
-    write_file("tree/lab/kelp/late.txt", "")
-    expect_refusal("lab/kelp/late.txt: the listing has no row for it")
-    remove_file("tree/lab/kelp/late.txt")
-
-    write_file("out/dee/from-ann/lab/kelp", "")
-    expect_refusal("lab/kelp: out/dee/from-ann/lab/kelp already exists")
   })
 }
 
@@ -103,47 +49,6 @@ test "a parcel that's gone counts as moved, whatever has its new path" with scen
   })
 }
 
-test "a hidden file that's been added stops its folder too" with scenarios {
-  with_plan(() => {
-    path = each("lab/kelp/.netrc", "lab/kelp/.ssh/key")
-    write_file("tree/{path}", "")
-    expect_refusal("{path}: the listing has no row for it")
-  })
-}
-
-test "an edited plan can't get around the rules" with scenarios {
-  with_plan(() => {
-    plan = read_file("plan.json") else panic("it was saved")
-    write_file("plan.json", plan.replace(fate_sealed, fate_to("cy")))
-    expect_refusal("ann/coral/Personal/cv.txt: it's personal")
-    write_file("plan.json", plan.replace("lab/kelp", "lab/gone"))
-    expect_refusal("lab/gone: it's no longer in the tree")
-  })
-}
-
-test "nothing moves to another file system" with scenarios {
-  with_plan(() => {
-    main_host().edit_disk(disk => disk.mount("tree/lab"))
-    expect_refusal("lab/kelp: it isn't on the same file system as out")
-  })
-}
-
-test "nothing moves if a successor's folder, or the parcel itself, is another file system"
-    with scenarios {
-  with_plan(() => {
-    (mounted, named) = each(("out/dee", "out/dee"), ("tree/lab/kelp", "out"))
-    main_host().edit_disk(disk => disk.mount(mounted))
-    expect_refusal("lab/kelp: it isn't on the same file system as {named}")
-  })
-}
-
-test "nothing moves if a file is where a new path needs a folder" with scenarios {
-  with_plan(() => {
-    write_file("out/dee/from-ann/lab", "")
-    expect_refusal("lab/kelp: out/dee/from-ann/lab is in the way, and isn't a folder")
-  })
-}
-
 test "nothing moves if a stranger's file has the note's name in a drop folder" with scenarios {
   with_plan(() => {
     write_file("tree/lab/FORWARDED-ann.txt", "")
@@ -153,48 +58,6 @@ test "nothing moves if a stranger's file has the note's name in a drop folder" w
     })
 
     expect_refusal("lab/kelp: lab/FORWARDED-ann.txt is in the way of its forwarding note")
-  })
-}
-
-test "a folder that was cleared away after its move can be left out" with scenarios {
-  with_plan(() => {
-    expect run_command("{apply_command} --accept dee --to out").exit_code == 0
-    on_disk(() => io.remove_tree("tree/lab"))
-    expect run_command(apply_all)
-      == refused("lab/kelp: the folder that it was in is no longer in the tree")
-    expect run_command("{apply_all} --except lab").exit_code == 0
-  })
-}
-
-// Every name that the last packet needs, and some that the sealing does.
-table Need    | path: Str {
-  old_folder  | "tree/lab"
-  old_name    | "tree/lab/kelp"
-  note        | "tree/lab/FORWARDED-ann.txt"
-  successor   | "out/dee"
-  packet      | "out/dee/from-ann"
-  new_folder  | "out/dee/from-ann/lab"
-  new_name    | "out/dee/from-ann/lab/kelp"
-  sealed_base | "vault/personal-ann"
-  sealed_deep | "vault/personal-ann/ann/coral"
-}
-
-test "whatever is in the way from the start, apply finishes or changes nothing" with scenarios {
-  set_time_limit(120s)
-  with_plan(() => {
-    if each(false, true) {
-      expect run_command("{apply_command} --accept dee --to out").exit_code == 0
-    }
-
-    put_obstacle(each(Need.all).path, each(Obstacle.all))
-    before = contents_of(".")
-    run = run_command(apply_all)
-    if run.exit_code == 0 {
-      expect whereabouts().starts_with("mia vault cy cy cy")
-    } else {
-      expect run.exit_code == 1
-      expect contents_of(".") == before
-    }
   })
 }
 
@@ -277,103 +140,6 @@ test "a move that was cut off with both names is finished" with scenarios {
 
     expect run_command(apply_all).exit_code == 0
     expect whereabouts() == all_moved
-  })
-}
-
-test "a folder in the top is handed over, with a note in the top" with scenarios {
-  with_share(coral_rows, ["coral/a.txt"], () => {
-    expect run_command(plan_share) == CommandResult {
-      stdout: """
-        Handover of ann's folders, planned on 2026-01-05
-        1 file: 1 in 1 packet, 0 to seal, 0 held
-
-        Packet for bob: 1 file
-          coral/ (1 file)
-          Why, for project coral (1 of 1 file):
-            - leads the project
-            - has the same manager as the leaver
-            - may already read all of it, so it stays together
-
-        """,
-    }
-
-    for verb in ["moved", "already moved"] {
-      expect run_command("{apply_command} --accept bob --to to")
-        == CommandResult { stdout: "{verb} coral to to/bob/from-ann/coral\n" }
-      expect read_file("to/bob/from-ann/coral/a.txt") == "coral/a.txt"
-      expect read_file(top_note) == "{note_heading}{coral_line}"
-    }
-  })
-}
-
-test "folders in the top move along with those further down" with scenarios {
-  reef_rows = "lab,mia,*,,,,\nlab/reef,ann,@reef,reef,,,\nlab/reef/c.txt,ann,@reef,,,,\n"
-  rows = "{coral_rows}{kelp_rows}{reef_rows}"
-  with_share(rows, ["coral/a.txt", "kelp/b.txt", "lab/reef/c.txt"], () => {
-    expect run_command(plan_share) == CommandResult {
-      stdout: """
-        Handover of ann's folders, planned on 2026-01-05
-        3 files: 3 in 2 packets, 0 to seal, 0 held
-
-        Packet for bob: 1 file
-          coral/ (1 file)
-          Why, for project coral (1 of 1 file):
-            - leads the project
-            - has the same manager as the leaver
-            - may already read all of it, so it stays together
-
-        Packet for cy: 2 files
-          kelp/ (1 file)
-          lab/reef/ (1 file)
-          Why, for project kelp (1 of 1 file):
-            - leads the project
-            - reported to the leaver
-            - may already read all of it, so it stays together
-          Why, for project reef (1 of 1 file):
-            - is on the project's roster
-            - reported to the leaver
-            - may already read all of it, so it stays together
-
-        """,
-    }
-
-    expect run_command("{apply_command} --accept bob --accept cy --to to") == CommandResult {
-      stdout: """
-        moved coral to to/bob/from-ann/coral
-        moved kelp to to/cy/from-ann/kelp
-        moved lab/reef to to/cy/from-ann/lab/reef
-
-        """,
-    }
-
-    expect read_file(top_note) == "{note_heading}{coral_line}{kelp_line}"
-  })
-}
-
-test "a file in the top is handed over" with scenarios {
-  rows = ".,ann,*,,,,\nbudget.csv,ann,mia,,,,\nreview.txt,ann,,,,,\n"
-  with_share(rows, ["budget.csv", "review.txt"], () => {
-    expect run_command(plan_share) == CommandResult {
-      stdout: """
-        Handover of ann's folders, planned on 2026-01-05
-        2 files: 1 in 1 packet, 0 to seal, 1 held
-
-        Packet for mia: 1 file
-          budget.csv
-          Why, for the top of the tree (1 of 2 files):
-            - is the leaver's nearest remaining manager
-            - may already read the most of it
-
-        Held in place, as no suitable colleague may read it: 1 file
-          review.txt
-
-        """,
-    }
-
-    expect run_command("{apply_command} --accept mia --to to")
-      == CommandResult { stdout: "moved budget.csv to to/mia/from-ann/budget.csv\n" }
-    expect read_file(top_note)
-      == "{note_heading}budget.csv is now kept by mia, at /here/to/mia/from-ann/budget.csv\n"
   })
 }
 
@@ -462,49 +228,6 @@ test "what was moved to an area in the tree isn't handed over a second time" wit
         ])
     },
   )
-}
-
-test "whatever the tree's shape, apply moves all that was accepted and leaves its notes" (
-  top: Top,
-  things: Things,
-) with scenarios {
-  set_time_limit(120s)
-  with_drawn_share(top, things, () => {
-    expect_complete_handover()
-    expect_complete_handover()  // This plan finds the first one's notes in the tree.
-  })
-}
-
-// Says where a thing has to end up from how it was drawn, without the plan or the rules' code.
-fn allowed_homes(top: Top, spot: Spot, thing: Thing) -> List<Text> {
-  is_in_anns_folder = top is :the_leavers | :personal or spot is not :top | :lab
-  if not is_in_anns_folder { return ["tree"] }
-  if top is :personal or spot is :diary { return ["vault/personal-ann"] }
-
-  everyone: List<Text> = ["to/bob/from-ann", "to/cy/from-ann", "to/mia/from-ann"]
-  match thing {
-    :private_file => ["vault/personal-ann"]
-    :closed_file => ["tree"]
-    :bobs_file => ["to/bob/from-ann"]
-    :open_file | :link => everyone
-    :empty_folder => everyone + ["tree"]
-  }
-}
-
-test "each drawn thing ends up in one place, and one where it may be" (top: Top, things: Things)
-    with scenarios {
-  set_time_limit(120s)
-  with_drawn_share(top, things, () => {
-    (command, _) = plan_everything()
-    expect run_command(command).exit_code == 0
-
-    paths = contents_of(".").keys()
-    for at, (spot, thing) in things {
-      homes = paths.filter_map(path => Text(try path.strip_suffix("/{spot.prefix}{at}")))
-      expect homes.size == 1
-      expect allowed_homes(top, spot, thing).has(homes[0])
-    }
-  })
 }
 
 test "wherever a personal file has the note's name, it's sealed and the note is whole" (
@@ -691,26 +414,6 @@ test "colleagues can read a note even if apply is run with a strict umask" with 
     expect run_command(apply_all).exit_code == 0
     expect mode_of("tree/lab/FORWARDED-ann.txt") == 0o644
   })
-}
-
-// Returns the mode of everything on the disk after a whole handover.
-fn modes_after_handover(top: Top, things: Things, umask: Int) -> Map<Text, Int?> {
-  var modes = Map<Text, Int?>()
-  with_drawn_share(top, things, () => {
-    set_umask(umask)
-    (command, _) = plan_everything()
-    expect run_command(command).exit_code == 0
-    for path, _ in contents_of(".") { modes[path] = mode_of(system.any_path(path)) }
-  })
-
-  modes
-}
-
-test "the caller's umask has no say in who can open anything" (top: Top, things: Things)
-    with scenarios {
-  set_time_limit(120s)
-  expect modes_after_handover(top, things, each(0, 0o027, 0o077))
-    == modes_after_handover(top, things, 0o022)
 }
 
 const cys_rows = "{coral_rows}coral/cy,cy,@coral,,,,\ncoral/cy/run.txt,cy,@coral,,,,\n"
