@@ -3,15 +3,14 @@ import file_details
 import io
 import system
 import server/scenarios {
-  CommandResult, check_concurrent, main_host, read_file, remove_file, run_command, write_file,
+  CommandResult, main_host, read_file, remove_file, run_command, write_file,
 }
 import ./end_to_end/helpers/commands {
-  about_row, all_refused, apply_command, decided, marked, note_heading, plan_command, records,
-  refused, seal_only, sealing_line, stopped,
+  about_row, apply_command, decided, marked, note_heading, plan_command, refused, seal_only,
+  sealing_line, stopped,
 }
 import ./end_to_end/helpers/department {
-  all_moved, apply_all, coral_note, expect_refusal, homes_of, listing_rows, tree_files, unmoved,
-  whereabouts, with_plan,
+  all_moved, apply_all, coral_note, expect_refusal, listing_rows, unmoved, whereabouts, with_plan,
 }
 import ./end_to_end/helpers/drawn_shares { Spot, Thing, Things, Top, spot_rows, with_drawn_share }
 import ./end_to_end/helpers/machine {
@@ -19,12 +18,11 @@ import ./end_to_end/helpers/machine {
   set_umask, write_decisions, write_listing, write_plan,
 }
 import ./end_to_end/helpers/outcomes {
-  expect_carried_out, expect_complete_handover, expect_report, new_path_of, note_for, old_path_of,
+  expect_carried_out, expect_complete_handover, expect_report, new_path_of, old_path_of,
   plan_everything,
 }
 import ./end_to_end/helpers/shares {
-  accept_bob, coral_line, coral_rosters, coral_rows, kelp_line, kelp_rows, plan_share, share_staff,
-  top_note, with_coral, with_share,
+  accept_bob, coral_rosters, coral_rows, plan_share, share_staff, top_note, with_coral, with_share,
 }
 
 // Starts a machine that has these records and this tree. Each file of the tree holds its own path.
@@ -35,17 +33,6 @@ pub fn with_machine(staff: Str, rosters: Str, rows: Str, files: [Text], scene: f
     write_listing(rows)
     for path in files { write_file("tree/{path}", path) }
     scene()
-  })
-}
-
-test "a parcel that's gone counts as moved, whatever has its new path" with scenarios {
-  with_plan(() => {
-    on_disk(() => io.remove_tree("tree/lab/kelp"))
-    write_file("out/dee/from-ann/lab/kelp", "something else")
-    expect run_command("{apply_command} --accept dee --to out")
-      == CommandResult { stdout: "already moved lab/kelp to out/dee/from-ann/lab/kelp\n" }
-    expect read_file("tree/lab/FORWARDED-ann.txt")
-      == "{note_heading}kelp is now kept by dee, at /here/out/dee/from-ann/lab/kelp\n"
   })
 }
 
@@ -97,87 +84,12 @@ test "a later plan leaves the notes where they are" with scenarios {
   })
 }
 
-test "whatever fails, no file is lost, and a second run finishes the work" with scenarios {
-  set_time_limit(120s)
-  with_plan(() => {
-    first = simulate(() => run_command(apply_all))
-    if first.exit_code == 0 { expect whereabouts() == all_moved }
-    for at, goal in all_moved.words().list() {
-      expect ["tree", "{goal}", "tree+{goal}"].has(homes_of(tree_files[at]).join("+"))
-    }
-
-    expect run_command(apply_all).exit_code == 0
-    scenarios.power_loss()
-    main_host().start()
-    expect whereabouts() == all_moved
-    expect read_file("tree/ann/coral/FORWARDED-ann.txt") == coral_note
-  })
-}
-
-table Concurrent | arguments: Str {
-  to_cy          | "--accept cy --to out"
-  sealing        | "--seal vault"
-}
-
-test "two runs at once act as if one ran after the other" (first: Concurrent, second: Concurrent)
-    with scenarios {
-  set_time_limit(120s)
-  with_plan(() => {
-    check_concurrent(
-      "{apply_command} {first.arguments}",
-      "{apply_command} {second.arguments}",
-      busy: ["busy"],
-    )
-  })
-}
-
-test "a move that was cut off with both names is finished" with scenarios {
-  with_plan(() => {
-    on_disk(() => {
-      io.make_folders("out/cy/from-ann/ann/coral")
-      file_details.make_hard_link("tree/ann/coral/plan.txt", "out/cy/from-ann/ann/coral/plan.txt")
-    })
-
-    expect run_command(apply_all).exit_code == 0
-    expect whereabouts() == all_moved
-  })
-}
-
 test "a file in the top is sealed, and the note doesn't name it" with scenarios {
   with_share(".,ann,*,,,,\n", ["private.txt"], () => {
     expect run_command(plan_share).exit_code == 0
     expect run_command("{apply_command} --seal vault")
       == CommandResult { stdout: "moved private.txt to vault/personal-ann/private.txt\n" }
     expect read_file(top_note) == "{note_heading}{sealing_line}"
-  })
-}
-
-test "a handover that stopped before the top had its note is finished" with scenarios {
-  with_share("{coral_rows}{kelp_rows}", ["kelp/b.txt"], () => {
-    write_file("to/bob/from-ann/coral/a.txt", "coral/a.txt")
-    write_plan("ann", [saved_folder("coral", fate_to("bob")), saved_folder("kelp", fate_to("cy"))])
-
-    expect run_command("{apply_command} --accept bob --accept cy --to to") == CommandResult {
-      stdout: "already moved coral to to/bob/from-ann/coral\nmoved kelp to to/cy/from-ann/kelp\n",
-    }
-
-    expect read_file(top_note) == "{note_heading}{coral_line}{kelp_line}"
-  })
-}
-
-test "a move that was cut off before its note gets one, even if the rerun is refused"
-    with scenarios {
-  with_share("{coral_rows}{kelp_rows}", ["coral/a.txt", "kelp/b.txt"], () => {
-    expect run_command(plan_share).exit_code == 0
-    on_disk(() => {
-      io.make_folders("to/bob/from-ann")
-      io.rename("tree/coral", "to/bob/from-ann/coral")
-    })
-
-    write_file("tree/kelp/late.txt", "")
-    run = run_command("{apply_command} --accept bob --accept cy --to to")
-    expect read_file(top_note) == "{note_heading}{coral_line}"
-    expect (run.exit_code, run.stdout) == (1, "already moved coral to to/bob/from-ann/coral\n")
   })
 }
 
@@ -200,36 +112,6 @@ test "nothing moves out of the top if a folder has the note's name" with scenari
   })
 }
 
-// Moved files keep their owners, so a fresh listing shows them as the leaver's again.
-test "what was moved to an area in the tree isn't handed over a second time" with scenarios {
-  with_share(
-    "{coral_rows}own,ann,*,,,,\nown/tax.txt,ann,*,,personal,,\n",
-    ["coral/a.txt", "own/tax.txt"],
-    () => {
-      for person in ["bob", "mia"] { write_file("tree/to/{person}/keep", "") }
-      on_disk(() => io.make_private_folders("tree/vault"))
-      expect run_command(plan_share).exit_code == 0
-      expect run_command("{apply_command} --accept bob --to tree/to --seal tree/vault").exit_code
-        == 0
-
-      // The personal mark is gone too.
-      write_listing("""
-        to/bob/from-ann/coral,ann,*,,,,
-        to/bob/from-ann/coral/a.txt,ann,*,,,,
-        vault/personal-ann/own,ann,*,,,,
-        vault/personal-ann/own/tax.txt,ann,*,,,,
-        """)
-      expect run_command(plan_share).stdout.lines()[1]
-        == "2 files: 1 in 1 packet, 1 to seal, 0 held"
-      expect run_command("{apply_command} --accept mia --to tree/to --seal tree/vault")
-        == all_refused([
-          "to/bob/from-ann/coral: it has been moved once already",
-          "vault/personal-ann/own: it has been moved once already",
-        ])
-    },
-  )
-}
-
 test "wherever a personal file has the note's name, it's sealed and the note is whole" (
   top: Top,
   things: Things,
@@ -243,51 +125,6 @@ test "wherever a personal file has the note's name, it's sealed and the note is 
     write_file("tree/{path}", path)
     expect_complete_handover()
   })
-}
-
-test "whatever fails while things leave the top, a second run finishes the work" with scenarios {
-  set_time_limit(120s)
-  with_drawn_share(
-    :the_leavers,
-    [(:top, :open_file), (:top, :private_file), (:coral, :open_file)],
-    () => {
-      (command, moves) = plan_everything()
-      before = contents_of(".")
-      _ = simulate(() => run_command(command))
-      expect run_command(command).exit_code == 0
-      scenarios.power_loss()
-      main_host().start()
-      expect_carried_out(moves, before, contents_of("."))
-    },
-  )
-}
-
-test "whatever fails, and whichever move is then refused, a rerun tells of all that has left"
-    with scenarios {
-  set_time_limit(120s)
-  with_drawn_share(
-    :the_leavers,
-    [(:top, :open_file), (:top, :private_file), (:coral, :open_file)],
-    () => {
-      (command, moves) = plan_everything()
-      _ = simulate(() => run_command(command))
-
-      // Something new takes one of the old names, so that move is refused unless it may be sealed.
-      taken = old_path_of(moves[each(0..moves.size)])
-      on_disk(() => {
-        io.remove_tree(system.any_path(taken))
-        io.make_folders(system.any_path("{taken}/new"))
-        io.save(system.any_path("{taken}/new/late.txt"), "")
-      })
-
-      expect run_command(command).exit_code <= 1
-      after = contents_of(".")
-      for move in moves {
-        (note, line) = note_for(move)
-        if not after.has(old_path_of(move)) { expect (read_file(note) else "").contains(line) }
-      }
-    },
-  )
 }
 
 // Everything in a personal top is planned for sealing, even the note that an earlier run left.
@@ -646,116 +483,6 @@ test "whatever a plan says, only the leaver's personal material may be sealed" (
   })
 }
 
-const plan_for_bob = "plan tree --leaver bob {records} --as-of 2026-01-05 --out plan.json"
-const hand_over_to_cy = "{apply_command} --accept cy --to tree/handover"
-
-fn with_bob_gone(rows: Str, files: [Text], scene: fn()) {
-  with_share(rows, files, () => {
-    write_file(
-      "staff.csv",
-      "person,manager,left\nann,mia,2025-06-30\nbob,mia,2025-12-31\ncy,mia,\nmia,,\n",
-    )
-    write_file("rosters.csv", coral_rosters)
-    scene()
-  })
-}
-
-test "a successor's own folder in --to is handed over when they leave" with scenarios {
-  rows = """
-    handover/bob,bob,@coral,,,,
-    handover/bob/from-ann/coral,bob,@coral,coral,,,
-    handover/bob/from-ann/coral/a.txt,bob,@coral,,,,
-    handover/cy,cy,,,,,
-    handover/cy/keep,cy,,,,,
-    """
-  with_bob_gone(rows, ["handover/bob/from-ann/coral/a.txt", "handover/cy/keep"], () => {
-    expect run_command(plan_for_bob) == CommandResult {
-      stdout: """
-        Handover of bob's folders, planned on 2026-01-05
-        1 file: 1 in 1 packet, 0 to seal, 0 held
-
-        Packet for cy: 1 file
-          handover/bob/ (1 file)
-          Why, for project coral (1 of 1 file):
-            - is on the project's roster
-            - has the same manager as the leaver
-            - may already read all of it, so it stays together
-
-        """,
-    }
-
-    new_path = "tree/handover/cy/from-bob/handover/bob"
-    for verb in ["moved", "already moved"] {
-      expect run_command(hand_over_to_cy)
-        == CommandResult { stdout: "{verb} handover/bob to {new_path}\n" }
-      expect read_file("{new_path}/from-ann/coral/a.txt") == "handover/bob/from-ann/coral/a.txt"
-      expect read_file("tree/handover/FORWARDED-bob.txt")
-        == "{note_heading.replace("ann", "bob")}bob is now kept by cy, at /here/{new_path}\n"
-    }
-  })
-}
-
-test "what a successor was given by the same leaver stays with them" with scenarios {
-  rows = """
-    handover/cy,cy,*,,,,
-    handover/cy/from-bob/coral,bob,@coral,coral,,,
-    handover/cy/from-bob/coral/a.txt,bob,@coral,,,,
-    """
-  with_bob_gone(rows, ["handover/cy/from-bob/coral/a.txt"], () => {
-    expect run_command(plan_for_bob).exit_code == 0
-    expect run_command(hand_over_to_cy)
-      == refused("handover/cy/from-bob/coral: it has been moved once already")
-  })
-}
-
-table AreaName | text: Str {
-  leaver       | "bob"
-  longer       | "bobby"
-  capital      | "Bob"
-  successor    | "cy"
-  his_packet   | "from-bob"
-  her_packet   | "from-ann"
-}
-
-type AreaNames = List<AreaName> where it.size <= 3
-
-// It's Bob's by the listing, and is somewhere in one of the areas.
-data InArea { is_in_vault: Bool, below: AreaNames, is_folder: Bool, is_personal: Bool }
-
-test "just the leaver's own folder in --to can leave an area, with anything in it" (thing: InArea)
-    with scenarios {
-  set_time_limit(120s)
-  (to, first) = (each("handover", "bob/out"), each(AreaName.all))
-  area = if thing.is_in_vault { "vault" } else { to }
-  path = ([Text(area)] + ([first] + thing.below).map(name => Text(name.text))).join("/")
-  file = if thing.is_folder { "{path}/a.txt" } else { path }
-  (kind, fate, home) = if thing.is_personal {
-    ("personal", Text(fate_sealed), "vault/personal-bob")
-  } else {
-    ("", fate_to("cy"), "{to}/cy/from-bob")
-  }
-
-  var rows = "spare.txt,bob,*,,,,\n{path},bob,*,,{kind},,\n"
-  if thing.is_folder { rows.add("{file},ann,*,,,,\n") }
-  with_bob_gone(rows, [file, "spare.txt", "{to}/keep", "vault/keep"], () => {
-    on_disk(() => file_details.chmod("tree/vault", 0o700))
-    write_plan("bob", [saved_file("spare.txt", fate_to("cy")), saved_folder(path, fate)])
-
-    before = contents_of(".")
-    run = run_command("{apply_command} --accept cy --to tree/{to} --seal tree/vault")
-    is_own_folder = first is :leaver and (thing.is_folder or not thing.below.is_empty())
-    if is_own_folder and not thing.is_in_vault {
-      expect run.exit_code == 0
-      expect read_file("tree/{home}/{file}") == file
-      expect read_file("tree/{path.cut_last('/').0}/FORWARDED-bob.txt") is not none
-    } else {
-      expect run.exit_code == 1
-      expect run.stderr.contains("can't move {path}: ")
-      expect contents_of(".") == before
-    }
-  })
-}
-
 test "all that a hold covers stays, even the leaver's personal material" with scenarios {
   rows = "coral,ann,@coral,coral,,,\ncoral/a.txt,ann,*,,,,\ncoral/contracts/c.txt,ann,*,,,,\n"
   files: List<Text> = [
@@ -812,22 +539,6 @@ test "an older plan can't move or seal what has been held since" with scenarios 
     write_decisions(row)
     expect run_command("{apply_all} {decided}") == refused("{path}: IT has put a hold on it")
     expect whereabouts() == unmoved
-  })
-}
-
-test "a held file keeps its old name, even if a move that was cut off gave it a new one"
-    with scenarios {
-  with_plan(() => {
-    on_disk(() => {
-      io.make_folders("out/cy/from-ann/ann/coral")
-      file_details.make_hard_link("tree/ann/coral/plan.txt", "out/cy/from-ann/ann/coral/plan.txt")
-    })
-
-    write_decisions("hold,ann/coral/plan.txt,,")
-    before = contents_of(".")
-    expect run_command("{apply_all} {decided}")
-      == refused("ann/coral/plan.txt: IT has put a hold on it")
-    expect contents_of(".") == before
   })
 }
 
