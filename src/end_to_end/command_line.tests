@@ -104,6 +104,25 @@ test "apply goes by today's date, and may run on the leaving date itself" with s
   })
 }
 
+test "the leaver is checked first, then the tree, then the decisions, and then the areas"
+    with scenarios {
+  with_plan(() => {
+    write_decisions("hold,kelp,,")
+    bad_hold = stopped(2, "decisions.csv, line 2: kelp wasn't found in the tree")
+    no_tree = stopped(2, "nowhere: no such file or folder")
+    expect run_command("plan nowhere --leaver ann {records} {decided}") == no_tree
+    expect run_command("plan nowhere --leaver mia {records} {decided}")
+      == stopped(2, "mia has no leaving date in the staff list")
+
+    options = "plan.json {records} {decided} --accept cy --to gone"
+    expect run_command("apply tree {options}") == bad_hold
+    expect run_command("apply nowhere {options}") == no_tree
+    write_file("staff.csv", fixtures.staff_csv.replace("2026-12-31", "2999-01-01"))
+    expect run_command("apply {each("tree", "nowhere")} {options}")
+      == stopped(2, "ann doesn't leave until 2999-01-01")
+  })
+}
+
 test "an --except that leaves the tree is refused" with scenarios {
   with_plan(() => {
     expect run_command("{apply_all} --except ../tree/lab/kelp")

@@ -2,7 +2,9 @@
 import file_details
 import io
 import server/scenarios { CommandResult, main_host, read_file, run_command, write_file }
-import ./helpers/commands { about_row, decided, marked, plan_command, restricted, stopped }
+import ./helpers/commands {
+  about_row, decided, marked, no_folder_for, plan_command, restricted, stopped,
+}
 import ./helpers/department {
   all_moved, apply_all, full_preview, listing_rows, whereabouts, with_department, with_plan,
 }
@@ -214,6 +216,53 @@ test "a wrong case is found below a folder that can't be listed, in any kind of 
   })
 }
 
+test "plan's five kinds of warning come in a fixed order" with scenarios {
+  rows = """
+    reviews,mia,bob,,,,
+    lab,mia,*,,,,
+    lab/memo.txt,ann,*,,,,
+    coral,ann,@coral,coral,,,
+    coral/a.txt,ann,*,,,,
+    coral/tax,ann,*,,personal,,
+    old,ann,*,,,,
+    """
+  with_share(rows, ["coral/a.txt", "lab/memo.txt"], () => {
+    write_file("rosters.csv", coral_rosters)
+    write_decisions("decline,kelp,,cy")
+    expect run_command("{plan_share} {decided}") == CommandResult {
+      stdout: """
+        Handover of ann's folders, planned on 2026-01-05
+        1 file: 1 in 1 packet, 0 to seal, 0 held
+
+        Packet for bob: 1 file
+          coral/ (1 file)
+          Why, for project coral (1 of 1 file):
+            - leads the project
+            - has the same manager as the leaver
+            - may already read all of it, so it stays together
+
+        """,
+      stderr: "handover: listed as ann's, but not in the tree: 1 path\n"
+        + marked("coral/tax")
+        + "handover: ann's, but left in other people's folders: 1 file\n"
+        + restricted("reviews")
+        + about_row(2, "covers nothing"),
+    }
+  })
+}
+
+test "with no folder of the leaver's, plan warns of the listing and not of the decisions"
+    with scenarios {
+  with_share("old,ann,*,,,,\n", ["a.txt"], () => {
+    write_decisions("decline,kelp,,cy")
+    expect run_command("{plan_share} {decided}") == CommandResult {
+      exit_code: 2,
+      stderr: "handover: listed as ann's, but not in the tree: 1 path\n"
+        + "handover: the tree has no folder of ann's\n",
+    }
+  })
+}
+
 test "the warnings about decisions come last, in the rows' order" with scenarios {
   with_department(() => {
     write_listing("{listing_rows}zone,mia,,reef,,,")
@@ -243,8 +292,7 @@ test "the warnings about decisions come last, in the rows' order" with scenarios
 test "apply says when a successor won't be able to open their packet" with scenarios {
   with_plan(() => {
     on_disk(() => io.remove("out/dee"))
-    expect run_command(apply_all).stderr
-      == "handover: dee has no folder in --to, so the packet will be private to you and not to them\n"
+    expect run_command(apply_all).stderr == no_folder_for("dee")
     expect whereabouts() == all_moved
   })
 }

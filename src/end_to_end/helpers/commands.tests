@@ -28,5 +28,9 @@ pub fn about_row(line: Int, problem: Str) -> Text {
   "handover: decisions.csv, line {line}: {problem}\n"
 }
 
+pub fn no_folder_for(person: Str) -> Text {
+  "handover: {person} has no folder in --to, so the packet will be private to you and not to them\n"
+}
+
 pub const note_heading = "ann has left, and some of what was in this folder has moved.\n"
 pub const sealing_line = "Personal material was moved to the sealed holding area. Ask central IT.\n"
