@@ -1,10 +1,10 @@
 // The folders that things move into: one that has the packets, and the sealed holding area.
 import file_details
 import io
+import ./departures { Departure }
 import ./inputs { BadInput }
 import ./places { Place }
 import ./safety { Destination }
-import ./ties { Departure }
 
 pub type Area {
   pub readonly folder: io.Folder,

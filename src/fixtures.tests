@@ -1,11 +1,11 @@
 // A small department for the tests. Ann is the one who has left.
 import time
 import ./decisions { Decisions }
+import ./departures { Departure }
 import ./listing { Listing }
 import ./people { Rosters, Staff }
 import ./places { Place }
 import ./safety { Leaf, Records }
-import ./ties { Departure }
 
 pub const staff_csv = """
   person,manager,left

@@ -2,9 +2,9 @@
 import file_details
 import io
 import unix { Process }
+import ./display
 import ./people { Person }
 import ./places
-import ./preview
 
 pub fn note_name(leaver: Str) -> Text { "FORWARDED-{leaver}.txt" }
 
@@ -60,7 +60,7 @@ pub fn leave_note(top: io.Folder, leaver: Str, folder: [Text], lines: [Text]) {
   var known = Set<Text>()
   known.extend(note.utf8_lossy().lines().map(line => "{line}\n"))
   for line in [heading(leaver)] + lines {
-    printable = preview.printable([line])
+    printable = display.printable([line])
     if not known.has(printable) { note.extend(printable) }
   }
 

@@ -1,8 +1,8 @@
 // Works out what IT's `give` rows hand to whom.
 import ./decisions { Gift }
+import ./departures { Departure }
 import ./planner { Choice }
 import ./safety { Leaf }
-import ./ties { Departure }
 
 // The row at this line covers the leaf, and the rules let its person have it.
 pub spec fn could_give(departure: Departure, gift: Gift, leaf: Leaf) -> Bool {

@@ -2,13 +2,14 @@
 // file, someone has to be allowed to read it, and not have declined it.
 import ./audiences { Audience, Candidates, Tally }
 import ./decisions { Scope }
+import ./departures { Departure }
 import ./fates { Hold, Verdict }
 import ./listing { Access }
 import ./people { Person }
 import ./places
 import ./safety { Leaf, Records }
 import ./scattering { is_decided, is_on_team, may_take_every_file }
-import ./ties { Activities, Departure, Tie }
+import ./ties { Activities, Tie }
 
 pub type KeeperLimit = Int where it >= 1
 

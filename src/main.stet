@@ -7,6 +7,8 @@ import time
 import unix { ProcessControl }
 import ./acceptance { Acceptance }
 import ./areas { Areas }
+import ./departures { Departure }
+import ./display { file_count }
 import ./forwarding
 import ./inputs { BadInput, Sources }
 import ./keepers { KeeperLimit }
@@ -17,7 +19,6 @@ import ./planner
 import ./preview
 import ./sheets
 import ./shortfalls
-import ./ties { Departure }
 import ./tree
 
 // The one call that moves anything is checked and replaces nothing, and the one that removes
@@ -169,7 +170,7 @@ fn run_plan(tree_path: Path, options: PlanOptions) {
   }
 
   if survey.stray_files > 0 {
-    warn("{leaver}'s, but left in other people's folders: {ties.files(survey.stray_files)}")
+    warn("{leaver}'s, but left in other people's folders: {file_count(survey.stray_files)}")
   }
 
   for path in tree.missing_restricted(top, departure.records.listing) {

@@ -4,11 +4,11 @@ import file_details
 import io
 import ./acceptance { Move }
 import ./areas { Areas }
+import ./departures { Departure }
+import ./display
 import ./forwarding
 import ./places { Place }
-import ./preview
 import ./safety { Destination, Leaf, Refusal }
-import ./ties { Departure }
 import ./tree
 
 pub data Refused { reason: Text }
@@ -432,7 +432,7 @@ fn Mover.finish_batch(self, parent: [Text], destination: Destination, moved: [St
     "{verb} {places.path(step.move.place)} to {area.folder.name_of(@target_of(step.move))}"
   })
 
-  io.with_stdout(add => add(preview.printable(report)))
+  io.with_stdout(add => add(display.printable(report)))
 }
 
 // Looks once more, because people may still be saving files while the earlier moves are made.

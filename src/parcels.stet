@@ -1,10 +1,10 @@
 // Draws the boundaries. A parcel is a file, or a folder with all that's in it, and moves in one
 // piece.
+import ./departures { Departure }
 import ./fates { Fate, Verdict }
 import ./forwarding
 import ./places { Place }
 import ./safety { Leaf }
-import ./ties { Departure }
 
 pub data Parcel { is_folder: Bool, files: Int, fate: Fate }
 pub type Parcels = Map<Place, Parcel>

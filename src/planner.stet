@@ -1,6 +1,7 @@
 // Makes the plan for a departure from a survey of the leaver's folders.
 import time
 import ./decisions { Gift }
+import ./departures { Departure }
 import ./fates { Fate, Verdict }
 import ./forwarding
 import ./gifts
@@ -11,7 +12,7 @@ import ./places
 import ./safety { Leaf }
 import ./scattering
 import ./subjects
-import ./ties { Activities, Departure, Tie }
+import ./ties { Activities, Tie }
 
 // Why a successor gets some or all of a subject's files.
 pub data Choice {

@@ -1,11 +1,10 @@
 // Writes a plan out for people to read.
-import printf
+import ./display { file_count, printable }
 import ./fates { Fate, Hold }
 import ./parcels { Parcel }
 import ./people { Person }
 import ./places
 import ./planner { Plan }
-import ./ties { files }
 
 pub fn whole(plan: Plan) -> Text {
   successors = plan.successors()
@@ -16,7 +15,7 @@ pub fn whole(plan: Plan) -> Text {
 
   var lines: List<Text> = [
     title_of(plan),
-    "{files(total)}: {handed_over.with_commas()} in {successors.size.with_noun("packet", "packets")}, "
+    "{file_count(total)}: {handed_over.with_commas()} in {successors.size.with_noun("packet", "packets")}, "
       + "{sealed.with_commas()} to seal, {held.with_commas()} held",
   ]
 
@@ -42,7 +41,7 @@ fn packet_lines(plan: Plan, successor: Person) -> List<Text> {
   var lines = section(plan, :hand_over(successor), "Packet for {successor}")
   for choice in plan.choices {
     if choice.successor != successor { continue }
-    share = "{choice.files.with_commas()} of {files(choice.all_files)}"
+    share = "{choice.files.with_commas()} of {file_count(choice.all_files)}"
     lines.push("  Why, for {choice.subject} ({share}):")
     for reason in choice.reasons { lines.push("    - {reason}") }
   }
@@ -57,13 +56,13 @@ fn section(plan: Plan, fate: Fate, title: Str) -> List<Text> {
 
   if members.is_empty() { return [] }
 
-  heading: List<Text> = ["", "{title}: {files(count_files(plan, other => other == fate))}"]
+  heading: List<Text> = ["", "{title}: {file_count(count_files(plan, other => other == fate))}"]
   heading + members.sorted()
 }
 
 fn label(place: [Text], parcel: Parcel) -> Text {
   if parcel.is_folder {
-    "{places.path(place)}/ ({files(parcel.files)})"
+    "{places.path(place)}/ ({file_count(parcel.files)})"
   } else {
     places.path(place)
   }
@@ -76,11 +75,4 @@ fn count_files(plan: Plan, is_counted: fn(Fate) -> Bool) -> Int {
   }
 
   count
-}
-
-// Anyone may have named a file, so a name mustn't be able to add a line or move the cursor.
-pub fn printable(lines: [Text]) -> Text {
-  var text = ""
-  for line in lines { text.add("{printf.replace_control_chars(line)}\n") }
-  text
 }

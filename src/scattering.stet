@@ -1,10 +1,11 @@
 // States, for the claims, that a project isn't scattered: it has few keepers, and just one if any
 // of its people may read all of it and has declined none. None of this runs.
+import ./departures { Departure }
 import ./fates { Verdict }
 import ./keepers { Division, KeeperLimit }
 import ./parcels { Parcels }
 import ./safety { Leaf }
-import ./ties { Departure, Tie }
+import ./ties { Tie }
 
 pub spec fn is_decided(verdicts: [Verdict], leaf: Leaf) -> Bool {
   any verdict in verdicts { verdict.leaf == leaf }

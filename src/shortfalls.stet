@@ -1,8 +1,9 @@
 // Finds the decisions that do less than they say.
 import ./decisions { Scope }
+import ./departures { Departure }
+import ./display { file_count }
 import ./gifts
 import ./safety { Leaf }
-import ./ties { Departure }
 
 pub data Shortfall { line: Int, problem: Text }
 
@@ -26,6 +27,6 @@ pub fn find(departure: Departure, leaves: [Leaf]) -> List<Shortfall> {
     gift = try row.gift()
     unreadable = (try counts.get(gift)).unreadable
     if unreadable == 0 { return none }
-    Shortfall { line: row.line, problem: "{gift.person} may not read {ties.files(unreadable)}" }
+    Shortfall { line: row.line, problem: "{gift.person} may not read {file_count(unreadable)}" }
   })
 }

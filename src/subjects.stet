@@ -1,9 +1,10 @@
 // Divides the work into the groups of files that ought to stay together.
+import ./departures { Departure }
 import ./listing { Listing }
 import ./people { Person }
 import ./places { Place }
 import ./safety { Leaf }
-import ./ties { Activities, Departure }
+import ./ties { Activities }
 
 // A project has all the files that the listing gives it, in whichever folders they are.
 pub type Subject = project(Text) | branch(Place)

@@ -1,15 +1,9 @@
 // Weighs how closely each colleague is tied to some of the leaver's files.
 import time
+import ./departures { Departure }
+import ./display { file_count }
 import ./people { Person, Role }
-import ./safety { Leaf, Records }
-
-pub data Departure { records: Records, leaver: Person, today: time.Date }
-
-// Returns the depth of the outermost of the leaver's folders that a surveyed leaf is in.
-pub fn Departure.outermost_depth(self, leaf: Leaf) -> Size {
-  @records.listing.owned_depth(@leaver, leaf.place)
-    else panic("a survey has only what's in the leaver's folders")
-}
+import ./safety { Leaf }
 
 // The person owns this file, or made its last edit within a year.
 spec fn works_on(departure: Departure, person: Str, leaf: Leaf) -> Bool {
@@ -154,16 +148,14 @@ pub fn Tie.reasons(self) -> List<Text> {
 
   Activity { recent_edits, older_edits, owned } = @activity
   if recent_edits > 0 {
-    reasons.push("edited {files(recent_edits)} here in the last 90 days")
+    reasons.push("edited {file_count(recent_edits)} here in the last 90 days")
   }
 
   if older_edits > 0 {
-    reasons.push("edited {files(older_edits)} here 3 to 12 months ago")
+    reasons.push("edited {file_count(older_edits)} here 3 to 12 months ago")
   }
 
-  if owned > 0 { reasons.push("owns {files(owned)} here") }
+  if owned > 0 { reasons.push("owns {file_count(owned)} here") }
   if @line is some(line) { reasons.push(line.reason) }
   reasons
 }
-
-pub fn files(count: Int) -> Text { count.with_noun("file", "files") }
