@@ -41,7 +41,7 @@ pub fn count(departure: Departure, leaves: [Leaf]) -> Map<Gift, Count> {
   var counts = Map<Gift, Count>()
   for leaf in leaves {
     offers = records.decisions.gifts_of(records.listing, leaf.place)
-    if offers.is_empty() or records.is_held(leaf.place) { continue }
+    if offers.is_empty() or records.is_on_hold(leaf.place) { continue }
     if not planner.is_work_file(departure, leaf) { continue }
 
     chosen = winner(departure, leaf)

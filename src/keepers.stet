@@ -3,7 +3,7 @@
 import ./audiences { Audience, Candidates, Tally }
 import ./decisions { Scope }
 import ./departures { Departure }
-import ./fates { Hold, Verdict }
+import ./fates { StayReason, Verdict }
 import ./listing { Access }
 import ./people { Person }
 import ./places
@@ -64,7 +64,7 @@ pub fn divide(
   // a folder that an insider could keep.
   division.take_turn(departure, project, insiders, limit, edit open_lots)
   division.take_turn(departure, project, managers, limit, edit open_lots)
-  division.hold(departure, insiders + managers, open_lots)
+  division.leave_in_place(departure, insiders + managers, open_lots)
   division
 }
 
@@ -215,7 +215,7 @@ fn take_lots(departure: Departure, person: Str, edit lots: List<Lot>, edit taken
   lots.retain(lot => not lot.is_open_to(departure, person))
 }
 
-fn Division.hold(edit self, departure: Departure, candidates: [Person], lots: [Lot]) {
+fn Division.leave_in_place(edit self, departure: Departure, candidates: [Person], lots: [Lot]) {
   claim every verdict in old @verdicts { @verdicts.has(verdict) }
   claim every lot in lots {
     every leaf in lot.leaves { is_decided(@verdicts, leaf) }
@@ -224,7 +224,7 @@ fn Division.hold(edit self, departure: Departure, candidates: [Person], lots: [L
   claim identical(@team, old @team)
   claim every verdict in @verdicts {
     (old @verdicts).has(verdict)
-      or (verdict.fate is :hold(_) and any lot in lots { lot.leaves.has(verdict.leaf) })
+      or (verdict.fate is :stay(_) and any lot in lots { lot.leaves.has(verdict.leaf) })
   }
 
   records = departure.records
@@ -240,12 +240,13 @@ fn Division.hold(edit self, departure: Departure, candidates: [Person], lots: [L
         person => not records.decisions.is_decliner(person, declines),
       )
     for leaf in lot.leaves {
-      @verdicts.push(Verdict { leaf, fate: :hold(why_held(leaf.is_folder, has_reader, has_taker)) })
+      reason = why_it_stays(leaf.is_folder, has_reader, has_taker)
+      @verdicts.push(Verdict { leaf, fate: :stay(reason) })
     }
   }
 }
 
-table why_held(is_folder: Bool, has_reader: Bool, has_taker: Bool) -> Hold {
+table why_it_stays(is_folder: Bool, has_reader: Bool, has_taker: Bool) -> StayReason {
   true  | _     | _     => :empty
   false | true  | true  => :over_limit
   false | true  | false => :declined

@@ -5,7 +5,7 @@ fn divided(project: Text?, rows: Str, limit: KeeperLimit = 3, decisions: Str = "
   lines = divide(departure, project, listed_files(departure), limit).verdicts.map(verdict => {
     outcome = match verdict.fate {
       :hand_over(person) => person
-      :hold(hold) => "{hold.name}"
+      :stay(reason) => "{reason.name}"
       :seal => "sealed"
     }
 
@@ -89,7 +89,7 @@ test "a file is only held as declined if each candidate who may read it declined
 test "an empty folder alone doesn't make anyone a keeper" {
   leaf = Leaf { place: ["a"], is_folder: true }
   expect divide(departure_of("a,ann,*,,,,"), "coral", [leaf], 3)
-    == Division { team: [], verdicts: [Verdict { leaf, fate: :hold(:empty) }] }
+    == Division { team: [], verdicts: [Verdict { leaf, fate: :stay(:empty) }] }
 }
 
 type Owner = ann | bob | cy | dee | eve
@@ -147,7 +147,7 @@ test "each keeper is the closest of those who may read the most of what's left" 
 
   candidates = ties.insiders(departure, "coral", files) + [Text("mia")]
   for Verdict { leaf, fate } in division.verdicts {
-    expect (fate is :hold(:no_reader))
+    expect (fate is :stay(:no_reader))
       == not candidates.any(person => departure.records.may_read(person, leaf))
   }
 }

@@ -65,7 +65,7 @@ fn parcel_of(verdicts: [Verdict], is_folder: Bool, fate: Fate) -> Parcel {
 }
 
 // The leaf is in the parcel at this depth and in no other, and may go where that parcel goes.
-// It isn't held if it may be sealed.
+// It doesn't stay if it may be sealed.
 spec fn lands_at(departure: Departure, parcels: Parcels, leaf: Leaf, depth: Int) -> Bool {
   0 <= depth <= leaf.place.size
     and (every other in 0..leaf.place.size + 1 {
@@ -75,7 +75,7 @@ spec fn lands_at(departure: Departure, parcels: Parcels, leaf: Leaf, depth: Int)
       :hand_over(person) =>
         safety.may_go(departure.records, departure.leaver, leaf, :successor(person))
       :seal => safety.may_go(departure.records, departure.leaver, leaf, :sealed)
-      :hold(_) => not safety.may_go(departure.records, departure.leaver, leaf, :sealed)
+      :stay(_) => not safety.may_go(departure.records, departure.leaver, leaf, :sealed)
     }
 }
 

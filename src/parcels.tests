@@ -37,7 +37,7 @@ fn passes(boundaries: [(Str, Fate)]) -> Bool {
 }
 
 test "the check passes sound boundaries" {
-  expect passes([("a/b", each(:hand_over("bob"), :hold(:no_reader))), ("a/private.x", :seal)])
+  expect passes([("a/b", each(:hand_over("bob"), :stay(:no_reader))), ("a/private.x", :seal)])
 }
 
 test "the check finds a file that's left out, covered twice or sent astray" {
@@ -51,7 +51,7 @@ test "the check finds a file that's left out, covered twice or sent astray" {
     ("a/b", each(:hand_over("cy"), :hand_over("ann"), :seal)),
     ("a/private.x", :seal),
   ])
-  expect not passes([("a", each(:hand_over("bob"), :seal, :hold(:no_reader)))])
+  expect not passes([("a", each(:hand_over("bob"), :seal, :stay(:no_reader)))])
 }
 
 test "the second check finds a file whose parcel has another fate" {
@@ -60,7 +60,7 @@ test "the second check finds a file whose parcel has another fate" {
     ("a", Fate.hand_over("bob"), true),
     ("a/1.x", Fate.hand_over("bob"), true),
     ("a", Fate.hand_over("cy"), false),
-    ("a", Fate.hold(:no_reader), false),
+    ("a", Fate.stay(:no_reader), false),
     ("b", Fate.hand_over("bob"), false),
   )
 
@@ -72,11 +72,11 @@ test "the second check lets only clutter go along, and only in a folder that's h
   (name, path, fate, is_right) = each(
     ("Thumbs.db", "a", Fate.hand_over("bob"), true),
     ("Thumbs.db", "a/Thumbs.db", Fate.hand_over("bob"), false),
-    ("Thumbs.db", "a", each(Fate.seal, Fate.hold(:no_reader)), false),
+    ("Thumbs.db", "a", each(Fate.seal, Fate.stay(:no_reader)), false),
     ("new.x", "a", Fate.hand_over("bob"), false),
   )
 
-  verdicts = [Verdict { leaf: Leaf { place: ["a", name] }, fate: :hold(:unlisted) }]
+  verdicts = [Verdict { leaf: Leaf { place: ["a", name] }, fate: :stay(:unlisted) }]
   parcels = Map.of_pairs([(place_of(path), Parcel { is_folder: true, files: 1, fate })])
   expect is_faithful(departure_of(""), parcels, verdicts) == is_right
 }

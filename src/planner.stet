@@ -55,10 +55,10 @@ spec fn work_of(departure: Departure, project: Str, leaves: [Leaf]) -> List<Leaf
   )
 }
 
-// What a hold covers is held for that reason, and other work goes by the last row that can give it.
+// What a hold covers stays for that reason, and other work goes by the last row that can give it.
 spec fn is_as_decided(departure: Departure, leaf: Leaf, fate: Fate) -> Bool {
   if departure.records.decisions.has_hold_on(departure.records.listing, leaf.place) {
-    fate == :hold(:decided)
+    fate == :stay(:decided)
   } else if is_listed_work(departure, leaf) {
     any gift: Gift {
       gifts.is_last_to_give(departure, gift, leaf) and fate == :hand_over(gift.person)
@@ -161,7 +161,7 @@ fn fixed_fate(departure: Departure, leaf: Leaf) -> Fate? {
   claim (result is none) == is_left_to_divide(departure, leaf)
   claim if result is some(fate) { is_as_decided(departure, leaf, fate) }
 
-  if departure.records.is_held(leaf.place) { return :hold(:decided) }
+  if departure.records.is_on_hold(leaf.place) { return :stay(:decided) }
   if fate_unless_work(departure, leaf) is some(fate) { return fate }
   :hand_over((try gifts.winner(departure, leaf)).person)
 }
@@ -172,11 +172,11 @@ fn fate_unless_work(departure: Departure, leaf: Leaf) -> Fate? {
 
   if departure.records.is_personal(leaf.place) {
     is_colleagues = departure.records.is_colleagues(departure.leaver, leaf)
-    return if is_colleagues { :hold(:colleagues) } else { :seal }
+    return if is_colleagues { :stay(:colleagues) } else { :seal }
   }
 
-  if leaf.place.last() == forwarding.note_name(departure.leaver) { return :hold(:note) }
-  if departure.records.is_unlisted(leaf) { return :hold(:unlisted) }
+  if leaf.place.last() == forwarding.note_name(departure.leaver) { return :stay(:note) }
+  if departure.records.is_unlisted(leaf) { return :stay(:unlisted) }
   none
 }
 
@@ -188,7 +188,7 @@ pub fn is_work_file(departure: Departure, leaf: Leaf) -> Bool {
 fn projects_reduced_by(departure: Departure, fixed: [Verdict]) -> Set<Text> {
   var projects = Set<Text>()
   for Verdict { leaf, fate } in fixed {
-    if fate is :hold(:decided) | :hand_over(_) and is_work_file(departure, leaf) {
+    if fate is :stay(:decided) | :hand_over(_) and is_work_file(departure, leaf) {
       projects.add(departure.records.listing.project_of(leaf.place) else continue)
     }
   }

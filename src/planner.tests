@@ -36,7 +36,7 @@ fn parcels_with(unlisted: [Str], rows: Str, decision_rows: Str = "") -> List<Tex
     match parcel.fate {
       :hand_over(person) => "{places.path(place)} {person}"
       :seal => "{places.path(place)} sealed"
-      :hold(why) => "{places.path(place)} {why.name}"
+      :stay(why) => "{places.path(place)} {why.name}"
     }
   })
 }
@@ -151,12 +151,12 @@ test "every plan keeps the rules" (samples: List<Sample>) {
     }
 
     // Holding everything would keep the other rules too.
-    if fate is :hold(:no_reader) {
+    if fate is :stay(:no_reader) {
       expect not sample.is_open_to("mia")
       if sample.folder.project != "" { expect not sample.is_open_to("cy") }
     }
 
-    expect (fate is :hold(:unlisted)) == not (sample.is_listed or sample.folder.is_personal)
+    expect (fate is :stay(:unlisted)) == not (sample.is_listed or sample.folder.is_personal)
   }
 }
 
@@ -429,12 +429,12 @@ test "each file's fate and each reason follow from the decisions" {
 
   for at in 0..model.items.size {
     expected: Fate = if model.is_held(at) {
-      :hold(:decided)
+      :stay(:decided)
     } else if model.giver(at) is some(position) and model.orders[position].verb is :give(who) {
       :hand_over(who.name)
-    } else if model.fate_in(rest, at) is :hold(:no_reader)
-        and model.fate_in(undeclined, at) is not :hold(:no_reader) {
-      :hold(:declined)
+    } else if model.fate_in(rest, at) is :stay(:no_reader)
+        and model.fate_in(undeclined, at) is not :stay(:no_reader) {
+      :stay(:declined)
     } else {
       model.fate_in(rest, at)
     }
@@ -491,8 +491,8 @@ fn Model.is_clutter(self, at: Size) -> Bool { @items[at].form is :clutter | :clu
 // Returns an item's fate if no clutter went along.
 fn Model.own_fate(self, tidy: Plan, at: Size) -> Fate {
   if not @is_clutter(at) { return @fate_in(tidy, at) }
-  if @is_held(at) { return :hold(:decided) }
-  if @items[at].sample.folder.is_personal { :seal } else { :hold(:unlisted) }
+  if @is_held(at) { return :stay(:decided) }
+  if @items[at].sample.folder.is_personal { :seal } else { :stay(:unlisted) }
 }
 
 fn Model.may_go_along(self, person: Str, at: Size) -> Bool {

@@ -1,6 +1,6 @@
 // Writes a plan out for people to read.
 import ./display { file_count, printable }
-import ./fates { Fate, Hold }
+import ./fates { Fate, StayReason }
 import ./parcels { Parcel }
 import ./people { Person }
 import ./places
@@ -11,18 +11,18 @@ pub fn whole(plan: Plan) -> Text {
   total = count_files(plan, _ => true)
   handed_over = count_files(plan, fate => fate is :hand_over(_))
   sealed = count_files(plan, fate => fate is :seal)
-  held = count_files(plan, fate => fate is :hold(_))
+  staying = count_files(plan, fate => fate is :stay(_))
 
   var lines: List<Text> = [
     title_of(plan),
     "{file_count(total)}: {handed_over.with_commas()} in {successors.size.with_noun("packet", "packets")}, "
-      + "{sealed.with_commas()} to seal, {held.with_commas()} held",
+      + "{sealed.with_commas()} to seal, {staying.with_commas()} held",
   ]
 
   for successor in successors { lines.append(packet_lines(plan, successor)) }
   lines.append(section(plan, :seal, "Personal, for the sealed holding area"))
-  for hold in Hold.all {
-    lines.append(section(plan, :hold(hold), "Held in place, {hold.reason}"))
+  for reason in StayReason.all {
+    lines.append(section(plan, :stay(reason), "Held in place, {reason.phrase}"))
   }
 
   printable(lines)

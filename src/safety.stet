@@ -17,7 +17,7 @@ pub data Leaf {
 pub type Destination = successor(Person) | sealed
 
 pub table Refusal | message: Str {
-  held            | "IT has put a hold on it"
+  on_hold         | "IT has put a hold on it"
   has_left        | "its successor isn't on the staff, or has a leaving date"
   personal        | "it's personal"
   unlisted        | "the listing has no row for it"
@@ -195,7 +195,7 @@ pub fn Records.is_personal(self, place: [Text]) -> Bool {
 // overrules its own name, but nothing overrules a personal folder above it.
 fn Records.personal_depth(self, place: [Text]) -> Size? {
   for depth in 0..place.size + 1 {
-    if @is_marked_personal(place[..depth]) { return depth }
+    if @is_personal_itself(place[..depth]) { return depth }
   }
 
   none
@@ -215,14 +215,15 @@ pub fn Records.is_colleagues(self, leaver: Str, leaf: Leaf) -> Bool {
   owner != leaver and @staff.employees.has(owner)
 }
 
-fn Records.is_marked_personal(self, place: [Text]) -> Bool {
+// Goes by the kind on this place's row, or else by its name, and not by the folders above it.
+fn Records.is_personal_itself(self, place: [Text]) -> Bool {
   claim result == starts_personal_material(@listing, place)
 
   if @listing.rows.get(place) is some(row) and row.kind is some(kind) { return kind is :personal }
   place.last() is some(name) and personal_names.sounds_personal(name)
 }
 
-pub fn Records.is_held(self, place: [Text]) -> Bool { @decisions.holds(@listing, place) }
+pub fn Records.is_on_hold(self, place: [Text]) -> Bool { @decisions.holds(@listing, place) }
 
 pub fn Records.refusal(self, leaver: Str, leaf: Leaf, destination: Destination) -> Refusal? {
   claim (result is none) == may_go(self, leaver, leaf, destination)
@@ -269,7 +270,7 @@ pub fn Records.refusal(self, leaver: Str, leaf: Leaf, destination: Destination) 
     }
   }
 
-  if @is_held(leaf.place) { return :held }
+  if @is_on_hold(leaf.place) { return :on_hold }
 
   is_personal = @is_personal(leaf.place)
   :successor(person) = destination else {
