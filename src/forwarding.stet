@@ -5,10 +5,21 @@ import unix { Process }
 import ./display
 import ./people { Person }
 import ./places
+import ./safety { Leaf }
 
 pub fn note_name(leaver: Str) -> Text { "FORWARDED-{leaver}.txt" }
 
 pub fn note_path(leaver: Str, folder: [Text]) -> Text { places.path(folder + [note_name(leaver)]) }
+
+// Goes by the name alone. That's what matters to whatever might be in a note's place, since a link
+// or a folder takes the name just as a file does.
+pub fn has_note_name(leaver: Str, place: [Text]) -> Bool { place.last() == note_name(leaver) }
+
+// Says whether an earlier run may have left this leaf. A note is always a plain file, so unlike
+// `has_note_name`, this leaves out links and folders.
+pub fn may_be_note(leaver: Str, leaf: Leaf) -> Bool {
+  not (leaf.is_folder or leaf.is_special) and has_note_name(leaver, leaf.place)
+}
 
 fn heading(leaver: Str) -> Text {
   "{leaver} has left, and some of what was in this folder has moved."

@@ -6,7 +6,7 @@ import ./acceptance { Move }
 import ./areas { Areas }
 import ./departures { Departure }
 import ./display
-import ./forwarding
+import ./forwarding { has_note_name }
 import ./places { Place }
 import ./safety { Destination, Leaf, Refusal }
 import ./tree
@@ -125,7 +125,9 @@ pub fn Mover.carry_out(self, moves: [Move]) {
 
   _lock = @top.lock(wait: 10s)
 
-  leaving_notes = Set.of(moves.filter(move => @has_note_name(move)).map(move => move.place))
+  leaving_notes = Set.of(
+    moves.filter(move => has_note_name(@departure.leaver, move.place)).map(move => move.place)
+  )
   var steps = List<Step>(), refusals = List<Refused>()
   for at, move in moves {
     invariant every step in steps { Mover.inspect returned step }
@@ -149,7 +151,7 @@ pub fn Mover.carry_out(self, moves: [Move]) {
   }
 
   // A personal file that has a note's name goes first, or it would take the others' lines with it.
-  steps.sort_by(step => not @has_note_name(step.move))
+  steps.sort_by(step => not has_note_name(@departure.leaver, step.move.place))
 
   prove every step in steps { moves.has(step.move) and takes_nothing_settled(self, step) }
   batches = batches_of(steps)
@@ -217,10 +219,6 @@ fn Mover.target_of(self, move: Move) -> Text {
   areas.target_of(@departure.leaver, move.destination, move.place)
 }
 
-fn Mover.has_note_name(self, move: Move) -> Bool {
-  move.place.last() == forwarding.note_name(@departure.leaver)
-}
-
 // Refuses a move whose folders or note would stop the run partway, and every later run too.
 fn Mover.check_way(self, move: Move, leaving_notes: Set<Place>) {
   leaver = @departure.leaver
@@ -277,7 +275,7 @@ fn Mover.inspect(self, move: Move) -> Step {
   has_both_names = is_taken and @has_both_names(move)
   if is_taken and not has_both_names {
     // Sealing a file that has the note's name leaves a note in its place.
-    if @has_note_name(move)
+    if has_note_name(@departure.leaver, move.place)
         and forwarding.is_only_a_note(@departure.leaver, @top.read(places.path(move.place))) {
       return Step { move, progress: :done }
     }

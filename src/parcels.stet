@@ -26,7 +26,7 @@ fn wrap_contents(departure: Departure, verdicts: [Verdict], depth: Size, edit pa
       }
     } else if departure.outermost_depth(leaf) <= depth + 1
         and shared_fate(departure, group) is some(fate)
-        and not (fate is :seal and has_note(departure.leaver, group)) {
+        and not (fate is :seal and may_be_partly_sealed(departure.leaver, group)) {
       parcels[leaf.place[..depth + 1]] = parcel_of(group, true, fate)
     } else {
       wrap_contents(departure, group, depth + 1, edit parcels)
@@ -52,11 +52,10 @@ fn shared_fate(departure: Departure, verdicts: [Verdict]) -> Fate? {
 }
 
 // A note shows that part of this folder may have been sealed, which took the folder's own new name.
-fn has_note(leaver: Str, verdicts: [Verdict]) -> Bool {
-  name = forwarding.note_name(leaver)
-  verdicts.any((Verdict { leaf, .. }) => {
-    not (leaf.is_folder or leaf.is_special) and leaf.place.last() == name
-  })
+// A link or a folder of the note's name shows no such thing. Splitting the folder around one would
+// call for a note there, which it would block.
+fn may_be_partly_sealed(leaver: Str, verdicts: [Verdict]) -> Bool {
+  verdicts.any(verdict => forwarding.may_be_note(leaver, verdict.leaf))
 }
 
 fn parcel_of(verdicts: [Verdict], is_folder: Bool, fate: Fate) -> Parcel {

@@ -175,7 +175,7 @@ fn fate_unless_work(departure: Departure, leaf: Leaf) -> Fate? {
     return if is_colleagues { :stay(:colleagues) } else { :seal }
   }
 
-  if leaf.place.last() == forwarding.note_name(departure.leaver) { return :stay(:note) }
+  if forwarding.has_note_name(departure.leaver, leaf.place) { return :stay(:note) }
   if departure.records.is_unlisted(leaf) { return :stay(:unlisted) }
   none
 }

@@ -14,6 +14,18 @@ test "a folder is split around its personal material" {
     == [("a/Personal", :seal), ("a/data", :hand_over("bob"))]
 }
 
+test "whatever has the note's name stays, but only a plain file splits a personal folder" {
+  (is_folder, is_special) = each((false, false), (true, false), (false, true))
+  leaves = ["Private", "work"].map(folder => {
+    Leaf { place: ["a", folder, "FORWARDED-ann.txt"], is_folder, is_special }
+  })
+
+  sealed = if is_folder or is_special { "a/Private" } else { "a/Private/FORWARDED-ann.txt" }
+  plan = make_plan(departure_of("a,ann,*,,,,\na/work/FORWARDED-ann.txt,ann,*,,,,"), leaves, 3)
+  expect plan.parcels.map((place, parcel) => (places.path(place), parcel.fate))
+    == [(sealed, :seal), ("a/work", :stay(:note))]
+}
+
 test "each keeper of a split project is explained" {
   expect plan_of("a,ann,*,kelp,,,\na/1.x,ann,dee,,,,\na/2.x,ann,cy,,,,").choices.map(choice => {
     "{choice.successor} {choice.files}/{choice.all_files}: {choice.reasons.join("; ")}"
