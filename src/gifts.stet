@@ -3,6 +3,7 @@ import ./decisions { Gift }
 import ./departures { Departure }
 import ./planner { Choice }
 import ./safety { Leaf }
+import ./work_files { is_work_file }
 
 // The row at this line covers the leaf, and the rules let its person have it.
 pub spec fn could_give(departure: Departure, gift: Gift, leaf: Leaf) -> Bool {
@@ -42,7 +43,7 @@ pub fn count(departure: Departure, leaves: [Leaf]) -> Map<Gift, Count> {
   for leaf in leaves {
     offers = records.decisions.gifts_of(records.listing, leaf.place)
     if offers.is_empty() or records.is_on_hold(leaf.place) { continue }
-    if not planner.is_work_file(departure, leaf) { continue }
+    if not is_work_file(departure, leaf) { continue }
 
     chosen = winner(departure, leaf)
     for gift in offers {

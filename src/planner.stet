@@ -3,7 +3,6 @@ import time
 import ./decisions { Gift }
 import ./departures { Departure }
 import ./fates { Fate, Verdict }
-import ./forwarding
 import ./gifts
 import ./keepers { KeeperLimit }
 import ./parcels { Parcels }
@@ -13,6 +12,7 @@ import ./safety { Leaf }
 import ./scattering
 import ./subjects
 import ./ties { Activities, Tie }
+import ./work_files { fate_unless_work, is_listed_work, is_work_file }
 
 // Why a successor gets some or all of a subject's files.
 pub data Choice {
@@ -32,12 +32,6 @@ pub fn Plan.successors(self) -> List<Person> {
   }
 
   successors.keys().sorted()
-}
-
-spec fn is_listed_work(departure: Departure, leaf: Leaf) -> Bool {
-  not safety.is_personal_material(departure.records.listing, leaf.place)
-    and not (leaf.place.last() is some(name) and name == "FORWARDED-{departure.leaver}.txt")
-    and (leaf.is_folder or departure.records.listing.rows.has(leaf.place))
 }
 
 // The leaf is work that IT has left to be divided.
@@ -164,24 +158,6 @@ fn fixed_fate(departure: Departure, leaf: Leaf) -> Fate? {
   if departure.records.is_on_hold(leaf.place) { return :stay(:decided) }
   if fate_unless_work(departure, leaf) is some(fate) { return fate }
   :hand_over((try gifts.winner(departure, leaf)).person)
-}
-
-// Returns the fate of a leaf that's kept out of the handover, and none for work.
-fn fate_unless_work(departure: Departure, leaf: Leaf) -> Fate? {
-  claim (result is none) == is_listed_work(departure, leaf)
-
-  if departure.records.is_personal(leaf.place) {
-    is_colleagues = departure.records.is_colleagues(departure.leaver, leaf)
-    return if is_colleagues { :stay(:colleagues) } else { :seal }
-  }
-
-  if forwarding.has_note_name(departure.leaver, leaf.place) { return :stay(:note) }
-  if departure.records.is_unlisted(leaf) { return :stay(:unlisted) }
-  none
-}
-
-pub fn is_work_file(departure: Departure, leaf: Leaf) -> Bool {
-  not leaf.is_folder and fate_unless_work(departure, leaf) is none
 }
 
 // Returns the projects that lose a file of work to these fixed fates.
