@@ -1,7 +1,6 @@
 // Works out what IT's `give` rows hand to whom.
 import ./decisions { Gift }
 import ./departures { Departure }
-import ./planner { Choice }
 import ./safety { Leaf }
 import ./work_files { is_work_file }
 
@@ -58,22 +57,4 @@ pub fn count(departure: Departure, leaves: [Leaf]) -> Map<Gift, Count> {
   }
 
   counts
-}
-
-// Explains each row that gives a file, in the rows' order.
-pub fn explain(departure: Departure, leaves: [Leaf]) -> List<Choice> {
-  counts = count(departure, leaves)
-  departure.records.decisions.rows.filter_map(row => {
-    gift = try row.gift()
-    Count { offered, given, .. } = try counts.get(gift)
-    if given == 0 { return none }
-
-    Choice {
-      successor: gift.person,
-      subject: row.scope.title(),
-      files: given,
-      all_files: offered,
-      reasons: ["was chosen by IT"],
-    }
-  })
 }

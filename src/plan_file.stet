@@ -5,7 +5,8 @@ import ./fates { Fate }
 import ./inputs { BadInput }
 import ./parcels { Parcel, Parcels }
 import ./places
-import ./planner { Choice, Plan }
+import ./planner { Plan }
+import ./reasons { Choice }
 
 // A path is saved as one text, and not as a list of names, so that no name can hide a slash.
 data SavedParcel { path: Text, is_folder: Bool, files: u32, fate: Fate }

@@ -1,4 +1,5 @@
-// Makes the plan for a departure from a survey of the leaver's folders.
+// Makes the plan for a departure from a survey of the leaver's folders. This decides each fate,
+// and reasons.stet puts the choices into words.
 import time
 import ./decisions { Gift }
 import ./departures { Departure }
@@ -8,20 +9,11 @@ import ./keepers { KeeperLimit }
 import ./parcels { Parcels }
 import ./people { Person }
 import ./places
+import ./reasons { Choice }
 import ./safety { Leaf }
 import ./scattering
 import ./subjects
-import ./ties { Activities, Tie }
-import ./work_files { fate_unless_work, is_listed_work, is_work_file }
-
-// Why a successor gets some or all of a subject's files.
-pub data Choice {
-  successor: Person,
-  subject: Text,
-  files: Int,
-  all_files: Int,
-  reasons: List<Text>,
-}
+import ./work_files { fate_unless_work, is_listed_work }
 
 pub data Plan { leaver: Person, date: time.Date, parcels: Parcels, choices: List<Choice> }
 
@@ -91,7 +83,7 @@ pub fn make_plan(departure: Departure, leaves: [Leaf], limit: KeeperLimit) -> Pl
     )
   }
 
-  var verdicts = List<Verdict>(), work = List<Leaf>(), choices = gifts.explain(departure, leaves)
+  var verdicts = List<Verdict>(), work = List<Leaf>()
   for at, leaf in leaves {
     invariant work == leaves[..at].filter(earlier => is_left_to_divide(departure, earlier))
     invariant has_fixed_fates(departure, leaves[..at], verdicts)
@@ -103,7 +95,8 @@ pub fn make_plan(departure: Departure, leaves: [Leaf], limit: KeeperLimit) -> Pl
     }
   }
 
-  reduced = projects_reduced_by(departure, verdicts)
+  var choices = reasons.for_gifts(departure, leaves)
+  reduced = reasons.projects_reduced_by(departure, verdicts)
   groups = subjects.group(departure, work)
   for subject, group in groups {
     invariant has_fixed_fates(departure, leaves, verdicts)
@@ -113,9 +106,7 @@ pub fn make_plan(departure: Departure, leaves: [Leaf], limit: KeeperLimit) -> Pl
     }
 
     division = keepers.divide(departure, subject.project_name(), group, limit)
-    is_rest = subject is :project(name) and reduced.has(name)
-    title = if is_rest { "the rest of {subject.title()}" } else { subject.title() }
-    choices.append(explain(departure, title, division))
+    choices.append(reasons.for_division(departure, reasons.title_of(subject, reduced), division))
     verdicts.append(take division.verdicts)
   }
 
@@ -158,63 +149,4 @@ fn fixed_fate(departure: Departure, leaf: Leaf) -> Fate? {
   if departure.records.is_on_hold(leaf.place) { return :stay(:decided) }
   if fate_unless_work(departure, leaf) is some(fate) { return fate }
   :hand_over((try gifts.winner(departure, leaf)).person)
-}
-
-// Returns the projects that lose a file of work to these fixed fates.
-fn projects_reduced_by(departure: Departure, fixed: [Verdict]) -> Set<Text> {
-  var projects = Set<Text>()
-  for Verdict { leaf, fate } in fixed {
-    if fate is :stay(:decided) | :hand_over(_) and is_work_file(departure, leaf) {
-      projects.add(departure.records.listing.project_of(leaf.place) else continue)
-    }
-  }
-
-  projects
-}
-
-fn explain(departure: Departure, subject: Str, division: keepers.Division) -> List<Choice> {
-  files = division.verdicts.filter(verdict => not verdict.leaf.is_folder)
-  activities = Activities.of(departure, files.map(verdict => verdict.leaf))
-  var choices = List<Choice>()
-  for turn, tie in division.team {
-    share = files.count(verdict => verdict.fate == :hand_over(tie.person))
-    if share == 0 { continue }
-
-    first = division.team[0].person
-    takes_declined = turn > 0 and files.any(verdict => {
-      verdict.fate == :hand_over(tie.person)
-        and departure.records.has_declined(first, verdict.leaf.place)
-    })
-
-    // A later keeper's own tie only counts the files that were left when they were chosen.
-    var reasons = Tie { ..tie, activity: activities.done_by(tie.person) }.reasons()
-    if share == files.size {
-      reasons.push("may already read all of it, so it stays together")
-    } else if turn == 0 and manager_may_take_more(departure, tie.person, files) {
-      reasons.push("may already read the most of it, apart from the manager")
-    } else if turn == 0 {
-      reasons.push("may already read the most of it")
-    } else if takes_declined {
-      reasons.push("takes parts that {first} declined")
-    } else {
-      reasons.push("may already read parts that {first} may not")
-    }
-
-    choices.push(Choice {
-      successor: tie.person,
-      subject,
-      files: share,
-      all_files: files.size,
-      reasons,
-    })
-  }
-
-  choices
-}
-
-fn manager_may_take_more(departure: Departure, keeper: Str, files: [Verdict]) -> Bool {
-  records = departure.records
-  manager = records.staff.staying_manager_of(departure.leaver) else return false
-  files.count(file => records.may_take(manager, file.leaf))
-    > files.count(file => records.may_take(keeper, file.leaf))
 }

@@ -1,7 +1,6 @@
 // Weighs how closely each colleague is tied to some of the leaver's files.
 import time
 import ./departures { Departure }
-import ./display { file_count }
 import ./people { Person, Role }
 import ./safety { Leaf }
 
@@ -73,10 +72,10 @@ pub fn Activities.most_active(self) -> Person? {
 }
 
 // How a colleague stands to the leaver in the reporting lines.
-pub table Line | points: Int | reason: Str {
-  manager      | 10          | "is the leaver's nearest remaining manager"
-  report       | 10          | "reported to the leaver"
-  teammate     | 5           | "has the same manager as the leaver"
+pub table Line | points: Int {
+  manager      | 10
+  report       | 10
+  teammate     | 5
 }
 
 fn line_to(departure: Departure, person: Str) -> Line? {
@@ -136,26 +135,4 @@ pub fn insiders(departure: Departure, project: Text?, leaves: [Leaf]) -> List<Pe
   }
 
   found.keys()
-}
-
-pub fn Tie.reasons(self) -> List<Text> {
-  var reasons = List<Text>()
-  match @role {
-    some(:lead) => reasons.push("leads the project")
-    some(:member) => reasons.push("is on the project's roster")
-    none => {}
-  }
-
-  Activity { recent_edits, older_edits, owned } = @activity
-  if recent_edits > 0 {
-    reasons.push("edited {file_count(recent_edits)} here in the last 90 days")
-  }
-
-  if older_edits > 0 {
-    reasons.push("edited {file_count(older_edits)} here 3 to 12 months ago")
-  }
-
-  if owned > 0 { reasons.push("owns {file_count(owned)} here") }
-  if @line is some(line) { reasons.push(line.reason) }
-  reasons
 }

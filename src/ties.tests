@@ -34,17 +34,6 @@ test "the work of people who have left doesn't count" {
   expect scores(none, "a.txt,gus,,,,ann,2027-01-01\nb.txt,ann,,,,stranger,2027-01-01") == ""
 }
 
-test "each thing that counted is given as a reason" {
-  rows = "a.txt,bob,,,,bob,2027-01-01\nb.txt,bob,,,,bob,2026-05-01"
-  expect ranked("coral", rows)[0].reasons() == [
-    "is on the project's roster",
-    "edited 1 file here in the last 90 days",
-    "edited 1 file here 3 to 12 months ago",
-    "owns 2 files here",
-    "has the same manager as the leaver",
-  ]
-}
-
 test "the reporting lines are read in both directions" {
   departure = Departure { ..departure_of(""), leaver: "mia" }
   expect ["head", "bob", "cy"].map(person => line_to(departure, person))
