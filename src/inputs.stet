@@ -2,9 +2,10 @@
 import io
 import time
 import ./decisions { Decisions }
+import ./departures { Departure }
 import ./listing { Listing }
-import ./planner { Plan }
 import ./people { Person, Rosters, Staff }
+import ./planner { Plan }
 import ./safety { Records }
 import ./sheets { BadLine }
 import ./tree
@@ -14,26 +15,47 @@ pub data BadInput { message: Text }
 
 pub data Sources { listing: Path, rosters: Path, staff: Path, decisions: Path? }
 
-// This leaves out the decisions, which are checked against these records and the tree.
-pub fn Sources.load(self) -> Records {
-  Records {
-    staff: parse_file(@staff, text => Staff.parse(text)),
-    rosters: parse_file(@rosters, text => Rosters.parse(text)),
-    listing: parse_file(@listing, text => Listing.parse(text)),
-    decisions: Decisions.new(),
-  }
+// A departure that still lacks IT's decisions, since those are checked against the tree. Its
+// records are private, so that nothing can be planned or moved until `finish` has read the holds.
+pub type PartialDeparture {
+  staff: Staff,
+  rosters: Rosters,
+  listing: Listing,
+  decisions_file: Path?,
+  pub readonly leaver: Person,
+  pub readonly leaving_date: time.Date,
 }
 
-pub fn Sources.load_decisions(self, records: Records, top: io.Folder) -> Decisions {
-  path = @decisions else return Decisions.new()
+pub fn Sources.load(self, leaver: Person) -> PartialDeparture {
+  claim if succeeds { result.leaver == leaver }
+
+  staff = parse_file(@staff, text => Staff.parse(text))
+  rosters = parse_file(@rosters, text => Rosters.parse(text))
+  listing = parse_file(@listing, text => Listing.parse(text))
+  leaving_date = leaving_date_of(staff, leaver)
+  PartialDeparture { staff, rosters, listing, decisions_file: @decisions, leaver, leaving_date }
+}
+
+pub spec fn has_decisions_as_read(departure: Departure) -> Bool {
+  last PartialDeparture.load_decisions returned loaded
+    and identical(departure.records.decisions, loaded)
+}
+
+pub fn PartialDeparture.finish(take self, top: io.Folder, today: time.Date) -> Departure {
+  claim if succeeds {
+    has_decisions_as_read(result) and result.leaver == old @leaver
+  }
+
+  decisions = @load_decisions(top)
+  PartialDeparture { staff, rosters, listing, leaver, .. } = take self
+  Departure { records: Records { staff, rosters, listing, decisions }, leaver, today }
+}
+
+fn PartialDeparture.load_decisions(self, top: io.Folder) -> Decisions {
+  path = @decisions_file else return Decisions.new()
   var names = tree.NamesByFolder()
   parse_file(path, text => {
-    Decisions.parse(
-      text,
-      records.staff,
-      records.listing,
-      place => tree.is_there(top, place, edit names) == true,
-    )
+    Decisions.parse(text, @staff, @listing, place => tree.is_there(top, place, edit names) == true)
   })
 }
 
@@ -52,7 +74,7 @@ fn parse_file<T: Owned>(path: Path, parse: fn(Str) -> T fails BadLine) -> T {
 }
 
 // This keeps a slip in a name from dividing up the folders of someone who's staying.
-pub fn leaving_date(staff: Staff, leaver: Str) -> time.Date {
+fn leaving_date_of(staff: Staff, leaver: Str) -> time.Date {
   employee = staff.employees.get(leaver)
     else fail BadInput { message: "{leaver} isn't in the staff list" }
   employee.left else fail BadInput { message: "{leaver} has no leaving date in the staff list" }

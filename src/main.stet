@@ -7,10 +7,9 @@ import time
 import unix { ProcessControl }
 import ./acceptance { Acceptance }
 import ./areas { Areas }
-import ./departures { Departure }
 import ./display { file_count }
 import ./forwarding
-import ./inputs { BadInput, Sources }
+import ./inputs { BadInput, Sources, has_decisions_as_read }
 import ./keepers { KeeperLimit }
 import ./moving { Interrupted, Mover, NotStarted }
 import ./places
@@ -108,8 +107,22 @@ ApplyOptions is cli.Cli {
   exceptions as "--except PATH"
 }
 
-spec fn has_decisions_as_read(departure: Departure) -> Bool {
-  last Sources.load_decisions returned loaded and identical(departure.records.decisions, loaded)
+fn PlanOptions.sources(self) -> Sources {
+  Sources {
+    listing: @listing.path(),
+    rosters: @rosters.path(),
+    staff: @staff.path(),
+    decisions: @decisions?.path(),
+  }
+}
+
+fn ApplyOptions.sources(self) -> Sources {
+  Sources {
+    listing: @listing.path(),
+    rosters: @rosters.path(),
+    staff: @staff.path(),
+    decisions: @decisions?.path(),
+  }
 }
 
 fn run_plan(tree_path: Path, options: PlanOptions) {
@@ -131,33 +144,13 @@ fn run_plan(tree_path: Path, options: PlanOptions) {
     last planner.make_plan returned made and identical(shown, made)
   }
 
-  sources = Sources {
-    listing: options.listing.path(),
-    rosters: options.rosters.path(),
-    staff: options.staff.path(),
-    decisions: options.decisions?.path(),
-  }
-
+  sources = options.sources()
   out = options.out?.path()
-  if out is some(path) and (sources.includes(path) or io.is_within(path, tree_path)) {
-    fail BadInput { message: "--out can't be one of the records, or be in the tree" }
-  }
+  if out is some(path) { check_out_path(path, sources, tree_path) }
 
-  // A save would follow such a link, but `is_within` can't tell where it leads.
-  if out is some(path) and io.exists(path) and io.stat(path) is none {
-    fail BadInput { message: "--out can't be a link that leads to nothing" }
-  }
-
-  var departure = Departure {
-    records: sources.load(),
-    leaver: sheets.normalized(options.leaver),
-    today: options.as_of else time.date(Clock.now()),
-  }
-
-  _ = inputs.leaving_date(departure.records.staff, departure.leaver)
-
+  partial = sources.load(sheets.normalized(options.leaver))
   top = io.Folder.open_to_read(tree_path)
-  departure.records.decisions = sources.load_decisions(departure.records, top)
+  departure = partial.finish(top, options.as_of else time.date(Clock.now()))
 
   leaver = departure.leaver
   survey = tree.survey(top, departure.records.listing, leaver)
@@ -192,6 +185,17 @@ fn run_plan(tree_path: Path, options: PlanOptions) {
   // The plan names personal material, so others mustn't read it.
   if out is some(path) { io.save_private(path, plan_file.encode(plan)) }
   io.with_stdout(add => add(preview.whole(plan)))
+}
+
+fn check_out_path(out: Path, sources: Sources, tree_path: Path) {
+  if sources.includes(out) or io.is_within(out, tree_path) {
+    fail BadInput { message: "--out can't be one of the records, or be in the tree" }
+  }
+
+  // A save would follow such a link, but `is_within` can't tell where it leads.
+  if io.exists(out) and io.stat(out) is none {
+    fail BadInput { message: "--out can't be a link that leads to nothing" }
+  }
 }
 
 fn run_show(plan_path: Path, options: ShowOptions) {
@@ -245,29 +249,17 @@ fn run_apply(tree_path: Path, plan_path: Path, options: ApplyOptions) {
     }),
   })
 
-  sources = Sources {
-    listing: options.listing.path(),
-    rosters: options.rosters.path(),
-    staff: options.staff.path(),
-    decisions: options.decisions?.path(),
-  }
-
-  var departure = Departure {
-    records: sources.load(),
-    leaver: plan.leaver,
-    today: time.date(Clock.now()),
-  }
-
-  leaving_date = inputs.leaving_date(departure.records.staff, plan.leaver)
-  if leaving_date > departure.today {
-    fail BadInput { message: "{plan.leaver} doesn't leave until {leaving_date}" }
+  partial = options.sources().load(plan.leaver)
+  today = time.date(Clock.now())
+  if partial.leaving_date > today {
+    fail BadInput { message: "{plan.leaver} doesn't leave until {partial.leaving_date}" }
   }
 
   // All that's made is given its mode, and a stricter umask would hide the notes from colleagues.
   _ = ProcessControl.umask(0o022)
 
   top = io.Folder.open_to_edit(tree_path)
-  departure.records.decisions = sources.load_decisions(departure.records, top)
+  departure = partial.finish(top, today)
 
   areas = Areas.open(departure, tree_path, options.to?.path(), options.seal?.path())
   for person in successors {
