@@ -2,12 +2,10 @@
 import cli
 import file_details
 import io
-import printf
 import time
 import unix { ProcessControl }
 import ./acceptance { Acceptance }
 import ./areas { Areas }
-import ./display { file_count }
 import ./forwarding
 import ./inputs { BadInput, Sources, has_decisions_as_read }
 import ./keepers { KeeperLimit }
@@ -19,6 +17,7 @@ import ./preview
 import ./sheets
 import ./shortfalls
 import ./tree
+import ./warnings { warn }
 
 // The one call that moves anything is checked and replaces nothing, and the one that removes
 // anything drops a spare name. Apart from those, only folders, notes and the plan are written.
@@ -152,32 +151,14 @@ fn run_plan(tree_path: Path, options: PlanOptions) {
   top = io.Folder.open_to_read(tree_path)
   departure = partial.finish(top, options.as_of else time.date(Clock.now()))
 
-  leaver = departure.leaver
-  survey = tree.survey(top, departure.records.listing, leaver)
-  if survey.missing > 0 {
-    warn("listed as {leaver}'s, but not in the tree: {survey.missing.with_noun("path", "paths")}")
-  }
-
-  for place in survey.missing_personal {
-    warn("marked personal, but not in the tree: {places.path(place)}")
-  }
-
-  if survey.stray_files > 0 {
-    warn("{leaver}'s, but left in other people's folders: {file_count(survey.stray_files)}")
-  }
-
-  for path in tree.missing_restricted(top, departure.records.listing) {
-    warn("restricted, but not in the tree: {path}")
-  }
-
+  survey = tree.survey(top, departure.records.listing, departure.leaver)
+  warnings.warn_of_survey(survey, departure.leaver)
   if survey.folders == 0 {
-    fail BadInput { message: "the tree has no folder of {leaver}'s" }
+    fail BadInput { message: "the tree has no folder of {departure.leaver}'s" }
   }
 
   if sources.decisions is some(path) {
-    for shortfall in shortfalls.find(departure, survey.leaves) {
-      warn("{path.text()}, line {shortfall.line}: {shortfall.problem}")
-    }
+    warnings.warn_of_decisions(path, shortfalls.find(departure, survey.leaves))
   }
 
   plan = planner.make_plan(departure, survey.leaves, options.max_keepers)
@@ -262,19 +243,11 @@ fn run_apply(tree_path: Path, plan_path: Path, options: ApplyOptions) {
   departure = partial.finish(top, today)
 
   areas = Areas.open(departure, tree_path, options.to?.path(), options.seal?.path())
-  for person in successors {
-    if not areas.has_folder_for(person) {
-      warn("{person} has no folder in --to, so the packet will be private to you and not to them")
-    }
-  }
+  warnings.warn_of_missing_folders(areas, successors)
 
   mover = Mover { departure, top, areas }
   mover.carry_out(moves)
   if moves.is_empty() { Console.print("nothing to move") }
-}
-
-fn warn(message: Str) {
-  io.print_error("handover: {printf.replace_control_chars(message)}")
 }
 
 fn report(exit_code: u8, message: Str) -> u8 {

@@ -7,10 +7,16 @@ import ./safety { Leaf }
 pub data Survey {
   // all that's in the leaver's folders, in the order of `places.is_before`
   leaves: List<Leaf> = [],
-  folders: Int = 0,                    // the leaver's outermost folders
-  stray_files: Int = 0,                // the leaver's files in other people's folders
-  missing: Int = 0,                    // the leaver's outermost rows that aren't in the tree
-  missing_personal: List<Place> = [],  // a misspelled mark protects nothing
+  folders: Int = 0,      // the leaver's outermost folders
+  stray_files: Int = 0,  // the leaver's files in other people's folders
+  missing: MissingRows = MissingRows {},
+}
+
+// The paths of the rows that match nothing in the tree, and so protect nothing.
+pub data MissingRows {
+  owned: List<Text> = [],       // the leaver's outermost rows
+  personal: List<Text> = [],    // all that are marked personal, in the listing's order
+  restricted: List<Text> = [],  // the outermost that keep someone out, sorted
 }
 
 pub fn survey(top: io.Folder, listing: Listing, leaver: Str) -> Survey {
@@ -19,13 +25,15 @@ pub fn survey(top: io.Folder, listing: Listing, leaver: Str) -> Survey {
     if row.kind == :personal {
       // A mark that can't be looked up only stops the survey if it's in the leaver's folders.
       if listing.owned_depth(leaver, place) is not none { _ = top.exists(places.path(place)) }
-      if is_there(top, place, edit names) == false { found.missing_personal.push(place) }
+      if is_there(top, place, edit names) == false {
+        found.missing.personal.push(places.path(place))
+      }
     }
 
     if row.access.owner != leaver or listing.owned_depth(leaver, place) != place.size { continue }
 
     match top.stat(places.path(place))?.kind {
-      none => found.missing += 1
+      none => found.missing.owned.push(places.path(place))
       some(:folder) => {
         found.folders += 1
         found.leaves.append(leaves_in(top, place))
@@ -34,14 +42,15 @@ pub fn survey(top: io.Folder, listing: Listing, leaver: Str) -> Survey {
     }
   }
 
+  found.missing.restricted = missing_restricted(top, listing, edit names)
   found.leaves.sort_with((a, b) => places.is_before(a.place, b.place))
   found
 }
 
 // Returns the sorted paths of the rows that keep someone out and match nothing in the tree, apart
 // from those below another.
-pub fn missing_restricted(top: io.Folder, listing: Listing) -> List<Text> {
-  var missing = Set<Place>(), names = NamesByFolder()
+fn missing_restricted(top: io.Folder, listing: Listing, edit names: NamesByFolder) -> List<Text> {
+  var missing = Set<Place>()
   for place, row in listing.rows {
     if not row.access.readers.has(:everyone) and is_there(top, place, edit names) == false {
       missing.add(place)

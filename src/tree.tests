@@ -23,9 +23,9 @@ test "all that's in the leaver's folders is found once, listed or not" {
   expect found.folders == 2
 }
 
-test "files in other people's folders and rows with no file are only counted" {
+test "files in other people's folders and rows with no file are only reported" {
   expect survey_of(["bob/x"], "bob,bob,,,,,\nbob/x,ann,,,,,\ngone,ann,,,,,\n")
-    == Survey { stray_files: 1, missing: 1 }
+    == Survey { stray_files: 1, missing: MissingRows { owned: ["gone"], restricted: ["gone"] } }
 }
 
 test "the leaver may own the whole tree" {
