@@ -1,11 +1,22 @@
-// Says who may read a file in a form that many files share. If a folder's files have thousands of
-// owners, asking each of those people about each file would take minutes.
-import ./listing { Reader }
+// Says who may read a file without asking every candidate about every file, which would take
+// minutes in two kinds of folder.
+// - Its files have thousands of owners. So an `Audience` sets the owners apart from the groups of
+//   readers, which many files share, and the work is done once for each of those groups.
+// - Its rows have many lists of names, or long ones, so that few files share their groups. Then
+//   `spell_out` takes the lists out, innermost first, until what's left is shared again.
+//
+// `Candidates` uses both to find whether anyone may read a file, and `Tally` to count the files
+// that each person may take.
+import ./listing { NameList, Reader }
 import ./people { Person }
 import ./safety { Leaf, Records }
 
-// For each gate, its readers. Each may stand for many people.
+// For each gate on the way to a file, its readers, each of which may stand for many people. Someone
+// is in the groups if they pass every gate, so having no gates would let everyone in.
 pub type Groups = List<List<Reader>>
+
+// This is one gate with no readers, which nobody can pass.
+const nobody: Groups = [[]]
 
 fn is_in_groups(records: Records, groups: Groups, person: Str) -> Bool {
   groups.all(readers => readers.any(reader => records.includes(reader, person)))
@@ -23,7 +34,7 @@ pub fn Audience.of(records: Records, leaf: Leaf) -> Audience {
     }
   }
 
-  if records.has_unknown_readers(leaf) { return Audience { groups: [[]], others: Set() } }
+  if records.has_unknown_readers(leaf) { return Audience { groups: nobody, others: Set() } }
 
   gates = records.listing.gates_to(leaf.place)
   var groups = Groups(), owners = Set<Person>()
@@ -59,12 +70,13 @@ fn spell_out(records: Records, groups: Groups, candidates: Size) -> Audience? {
     }
   }
 
-  gate = try groups.find_last_where(readers => readers.last() is some(:named(_)))
-  var rest = copy groups
-  some(:named(list)) = rest[gate].pop() else panic("that's how the gate was found")
+  gate = try groups.find_last_where(readers => name_list_in(readers) is not none)
+  list = name_list_in(groups[gate]) else panic("that's how the gate was found")
   names = records.listing.name_lists[list]
   if names.size > candidates { return none }
 
+  var rest = copy groups
+  rest[gate].retain(reader => reader != :named(list))
   others = names.filter(person => {
     is_in_groups(records, groups, person) and not is_in_groups(records, rest, person)
   })
@@ -72,14 +84,21 @@ fn spell_out(records: Records, groups: Groups, candidates: Size) -> Audience? {
   Audience { groups: rest, others }
 }
 
-// Some of the candidates that groups let in, and groups that let in the rest of them.
-data Layer { members: List<Person>, rest: Groups? }
+fn name_list_in(readers: [Reader]) -> NameList? {
+  claim if result is some(list) { readers.has(:named(list)) }
 
-// Finds candidates in audiences, and remembers them for the groups that it has met.
-pub type Candidates { people: Set<Person>, layers: Map<Groups, Layer> }
+  for reader in readers {
+    if reader is :named(list) { return list }
+  }
+
+  none
+}
+
+// Finds candidates in audiences, and remembers what `peel` gave for the groups that it has met.
+pub type Candidates { people: Set<Person>, peeled: Map<Groups, Audience> }
 
 pub fn Candidates.of(people: [Person]) -> Candidates {
-  Candidates { people: Set.of(people), layers: Map() }
+  Candidates { people: Set.of(people), peeled: Map() }
 }
 
 pub fn Candidates.any_in(
@@ -91,24 +110,25 @@ pub fn Candidates.any_in(
   if audience.others.any(person => @people.has(person) and is_wanted(person)) { return true }
 
   var groups = copy audience.groups
-  loop {
-    layer = @layers.get_or_insert_by(groups, () => layer_of(records, groups, @people))
-    if layer.members.any(person => is_wanted(person)) { return true }
-    groups = layer.rest else return false
+  while groups != nobody {
+    next = @peeled.get_or_insert_by(groups, () => peel(records, groups, @people))
+    if next.others.any(person => is_wanted(person)) { return true }
+    groups = next.groups
   }
+
+  false
 }
 
-fn layer_of(records: Records, groups: Groups, people: Set<Person>) -> Layer {
-  match spell_out(records, groups, people.size) {
-    some(audience) => Layer {
-      members: audience.others.intersection(people).keys(),
-      rest: audience.groups,
-    }
-    none => Layer {
-      members: people.filter(person => is_in_groups(records, groups, person)).keys(),
-      rest: none,
-    }
+// Returns an audience that lets in the same of these people as the groups do. Its own groups have
+// one list of names fewer, or else are `nobody`, so peeling again and again comes to an end.
+fn peel(records: Records, groups: Groups, people: Set<Person>) -> Audience {
+  var audience = spell_out(records, groups, people.size) else {
+    others = people.filter(person => is_in_groups(records, groups, person))
+    return Audience { groups: nobody, others }
   }
+
+  audience.others.retain(person => people.has(person))
+  audience
 }
 
 // Counts the files that each person may read and hasn't declined.

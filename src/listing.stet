@@ -51,7 +51,7 @@ pub fn Listing.parse(text: Str) -> Listing {
   listing
 }
 
-// All of the names make one reader, which comes last.
+// All of the names make one reader, so that `audiences.spell_out` can take them out together.
 fn Listing.parse_readers(edit self, cell: Str) -> List<Reader> {
   var readers = List<Reader>(), names = Set<Person>()
   for part in cell.split(';') {
