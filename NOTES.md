@@ -1,63 +1,44 @@
 # Notes
 
-## Open questions
-None.
-
 ## Rules that must always hold
-1. Nobody receives a file that they weren't already allowed to read.
+These hold whatever IT's decisions say, and of clutter as of any other file.
+
+1. Nobody receives a file that they weren't already allowed to read, or that they declined.
 2. Personal material goes only to the sealed holding area, and nothing else goes there. The leaver's
-   own is always planned for sealing unless a `hold` covers it, and a colleague's never moves in
-   someone else's handover.
+   own is always planned for sealing unless a `hold` covers it, and can be sealed once that's lifted.
+   A colleague's never moves in someone else's handover.
 3. Every file lands in exactly one packet, or is sealed, or stays held.
-4. No successor is someone who has also left.
-5. Nothing moves unless it was accepted, and no file is lost or overwritten, even by a crash.
-6. A project's listed work, apart from what IT holds or gives, stays with one person if any one of
+4. Every successor is on the staff list and has no leaving date, even one in the future.
+5. Nothing moves unless it was accepted, and nothing that a `hold` covers moves.
+6. No file is lost or overwritten, sealed or not, even by a crash.
+7. A project's listed work, apart from what IT holds or gives, stays with one person if any one of
    its people may read all of that and has declined none of it.
-7. When nothing has changed since the plan and the disk works, applying it moves all that was
+8. When nothing has changed since the plan and the disk works, applying it moves all that was
    accepted and exits with 0, whatever the shape of the tree, unless a name that it needs is taken.
-8. Every folder that something left, the top included, has a forwarding note, and running again adds
+9. Every folder that something left, the top included, has a forwarding note, and running again adds
    no line twice.
-9. Nothing is moved twice for the same leaver, and nothing leaves the sealed holding area. This goes
-   by the `--to` and `--seal` that `apply` is given, as it knows no other areas.
-10. Nothing that a `hold` covers moves, and nobody receives what they declined.
-11. No decision gives anyone personal material or a file that they weren't already allowed to read,
-    or gives anything to someone who's leaving.
-12. No option is silently dropped.
-13. The leaver's personal material can be sealed once its hold is lifted, and nothing sealed is
-    replaced.
+10. Nothing is moved twice for the same leaver, and nothing leaves the sealed holding area. This goes
+    by the `--to` and `--seal` that `apply` is given.
+11. No option is silently dropped. Only `--accept` and `--except` may be repeated, and any other
+    repeat is a bad option, even with the same value.
 
 ## Other rules
-- The listing says who may read, and not the modes on the disk. A reader has to be allowed by the
-  file's row and by the row of every listed folder above it.
-- Personal material is whatever the listing marks so, and whatever has the word "personal" or
-  "private" in its name and isn't marked as work. The word may be in any case. It ends at anything
-  but a letter from A to Z, or where the case changes, as in `myPrivate`, `CVPersonal` and
-  `HRprivate`. Only the whole word or a mark makes something personal, and doubtful names aren't held.
-- What's held stays in place. The preview has what IT holds first, whatever else it is, then what was
-  declined, and a colleague's personal material last.
-- Personal material in the leaver's folders is sealed unless it's a colleague's or IT holds it, so
-  also if its owner isn't on the staff list. A single file of the leaver's in a colleague's personal
-  folder is the colleague's.
-- Moved files keep their owners and modes, in a folder that's private to the successor. So a project's
-  other members lose access until the successor opens it up, and the note tells them whom to ask.
-- A colleague's work in the leaver's folders is divided with the rest. The leaver's single files in
-  other people's folders stay, even personal ones, and are counted in a warning.
+
+### The records and the tree
 - The leaver has to have a leaving date. A plan can be made before it, but not applied. Dates are UTC.
-- A leaving date in the future rules out a successor, and so does being missing from the staff list.
-- A file with no row is held, unless it's personal or is clutter that goes with its folder. An empty
-  folder needs no row.
-- A link is a file like any other, and is never followed. `plan` stops if the listing has one of the
-  leaver's outermost paths, or a personal mark in their folders, below a link.
-- The warnings of restricted rows come after all others but those about decisions, sorted as text,
-  and leave out a row below one that they name. A row that can't be looked up gets none, but one
-  below a file does, and so does one whose case is wrong, even on a disk that ignores case.
-- The warnings of personal marks follow the count of the leaver's missing paths, in the listing's
-  order, and leave out no row for being below another. A mark that can't be looked up stops `plan` if
-  it's the leaver's or in their folders, and otherwise gets none.
-- On a disk that ignores case, a name directly in a folder that can't be listed may be in any case.
 - Names of people and projects ignore case, and paths don't. A person or a path that's listed twice
-  is refused, except in the decisions.
-- A record's last line needs no line ending.
+  is refused, except in the decisions. So is a path that starts at the root or climbs.
+- A name is personal if it has the word "personal" or "private" and isn't marked as work. The word
+  may be in any case. It ends at anything but a letter from A to Z, or where the case changes, as in
+  `myPrivate`, `CVPersonal` and `HRprivate`.
+- An empty folder needs no row, and personal material needs none to be sealed.
+- A link is a file like any other, and is never followed. `plan` stops if it can't look up one of the
+  leaver's outermost paths, or a personal mark that's theirs or in their folders, as below a link.
+- A row below a file isn't in the tree, and nor is one whose case is wrong, even on a disk that
+  ignores case. But on such a disk, a name directly in a folder that can't be listed may be in any
+  case.
+
+### Choosing keepers
 - A draw between candidates goes by points: 40 for a lead and 20 for a member, up to 60 for their
   share of the activity, 10 for the leaver's manager or direct report, and 5 for having the same
   manager. Then it goes by activity, and then by name.
@@ -68,77 +49,82 @@ None.
   decline, nobody above steps in.
 - With several keepers, a folder goes whole to one who may read all of it and has declined none: the
   first chosen who works there, or else the first chosen.
-- Outside a project, each of the leaver's outermost folders is a branch. A subfolder starts another
-  if colleagues work in it and the branch's most active colleague doesn't. `--max-keepers` applies to
-  each branch, so give a folder a project to keep it together.
-- Each folder that something moved out of gets `FORWARDED-LEAVER.txt`. Later runs add to it, later
-  plans hold it, and it never names sealed material. It's private if the folder's names are, and
-  otherwise anyone who can reach it may read it, whatever the umask.
-- A file of the note's name that's to be sealed, as all in a personal top is, goes before anything
-  else moves. The note that replaces it stays, and later runs report it as already moved. If
-  it's only sealed by a later run, it gets the handovers' lines, keeps its mode, and takes those
-  lines with it. Running the earlier `apply` again writes them back.
-- A link or a folder of the note's name isn't a note, so it doesn't split a folder that's sealed.
-- A note that's to be sealed stays, and is reported as already moved, if something has its new path
-  and nobody has added to it.
-- A file of the note's name that stays, even a colleague's personal one or one that a `hold` covers,
-  keeps what it had and its mode, and gets the note's lines below that.
-- Only its owner may be able to open the `--seal` folder, or write to the `--to` folder. They have to
-  exist, be apart from each other, and not be in the leaver's folders. They may be elsewhere in the
-  tree. If a later listing shows what's in them as the leaver's, `apply` refuses to move it again,
-  and it has to be left out with `--except`.
-- The exception is the folder directly in `--to` that has the leaver's name, in lower case. It moves
-  like any other, with all that's in it, even what an earlier departure of theirs once passed on.
-  Earlier notes keep their old paths, and the note that this move leaves has the new one.
-- Sealed material lands in `personal-LEAVER/`, under its old path.
-- Moving more into a packet's folder makes it private again.
-- `--except` has to name a line of the preview, or a folder above some.
-- A saved plan is private to whoever made it, and can't be saved in the tree, over a record or the
-  decisions, or through a link that leads to nothing.
-- When a name that `apply` needs is taken, it says so, moves nothing and exits with 1, and doesn't
-  choose another. That's anything at a move's new path, a file on the way to it, or a folder or a
-  link that has the note's name, or a stranger's file of that name in a sticky folder that's open to
-  all.
-- A sealing that was cut off may keep both copies, if the file has the note's name and a different
-  `apply` writes to that note first. It's then refused until someone clears the sealed copy away.
-- A parcel that's gone, with something at its new path, counts as moved, and gets its note.
-- A move is refused if the folder that it leaves is gone, even if an earlier run made it, since its
-  note has nowhere to go.
-- An `apply` that's refused still reports the moves that an earlier run made, and finishes their
-  notes.
-- A second `apply` on the same tree waits 10 seconds for the first, and then gives up.
+- A subfolder starts another branch if colleagues work in it and the branch's most active colleague
+  doesn't. `--max-keepers` applies to each branch, so give a folder a project to keep it together.
 
 ### Clutter
-- Clutter is a file that has no row and is named exactly `.DS_Store`, `Thumbs.db` or `desktop.ini`.
-  It's open to whoever the listed folders above it let in. A link can be clutter, and a folder can't.
-- If all else at or below a folder of the leaver's goes to one successor, and there is something
-  else, the folder goes as one parcel with its clutter. An empty folder counts as something. The top
-  of the tree never moves, so its own clutter doesn't go along.
-- Rules 1, 2 and 10 cover clutter too. If some of it is personal, is under a `hold`, was declined by
-  that successor or is in a subfolder that keeps them out, the folders around it are split.
-- Clutter that isn't personal is never sealed, even if all else in its folder is. `plan` holds it,
-  and if it comes after a plan that seals that folder whole, `apply` refuses.
-- Clutter that goes along counts in the totals, its packet and its parcel. It doesn't count in the
-  `Why` lines, and has no say in who's chosen. The rest is planned like any file with no row.
+- Clutter is open to whoever the listed folders above it let in. A link can be clutter, and a folder
+  can't.
+- It goes along from any depth of a folder that has something else in it, even just an empty folder.
+  The top of the tree never moves, so its own clutter doesn't. Clutter that doesn't go along is held,
+  unless it's to be sealed.
+- It has no say in who's chosen, and is counted everywhere but in the `Why` lines.
 - `apply` moves a folder with the clutter that's in it by then, even if that's all that it has. It
   never hands over a clutter file by itself, such as one that has lost its row since the plan.
 
 ### IT's decisions
-- A decision's word ignores case, and a cell of only spaces is blank. A path that starts at the root
-  or climbs is a bad row, as in the listing. Of several bad rows, the first is named.
-- A `hold`'s path has to be found as it's spelled, so one that's below a link, can't be looked up or
-  has the wrong case is a bad row. One that's in the tree but has none of the leaver's folders in or
-  around it only covers nothing.
-- A file that some candidates may read is held as declined only if all of those declined it. Someone
+- A decision's word ignores case, and a cell of only spaces is blank.
+- A bad row has an unknown decision, the wrong cells filled, a person who isn't on the staff list, a
+  `give` to someone with a leaving date, or a `hold` whose project isn't in the listing or whose path
+  isn't in the tree or can't be looked up. Of several bad rows, the first is named.
+- A row covers nothing only if there's no file or empty folder for it in the leaver's folders, as
+  with a `hold` elsewhere in the tree. One that's overruled, or that covers no work, gets no such
+  warning.
+- A file that some candidates may read is held as declined just if all of those declined it. Someone
   who declined still counts as working there, and a `decline` has no effect on sealing.
+- A `give` leaves out what's personal, unlisted or a note. What its person declined or may not read
+  falls to the last earlier row that can give it, or else is divided with the rest. Only what they
+  may not read is warned of.
+- A `give` hands over empty folders too. A declined empty folder that nobody else takes is held as
+  empty.
+
+### The preview, the warnings and the saved plan
+- Of what's held, the preview has what IT holds first, whatever else it is, then what was declined,
+  and a colleague's personal material last.
+- A keeper's `Why` lines count their edits and files over all that the heading's "of N files" counts.
+  If the manager may read more of those than the first keeper, leaving out what each declined, that
+  keeper `may already read the most of it, apart from the manager`, even if the manager gets nothing.
 - A later keeper `takes parts that bob declined` if Bob was chosen first and a `decline` of his covers
   any of their files, even one that he couldn't read.
-- A `give` can't give what its person declined or may not read, so that falls to the last earlier
-  row that can, or else is divided with the rest. Only what they may not read is warned of.
-- A `give` hands over empty folders too, but a row that gives no file isn't explained. A declined
-  empty folder that nobody else takes is held as empty.
-- A `give` is explained under its path's plain spelling, and the top is `path .`.
-- Only a project is called `the rest of`, and only if it lost a file of work. A branch keeps its name.
-- A row covers nothing only if there's no file or empty folder for it in the leaver's folders. One
-  that's overruled, or that covers no work, gets no such warning.
-- A move that an earlier run finished is reported as already moved, even if it has been declined since.
+- A `give` is explained under its path's plain spelling, and the top is `path .`. A row that gives no
+  file isn't explained.
+- Only a project is called `the rest of`, and only if it lost a file of work.
+- `plan` warns in this order: the count of the leaver's missing paths, every missing personal mark in
+  the listing's order, the count of the leaver's files in other people's folders, the missing
+  restricted rows, and the decisions. The restricted rows are sorted as text, and leave out a row
+  below one that they name.
+- A saved plan is private to whoever made it, and can't be saved in the tree, over a record or the
+  decisions, or through a link that leads to nothing.
+
+### Moving
+- Only its owner may be able to open the `--seal` folder, or write to the `--to` folder. They have to
+  exist, be apart from each other, and not be in the leaver's folders. They may be elsewhere in the
+  tree. If a later listing shows what's in them as the leaver's, it has to be left out with
+  `--except`.
+- The exception is the folder directly in `--to` that has the leaver's name, in lower case. It's
+  handed over or sealed like any other, with all that's in it, even what an earlier departure of
+  theirs once passed on. Earlier notes keep their old paths, and this move's note has the new one.
+- Moving more into a packet's folder makes it private again.
+- `--except` has to name a line of the preview, or a folder above some.
+- A move's new name is taken if anything is at that path, or a file is on the way to it.
+- A move is refused if the folder that it leaves is gone, even if an earlier run made it, since its
+  note has nowhere to go. Otherwise a move that an earlier run made is reported as already moved and
+  gets its note, even if it has been declined since or this `apply` is refused.
+- A second `apply` on the same tree waits 10 seconds for the first, and then gives up.
+
+### Forwarding notes
+- Later runs add to a note, later plans hold it unless it's personal, and it never names sealed
+  material. It's private if the folder's names are, and otherwise anyone who can reach it may read
+  it, whatever the umask.
+- A folder with a note at or below it isn't sealed as one parcel. What's in it is sealed in parcels
+  as large as that allows, the note included, and lands beside whatever was sealed before.
+- Something else may have the note's name.
+  - A link or a folder isn't a note, so it doesn't split a folder that's sealed, but it takes the
+    name. So does a stranger's file that stays in a sticky folder that's open to all.
+  - Any other file that stays, even a colleague's personal one, keeps what it had and its mode, and
+    gets the note's lines below that. If a later run seals it, it takes those lines with it, and
+    running the earlier `apply` again writes them back.
+  - A file that's to be sealed, as all in a personal top is, goes before anything else moves. The
+    note that replaces it stays. Like any note that's to be sealed, it's reported as already moved if
+    something has its new path and nobody has added to it.
+  - If that file's sealing is cut off, and a different `apply` then adds to it, both copies may stay.
